@@ -1,0 +1,29 @@
+// What a parts list describes. All values are in volts, amperes, ohms, farads and henries.
+import math { tau }
+import ./units { Interval }
+
+// A node is its position in Circuit.nodes.
+pub const ground = 0
+
+pub data Circuit { nodes: List<Text>, parts: List<Part> }
+
+// A part's voltage is that of `from` less that of `to`. Its current is positive when it flows
+// through the part from `from` to `to`.
+pub data Part { name: Text, from: Size, to: Size, device: Device }
+
+pub type Device =
+  | resistor(ohms: F64)
+  | capacitor(farads: F64, initial_volts: F64)
+  | inductor(henries: F64, initial_amps: F64)
+  | source(Source)
+
+pub data Source { dc: F64, sine: Sine? = none }
+pub data Sine { amplitude: F64, period: Interval, phase_degrees: F64 }
+
+// Returns the voltage `later` picoseconds after `time`. Whole periods are taken out before the
+// time becomes a float, so that a late cycle is as exact as the first.
+pub fn Source.volts(self, time: Int, later: F64 = 0.0) -> F64 {
+  sine = @sine else return @dc
+  turns = (F64(time % sine.period) + later) / F64(sine.period) + sine.phase_degrees / 360.0
+  @dc + sine.amplitude * (tau * turns.floor_mod(1.0)).sin()
+}

@@ -1,0 +1,88 @@
+// Reads a parts list: a part or an instruction on each line, and comments after #.
+import ./circuit { Circuit, Part, ground }
+import ./devices { Kind }
+import ./fields { Fields, Mistake }
+import ./units { Interval }
+
+// A circuit, and what to do with it.
+pub data Job { circuit: Circuit, duration: Interval }
+
+// Everything that's wrong with a parts list.
+pub data Invalid { messages: List<Text> }
+
+type Draft { nodes: List<Text> = ["0"], parts: List<Part> = [], duration: Interval? = none }
+
+pub fn parse(text: Str) -> Job {
+  var draft = Draft {}, messages = List<Text>()
+  for index, line in text.trim_prefix("\u{feff}").lines() {
+    draft.add_line(line.cut('#').0.words().list()) catch mistake {
+      messages.push("line {index + 1}: {mistake.message}")
+    }
+  }
+
+  if not messages.is_empty() { fail Invalid { messages } }
+  draft.finish() catch mistake { fail Invalid { messages: [mistake.message] } }
+}
+
+fn Draft.add_line(edit self, words: [Str]) {
+  match words {
+    [] => {}
+    ["run", ..] => @duration = fields.interval(only_value(words, @duration is not none))
+    [first, ..] => {
+      kind = Kind.from_name(first) else {
+        known = Kind.all.map(each_kind => each_kind.name).join(", ")
+        fail Mistake { message: "'{first}' isn't one of {known}, run" }
+      }
+
+      @add_part(kind, words[1..])
+    }
+  }
+}
+
+// Returns the value of an instruction that may only be given once.
+fn only_value(words: [Str], was_given: Bool) -> Str {
+  if was_given { fail Mistake { message: "{words[0]} is given twice" } }
+  [_, value] = words else fail Mistake { message: "{words[0]} takes one value" }
+  value
+}
+
+fn Draft.add_part(edit self, kind: Kind, words: [Str]) {
+  [name, from, to, ..] = words else fail Mistake { message: "expected a name and two nodes" }
+  for word in words[..3] { check_name(word) }
+  if @parts.any(other => other.name == name) {
+    fail Mistake { message: "there's already a part named {name}" }
+  }
+
+  var given = Fields(words[3..])
+  device = devices.read(kind, edit given)
+  given.finish()
+  added = Part { name, from: @add_node(from), to: @add_node(to), device }
+  @parts.push(added)
+}
+
+const punctuation = ascii_set("(),=\"")
+
+fn check_name(word: Str) {
+  if word.find_in(punctuation) is not none or word.chars.any(c => c.is_unsafe_to_print()) {
+    fail Mistake { message: "expected a name and two nodes, but '{word}' can't be a name" }
+  }
+}
+
+fn Draft.find_node(self, name: Str) -> Size? {
+  if name.lower_ascii() is "gnd" | "ground" { return ground }
+  @nodes.find_where(node => node == name)
+}
+
+fn Draft.add_node(edit self, name: Str) -> Size {
+  if @find_node(name) is some(node) { return node }
+  @nodes.push(name)
+  @nodes.size - 1
+}
+
+fn Draft.finish(self) -> Job {
+  if @parts.is_empty() { fail Mistake { message: "there are no parts" } }
+  duration = @duration
+    else fail Mistake { message: "say how long to simulate, with a line such as 'run 100ms'" }
+
+  Job { circuit: Circuit { nodes: @nodes, parts: @parts }, duration }
+}

@@ -1,0 +1,51 @@
+import ./circuit { Sine, Source }
+
+fn mistakes(text: Str) -> Text {
+  _ = parse(text) catch invalid { return invalid.messages.join("\n") }
+  ""
+}
+
+test "parts are joined by the names of their nodes" {
+  job = parse("""
+    # A comment, and then a blank line.
+
+    source    V1 in  GND 1 sine=17 frequency=50Hz
+    inductor  L1 in  out 1mH initial=-2  # Another comment.
+    capacitor C1 out 0   100u
+    resistor  R1 out ground 4.7k
+    run 20ms
+    """)
+
+  sine = Sine { amplitude: 17.0, period: 20_000_000_000, phase_degrees: 0.0 }
+  expect job.duration == 20_000_000_000
+  expect job.circuit.nodes == ["0", "in", "out"]
+  expect job.circuit.parts == [
+    Part { name: "V1", from: 1, to: 0, device: :source(Source { dc: 1.0, sine }) },
+    Part { name: "L1", from: 1, to: 2, device: :inductor(0.001, -2.0) },
+    Part { name: "C1", from: 2, to: 0, device: :capacitor(0.0001, 0.0) },
+    Part { name: "R1", from: 2, to: 0, device: :resistor(4700.0) },
+  ]
+}
+
+test "each mistake is reported with its line" {
+  expect mistakes("resistor R1 a 0 0\nrun 1\nresistor R2 a 0 1uF")
+    == "line 1: '0' has to be more than zero\n"
+      + "line 3: '1uF' isn't a number such as 15, 4.7k or 100mohm"
+  expect mistakes("resistor R1 a 0 1\nresistor R1 a 0 1")
+    == "line 2: there's already a part named R1"
+  expect mistakes("resistor R1 a 1k") == "line 1: expected a name, two nodes and a value"
+  expect mistakes("resistor R1 a 0 1 k") == "line 1: unexpected 'k'"
+  expect mistakes("resistor R1 a(b 0 1").ends_with("'a(b' can't be a name")
+  expect mistakes("capacitor C1 a 0 1u inital=1").contains("inital= isn't one of this part's")
+  expect mistakes("capacitor C1 a 0 1u initial=1 initial=2") == "line 1: initial= is given twice"
+  expect mistakes("source V1 a 0 {each("", "sine=1", "1 frequency=50", "1 phase=90")}")
+    == "line 1: a source needs a voltage, or both sine= and frequency="
+  expect mistakes("fuse F1 a 0").starts_with("line 1: 'fuse' isn't one of resistor, ")
+}
+
+test "a list needs a part, and one length of run" {
+  expect mistakes("run 1") == "there are no parts"
+  expect mistakes("resistor R1 a 0 1").starts_with("say how long to simulate")
+  expect mistakes("run 1\nrun 2") == "line 2: run is given twice"
+  expect mistakes("run 0") == "line 1: '0' has to be at least 1ps"
+}
