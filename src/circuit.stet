@@ -6,6 +6,7 @@ import ./units { Interval }
 pub const ground = 0
 
 pub data Circuit { nodes: List<Text>, parts: List<Part> }
+  where nodes.size > 0 and every part in parts { part.from < nodes.size and part.to < nodes.size }
 
 // A part's voltage is that of `from` less that of `to`. Its current is positive when it flows
 // through the part from `from` to `to`.
