@@ -1,0 +1,83 @@
+// A square system of linear equations, solved by Gaussian elimination with partial pivoting.
+
+// Each row holds its coefficients and then its right side. One value serves a whole run, so that
+// solving doesn't allocate.
+pub type System { size: Size = 0, cells: List<F64> = [], nonzero_columns: List<Size> = [] }
+
+pub fn System.new() -> System { System {} }
+
+// Starts again with `size` equations that are all zero.
+pub fn System.reset(edit self, size: Size) {
+  @size = size
+  @cells.clear()
+  @cells.grow_by(size * (size + 1), 0.0)
+}
+
+fn System.place(self, row: Size, column: Size) -> Size { row * (@size + 1) + column }
+
+pub fn System.add(edit self, row: Size, column: Size, value: F64) {
+  @cells[@place(row, column)] += value
+}
+
+pub fn System.add_right(edit self, row: Size, value: F64) { @add(row, @size, value) }
+
+// Replaces an unknown's equation with one that says it's zero.
+pub fn System.pin(edit self, unknown: Size) {
+  for other in 0..@size {
+    @cells[@place(unknown, other)] = 0.0
+    @cells[@place(other, unknown)] = 0.0
+  }
+
+  @cells[@place(unknown, unknown)] = 1.0
+  @cells[@place(unknown, @size)] = 0.0
+}
+
+// Returns false if there's no single finite solution. Otherwise `solution` gives it.
+pub fn System.solve(edit self) -> Bool {
+  for column in 0..@size {
+    @raise_pivot(column)
+    @eliminate_below(column)
+  }
+
+  for row in reverse 0..@size {
+    var rest = @cells[@place(row, @size)]
+    for column in row + 1..@size { rest -= @cells[@place(row, column)] * @solution(column) }
+
+    // A pivot of zero shows up here too.
+    value = rest / @cells[@place(row, row)]
+    if not value.is_finite() { return false }
+    @cells[@place(row, @size)] = value
+  }
+
+  true
+}
+
+pub fn System.solution(self, unknown: Size) -> F64 { @cells[@place(unknown, @size)] }
+
+fn System.raise_pivot(edit self, column: Size) {
+  var best = column, largest = 0.0
+  for row in column..@size {
+    magnitude = @cells[@place(row, column)].abs()
+    if magnitude > largest { (best, largest) = (row, magnitude) }
+  }
+
+  if best == column { return }
+  for other in column..=@size { @cells.swap(@place(column, other), @place(best, other)) }
+}
+
+// A circuit's equations are mostly zeros, and skipping those saves nearly all of the work.
+fn System.eliminate_below(edit self, pivot: Size) {
+  @nonzero_columns.clear()
+  for column in pivot + 1..=@size {
+    if @cells[@place(pivot, column)] != 0.0 { @nonzero_columns.push(column) }
+  }
+
+  for row in pivot + 1..@size {
+    leading = @cells[@place(row, pivot)]
+    if leading == 0.0 { continue }
+    factor = leading / @cells[@place(pivot, pivot)]
+    for column in @nonzero_columns {
+      @cells[@place(row, column)] -= factor * @cells[@place(pivot, column)]
+    }
+  }
+}
