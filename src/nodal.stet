@@ -1,0 +1,163 @@
+// Builds and solves the nodal equations for one moment.
+//
+// Each part is replaced by a straight line that relates its voltage to its current. The unknowns
+// are corrections to a guess, so repeating the solve also removes the last one's rounding errors.
+import ./circuit { Circuit, Part, ground }
+import ./linear
+import ./units { Instant }
+
+// The voltage of each node and the current through each part.
+pub data Point { volts: List<F64>, amps: List<F64> }
+
+pub fn Point.zero(wired: Circuit) -> Point {
+  Point { volts: List.filled(wired.nodes.size, 0.0), amps: List.filled(wired.parts.size, 0.0) }
+}
+
+pub fn Point.across(self, part: Part) -> F64 { @volts[part.from] - @volts[part.to] }
+
+// One implicit solve, `later` picoseconds after `time`. A capacitor's voltage or an inductor's
+// current there is its entry in `history` plus `seconds` times its rate of change there.
+pub data Stage { time: Instant, later: F64, seconds: F64, history: [F64] }
+
+// A part's law, as the line through (volts, amps) whose slope is `ohms`.
+data Line { volts: F64 = 0.0, amps: F64 = 0.0, ohms: F64 }
+
+// A low resistance gets its current as an unknown of its own. As a conductance it would be added
+// to the far smaller ones at its nodes and round them away, or for a source be infinite.
+fn Line.needs_own_row(self) -> Bool { @ohms < 1.0 }
+
+fn Line.amps_at(self, volts: F64) -> F64 { @amps + (volts - @volts) / @ohms }
+
+fn Line.volts_at(self, amps: F64) -> F64 { @volts + (amps - @amps) * @ohms }
+
+// The error that's allowed in a value: a share of its size, plus a floor for values near zero.
+pub data Tolerance { volts_floor: F64, amps_floor: F64 }
+
+const relative_tolerance = 1e-4
+
+// These return 1 for an error that's just tolerable.
+pub fn Tolerance.volts_ratio(self, error: F64, value: F64) -> F64 {
+  error.abs() / (relative_tolerance * value.abs() + @volts_floor)
+}
+
+pub fn Tolerance.amps_ratio(self, error: F64, value: F64) -> F64 {
+  error.abs() / (relative_tolerance * value.abs() + @amps_floor)
+}
+
+// The floors follow the circuit's largest values, and stay above the noise of rounding. That noise
+// grows as steps get shorter, so chasing it would shorten them for ever.
+fn tolerance_at(point: Point, lines: [Line]) -> Tolerance {
+  var most_ohms = 0.0, least_ohms = F64.infinity()
+  for line in lines {
+    most_ohms = max(most_ohms, line.ohms)
+    if line.ohms > 0.0 { least_ohms = min(least_ohms, line.ohms) }
+  }
+
+  (volts, amps) = (largest(point.volts), largest(point.amps))
+  rounding = 16.0 * F64.epsilon()
+  Tolerance {
+    volts_floor: 1e-8 + 1e-6 * volts + rounding * amps * most_ohms,
+    amps_floor: 1e-11 + 1e-6 * amps + rounding * volts / least_ohms,
+  }
+}
+
+fn largest(values: [F64]) -> F64 {
+  var most = 0.0
+  for value in values { most = max(most, value.abs()) }
+  most
+}
+
+pub type Solver { equations: linear.System, lines: List<Line> }
+
+pub fn Solver.new() -> Solver { Solver { equations: linear.System(), lines: [] } }
+
+// Improves the guess in `point` until it's the solution, and returns the tolerance that it met.
+// Returns none if it isn't there after `rounds` tries.
+pub fn Solver.solve(
+  edit self,
+  wired: Circuit,
+  stage: Stage,
+  edit point: Point,
+  rounds: Size,
+) -> Tolerance? {
+  for _ in 0..rounds {
+    @lines.clear()
+    for at, part in wired.parts { @lines.push(line_of(part, at, stage)) }
+
+    @build_equations(wired, point)
+    if not @equations.solve() { return none }
+
+    tolerance = tolerance_at(point, @lines)
+    if @correct(wired, edit point, tolerance) { return tolerance }
+  }
+
+  none
+}
+
+fn line_of(part: Part, at: Size, stage: Stage) -> Line {
+  match part.device {
+    :resistor(ohms) => Line { ohms }
+    :capacitor(farads, _) => Line { volts: stage.history[at], ohms: stage.seconds / farads }
+    :inductor(henries, _) => Line { amps: stage.history[at], ohms: henries / stage.seconds }
+    :source(source) => Line { volts: source.volts(stage.time, stage.later), ohms: 0.0 }
+  }
+}
+
+// A node's row says that the currents leaving it add up to zero. A part's row says that it's on
+// its line.
+fn Solver.build_equations(edit self, wired: Circuit, guess: Point) {
+  edit equations = @equations
+  equations.reset(wired.nodes.size + @lines.count(line => line.needs_own_row()))
+
+  var row = wired.nodes.size
+  for at, part in wired.parts {
+    line = @lines[at]
+    volts = guess.across(part)
+    amps = if line.needs_own_row() { guess.amps[at] } else { line.amps_at(volts) }
+    equations.add_right(part.from, -amps)
+    equations.add_right(part.to, amps)
+
+    if line.needs_own_row() {
+      equations.add(part.from, row, 1.0)
+      equations.add(part.to, row, -1.0)
+      equations.add(row, part.from, 1.0)
+      equations.add(row, part.to, -1.0)
+      equations.add(row, row, -line.ohms)
+      equations.add_right(row, line.volts_at(amps) - volts)
+      row += 1
+    } else {
+      siemens = 1.0 / line.ohms
+      equations.add(part.from, part.from, siemens)
+      equations.add(part.from, part.to, -siemens)
+      equations.add(part.to, part.from, -siemens)
+      equations.add(part.to, part.to, siemens)
+    }
+  }
+
+  equations.pin(ground)
+}
+
+// Applies the solved corrections, and returns true if all of them were within tolerance.
+fn Solver.correct(self, wired: Circuit, edit point: Point, tolerance: Tolerance) -> Bool {
+  var is_close = true
+  for node in 0..wired.nodes.size {
+    change = @equations.solution(node)
+    point.volts[node] += change
+    is_close = is_close and tolerance.volts_ratio(change, point.volts[node]) <= 1.0
+  }
+
+  var row = wired.nodes.size
+  for at, part in wired.parts {
+    before = point.amps[at]
+    if @lines[at].needs_own_row() {
+      point.amps[at] += @equations.solution(row)
+      row += 1
+    } else {
+      point.amps[at] = @lines[at].amps_at(point.across(part))
+    }
+
+    is_close = is_close and tolerance.amps_ratio(point.amps[at] - before, point.amps[at]) <= 1.0
+  }
+
+  is_close
+}

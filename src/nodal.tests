@@ -1,0 +1,33 @@
+import ./parts_list
+
+fn solved(parts: Str, seconds: F64 = 1.0, history: F64 = 0.0) -> Point {
+  job = parts_list.parse("{parts.replace("; ", "\n")}\nrun 1") catch e { panic("{e}") }
+  histories = job.circuit.parts.map(_ => history)
+  stage = Stage { time: 0, later: 0.0, seconds, history: histories }
+  var point = Point.zero(job.circuit), solver = Solver()
+  _ = solver.solve(job.circuit, stage, edit point, 100) else panic("no solution")
+  point
+}
+
+test "a divider, whose source carries a negative current as it supplies power" {
+  point = solved("source V1 a 0 12; resistor R1 a b 0.5; resistor R2 b 0 5.5")
+  expect point.volts[2].is_near(11.0, 1e-12)
+  expect point.amps[0].is_near(-2.0, 1e-12)
+  expect point.amps[1].is_near(2.0, 1e-12)
+  expect point.amps[2].is_near(2.0, 1e-12)
+}
+
+test "capacitors and inductors go on from their history" {
+  // v = 1 + 2 i / 4, and i = 10 - v.
+  charging = solved("source V1 a 0 10; resistor R1 a b 1; capacitor C1 b 0 4", 2.0, 1.0)
+  expect charging.volts[2].is_near(4.0, 1e-12)
+
+  // i = 1 + 2 v / 4, and v = 10 - i.
+  rising = solved("source V1 a 0 10; resistor R1 a b 1; inductor L1 b 0 4", 2.0, 1.0)
+  expect rising.amps[2].is_near(4.0, 1e-12)
+}
+
+test "a nano-ohm doesn't round away the gigaohms around it" {
+  point = solved("source V1 a 0 10; resistor R1 a b 1G; resistor R2 b c 1n; resistor R3 c 0 3G")
+  expect point.volts[2].is_near(7.5, 1e-9)
+}
