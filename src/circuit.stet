@@ -18,6 +18,21 @@ pub type Device =
   | inductor(henries: F64, initial_amps: F64)
   | source(Source)
 
+pub fn Device.initial_value(self) -> F64? {
+  match self {
+    :capacitor(_, value) | :inductor(_, value) => value
+    else => none
+  }
+}
+
+// Returns the period with which this part drives the circuit, if it has one.
+pub fn Device.period(self) -> Interval? {
+  match self {
+    :source(source) => source.sine?.period
+    else => none
+  }
+}
+
 pub data Source { dc: F64, sine: Sine? = none }
 pub data Sine { amplitude: F64, period: Interval, phase_degrees: F64 }
 

@@ -1,7 +1,7 @@
-import ./parts_list
+import ./helpers { job_of }
 
 fn solved(parts: Str, seconds: F64 = 1.0, history: F64 = 0.0) -> Point {
-  job = parts_list.parse("{parts.replace("; ", "\n")}\nrun 1") catch e { panic("{e}") }
+  job = job_of("{parts}; run 1")
   histories = job.circuit.parts.map(_ => history)
   stage = Stage { time: 0, later: 0.0, seconds, history: histories }
   var point = Point.zero(job.circuit), solver = Solver()

@@ -1,8 +1,8 @@
-import ./parts_list
+import ./helpers { job_of }
 
 // Returns the first sentence of each message.
 fn faults(parts: Str) -> List<Text> {
-  job = parts_list.parse("{parts.replace("; ", "\n")}\nrun 1") catch e { panic("{e}") }
+  job = job_of("{parts}; run 1")
   _ = check(job.circuit) catch e { return e.messages.map(message => "{message.cut('.').0}") }
   []
 }

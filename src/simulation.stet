@@ -1,0 +1,152 @@
+// Steps a circuit through time, choosing the length of each step.
+//
+// Steps use TR-BDF2, a trapezoidal stage and then a second-order backward difference, which keeps
+// ringing alive and still damps what's much faster than the step. Where a value jumps, the step
+// shrinks to one picosecond and uses backward Euler, which needs no starting slope and can't
+// overshoot. An overshoot would be reported as a peak.
+import ./circuit { Circuit, Part }
+import ./nodal { Point, Stage, Tolerance }
+import ./units { Instant, Interval }
+import ./wiring { Solvable }
+
+// The equations couldn't be solved just after this time, even with the shortest step.
+pub data Stuck { time: Instant }
+
+pub type Simulation {
+  circuit: Circuit,
+  pub readonly now: Instant,
+  // This is only a solution once a step has been taken.
+  pub readonly point: Point,
+  // Each capacitor's voltage and inductor's current, and 0 for other parts.
+  stored: List<F64>,
+  wanted_step: Interval,
+  longest_step: Interval,
+  solver: nodal.Solver,
+}
+
+pub fn Simulation.new(solvable: Solvable, duration: Interval) -> Simulation {
+  wired = solvable.circuit
+
+  // Without the limit, a step could pass over a whole wave, or over the crest of a small ripple.
+  shortest_period = wired.parts.filter_map(part => part.device.period()).min() else duration
+  Simulation {
+    circuit: wired,
+    now: 0,
+    point: Point.zero(wired),
+    stored: wired.parts.map(part => part.device.initial_value() else 0.0),
+    wanted_step: 1,
+    longest_step: max(min(shortest_period, duration) / 100, 1),
+    solver: nodal.Solver(),
+  }
+}
+
+// Takes one step, which ends at `limit` or before it.
+pub fn Simulation.step(edit self, limit: Instant) {
+  require @now < limit
+
+  length = @solve_step(limit - @now)
+  for at, part in @circuit.parts { @stored[at] = stored_in(part, at, @point) }
+  @now += length
+}
+
+// Moves `point` on by the longest step that's accurate and fits in `room`, and returns its length.
+fn Simulation.solve_step(edit self, room: Interval) -> Interval {
+  loop {
+    length = min(@wanted_step, room)
+    if length == 1 {
+      @point = @backward_euler() else fail Stuck { time: @now }
+      @wanted_step = min(max(@wanted_step, 2), @longest_step)
+      return 1
+    }
+
+    trial = @tr_bdf2(length) else {
+      @wanted_step = max(length / 8, 1)
+      continue
+    }
+
+    // The error grows as the square of the length.
+    scale = (0.9 / trial.error.sqrt()).clamp(0.1, 8.0)
+    fitting = (F64(length) * scale).to_int_clamped(1, @longest_step)
+    if trial.error > 1.0 {
+      @wanted_step = min(fitting, length - 1)
+      continue
+    }
+
+    // A step that was cut short says nothing against a longer one.
+    @wanted_step = if length < @wanted_step { max(fitting, @wanted_step) } else { fitting }
+    @point = trial.point
+    return length
+  }
+}
+
+// The shortest step has nothing to fall back on, so its solve gets many more rounds.
+const last_resort_rounds = 500
+const ordinary_rounds = 12
+
+fn Simulation.backward_euler(edit self) -> Point? {
+  var point = copy @point
+  stage = Stage { time: @now, later: 1.0, seconds: units.seconds(1), history: @stored }
+  _ = try @solver.solve(@circuit, stage, edit point, last_resort_rounds)
+  point
+}
+
+// An error of 1 is just tolerable.
+data Trial { point: Point, error: F64 }
+
+// The share of a step at which the first stage ends, and how far the second one's history carries
+// on the first one's change.
+const inner_share = 2.0 - 2.0.sqrt()
+const carry_on = (2.0.sqrt() - 1.0) / 2.0
+
+fn Simulation.tr_bdf2(edit self, length: Interval) -> Trial? {
+  seconds = units.seconds(length) * inner_share / 2.0
+
+  var history = copy @stored, inner = copy @point
+  for at, part in @circuit.parts { history[at] += seconds * slope_of(part, at, @point) }
+  first = Stage { time: @now, later: F64(length) * inner_share, seconds, history }
+  _ = try @solver.solve(@circuit, first, edit inner, ordinary_rounds)
+
+  for at, part in @circuit.parts {
+    reached = stored_in(part, at, inner)
+    history[at] = reached + carry_on * (reached - @stored[at])
+  }
+
+  var point = copy inner
+  second = Stage { time: @now, later: F64(length), seconds, history }
+  tolerance = try @solver.solve(@circuit, second, edit point, ordinary_rounds)
+  Trial { error: bend(@point, inner, point, tolerance), point }
+}
+
+// Returns how far the inner point is from the straight line between a step's ends. Keeping that
+// small for every value keeps the step accurate, and lets peaks be read from the ends alone.
+fn bend(start: Point, inner: Point, end: Point, tolerance: Tolerance) -> F64 {
+  var worst = 0.0
+  for at, volts in inner.volts {
+    worst =
+      max(worst, tolerance.volts_ratio(off_line(start.volts[at], volts, end.volts[at]), volts))
+  }
+
+  for at, amps in inner.amps {
+    worst = max(worst, tolerance.amps_ratio(off_line(start.amps[at], amps, end.amps[at]), amps))
+  }
+
+  worst
+}
+
+fn off_line(start: F64, inner: F64, end: F64) -> F64 { inner - start - inner_share * (end - start) }
+
+fn stored_in(part: Part, at: Size, point: Point) -> F64 {
+  match part.device {
+    :capacitor(_, _) => point.across(part)
+    :inductor(_, _) => point.amps[at]
+    else => 0.0
+  }
+}
+
+fn slope_of(part: Part, at: Size, point: Point) -> F64 {
+  match part.device {
+    :capacitor(farads, _) => point.amps[at] / farads
+    :inductor(henries, _) => point.across(part) / henries
+    else => 0.0
+  }
+}

@@ -1,0 +1,73 @@
+// Waveforms are compared with their textbook solutions at every step.
+import math { tau }
+import ./helpers { job_of }
+
+// Calls `visit` with the time in seconds and the solution after each step.
+fn each_step(lines: Str, visit: fn(F64, Point)) {
+  job = job_of(lines)
+  var run = Simulation(wiring.check(job.circuit), job.duration)
+  while run.now < job.duration {
+    run.step(job.duration)
+    visit(units.seconds(run.now), run.point)
+  }
+
+  expect run.now == job.duration
+}
+
+test "a capacitor charges through a resistor, from its initial voltage" {
+  each_step(
+    "source V1 a 0 10; resistor R1 a b 1k; capacitor C1 b 0 1u initial=2; run 8m",
+    (t, point) => {
+      left = 8.0 * (-t / 1e-3).exp()
+      expect point.volts[2].is_near(10.0 - left, 2e-4)
+      expect point.amps[2].is_near(left / 1e3, 2e-7)
+    },
+  )
+}
+
+test "an inductor's initial current dies away" {
+  each_step("inductor L1 a 0 10m initial=2; resistor R1 a 0 5; run 10m", (t, point) => {
+    expect point.amps[0].is_near(2.0 * (-t / 2e-3).exp(), 4e-5)
+    expect point.volts[1].is_near(-10.0 * (-t / 2e-3).exp(), 2e-4)
+  })
+}
+
+test "a series RLC circuit rings" {
+  (decay, angular) = (500.0, (1e8 - 500.0 * 500.0).sqrt())
+  each_step(
+    "source V1 a 0 1; resistor R1 a b 1; inductor L1 b c 1m; capacitor C1 c 0 10u; run 10m",
+    (t, point) => {
+      wave = (angular * t).cos() + decay / angular * (angular * t).sin()
+      expect point.volts[3].is_near(1.0 - (-decay * t).exp() * wave, 5e-4)
+    },
+  )
+}
+
+test "a lossless tank keeps its energy for a hundred cycles" {
+  each_step("capacitor C1 a 0 1u initial=1; inductor L1 a 0 1u; run 630u", (_, point) => {
+    expect point.volts[1].hypot(point.amps[1]).is_near(1.0, 1e-3)
+  })
+}
+
+test "a capacitor straight across a sine source draws its derivative" {
+  each_step("source V1 a 0 sine=10 frequency=50; capacitor C1 a 0 1m; run 60m", (t, point) => {
+    expect point.volts[1].is_near(10.0 * (tau * 50.0 * t).sin(), 1e-9)
+    expect point.amps[1].is_near(1e-2 * tau * 50.0 * (tau * 50.0 * t).cos(), 1e-3)
+  })
+}
+
+test "a nanosecond's transient is followed in a run of a thousand seconds" {
+  var steps = 0
+  each_step("source V1 a 0 1; resistor R1 a b 1; capacitor C1 b 0 1n; run 1k", (t, point) => {
+    expect point.volts[2].is_near(1.0 - (-t / 1e-9).exp(), 1e-4)
+    steps += 1
+  })
+
+  expect steps < 2000
+}
+
+test "values too large for a float are reported" {
+  job = job_of("source V1 a 0 1e300; resistor R1 a 0 1e-300; run 1")
+  var run = Simulation(wiring.check(job.circuit), job.duration)
+  expect run.step(job.duration) fails Stuck { time: 0 }
+}
