@@ -2,20 +2,28 @@
 import ./circuit { Circuit, Part, ground }
 import ./devices { Kind }
 import ./fields { Fields, Mistake }
+import ./signal { Probe, Signal }
 import ./units { Interval }
 
 // A circuit, and what to do with it.
-pub data Job { circuit: Circuit, duration: Interval }
+pub data Job { circuit: Circuit, duration: Interval, watched: List<Signal>, row_spacing: Interval }
 
 // Everything that's wrong with a parts list.
 pub data Invalid { messages: List<Text> }
 
-type Draft { nodes: List<Text> = ["0"], parts: List<Part> = [], duration: Interval? = none }
+type Draft {
+  nodes: List<Text> = ["0"],
+  parts: List<Part> = [],
+  duration: Interval? = none,
+  row_spacing: Interval? = none,
+  // A watch may come before the part that it names, so it's kept with its line number till the end.
+  watches: List<(Int, Text)> = [],
+}
 
 pub fn parse(text: Str) -> Job {
   var draft = Draft {}, messages = List<Text>()
   for index, line in text.trim_prefix("\u{feff}").lines() {
-    draft.add_line(line.cut('#').0.words().list()) catch mistake {
+    draft.add_line(index + 1, line.cut('#').0.words().list()) catch mistake {
       messages.push("line {index + 1}: {mistake.message}")
     }
   }
@@ -24,14 +32,17 @@ pub fn parse(text: Str) -> Job {
   draft.finish() catch mistake { fail Invalid { messages: [mistake.message] } }
 }
 
-fn Draft.add_line(edit self, words: [Str]) {
+fn Draft.add_line(edit self, line_number: Int, words: [Str]) {
   match words {
     [] => {}
     ["run", ..] => @duration = fields.interval(only_value(words, @duration is not none))
+    ["every", ..] => @row_spacing = fields.interval(only_value(words, @row_spacing is not none))
+    ["watch"] => fail Mistake { message: "say what to watch, as in 'watch v(out) i(R1)'" }
+    ["watch", ..] => for label in words[1..] { @watches.push((line_number, label)) }
     [first, ..] => {
       kind = Kind.from_name(first) else {
         known = Kind.all.map(each_kind => each_kind.name).join(", ")
-        fail Mistake { message: "'{first}' isn't one of {known}, run" }
+        fail Mistake { message: "'{first}' isn't one of {known}, run, watch, every" }
       }
 
       @add_part(kind, words[1..])
@@ -84,5 +95,47 @@ fn Draft.finish(self) -> Job {
   duration = @duration
     else fail Mistake { message: "say how long to simulate, with a line such as 'run 100ms'" }
 
-  Job { circuit: Circuit { nodes: @nodes, parts: @parts }, duration }
+  Job {
+    circuit: Circuit { nodes: @nodes, parts: @parts },
+    duration,
+    watched: @watched(),
+    row_spacing: @row_spacing else duration.ceil_div(20),
+  }
+}
+
+// With no watch line, every node's voltage is watched.
+fn Draft.watched(self) -> List<Signal> {
+  if @watches.is_empty() {
+    return List.filled_by(@nodes.size - 1, at => {
+      Signal { label: "v({@nodes[at + 1]})", probe: :voltage(at + 1, ground) }
+    })
+  }
+
+  @watches.map(((line_number, label)) => {
+    probe = @probe_for(label) catch mistake {
+      fail Mistake { message: "line {line_number}: {mistake.message}" }
+    }
+
+    Signal { label, probe }
+  })
+}
+
+fn Draft.probe_for(self, label: Str) -> Probe {
+  (quantity, rest) = label.cut('(')
+  names = rest?.strip_suffix(")")?.split(',').list() else []
+  match (quantity, names[..]) {
+    ("v" | "V", [node]) => :voltage(@known_node(node), ground)
+    ("v" | "V", [from, to]) => :voltage(@known_node(from), @known_node(to))
+    ("i" | "I", [name]) => :current(@known_part(name))
+    else => fail Mistake { message: "'{label}' isn't v(NODE), v(NODE,NODE) or i(PART)" }
+  }
+}
+
+fn Draft.known_node(self, name: Str) -> Size {
+  @find_node(name) else fail Mistake { message: "there's no node named {name}" }
+}
+
+fn Draft.known_part(self, name: Str) -> Size {
+  @parts.find_where(part => part.name == name)
+    else fail Mistake { message: "there's no part named {name}" }
 }

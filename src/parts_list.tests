@@ -49,3 +49,13 @@ test "a list needs a part, and one length of run" {
   expect mistakes("run 1\nrun 2") == "line 2: run is given twice"
   expect mistakes("run 0") == "line 1: '0' has to be at least 1ps"
 }
+
+test "a watch names nodes or a part, before or after they're listed" {
+  parts = "source V1 a 0 1\nresistor R1 a b 1\nrun 1\n"
+  expect parse("watch v(b) V(a,b)\n{parts}watch i(R1)").watched.map(each_one => each_one.probe)
+    == [:voltage(2, 0), :voltage(1, 2), :current(1)]
+  expect parse(parts).watched.map(each_one => each_one.label) == ["v(a)", "v(b)"]
+  expect mistakes("{parts}watch v(c)") == "line 4: there's no node named c"
+  expect mistakes("{parts}watch i(a)") == "line 4: there's no part named a"
+  expect mistakes("{parts}watch {each("a", "v(a", "v(a,b,a)", "p(R1)")}").contains("isn't v(NODE)")
+}

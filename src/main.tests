@@ -1,0 +1,49 @@
+// These tests run the real main on a simulated machine.
+import server/scenarios { CommandResult, run_command }
+
+// Runs the command on a parts list whose lines are separated by semicolons.
+fn transients(lines: Str, options: Str = "") -> CommandResult {
+  var outcome = CommandResult {}
+  scenarios.run(main, autostart: false, files: [("parts", lines.replace("; ", "\n"))], () => {
+    outcome = run_command("parts {options}")
+  })
+
+  outcome
+}
+
+test "the chosen values are printed at even times, and at the end" with scenarios {
+  outcome =
+    transients("source V1 a 0 2; inductor L1 a 0 1m; run 2.5m; every 1m; watch v(0,a) i(L1)")
+  expect outcome.exit_code == 0
+  expect outcome.stdout.lines().first_items(5) == [
+    "        time        v(0,a)         i(L1)",
+    "        1 ps     -2.0000 V     2.0000 nA",
+    "        1 ms     -2.0000 V      2.0000 A",
+    "        2 ms     -2.0000 V      4.0000 A",
+    "      2.5 ms     -2.0000 V      5.0000 A",
+  ]
+}
+
+test "bad lines and bad wiring are refused before anything is printed" with scenarios {
+  expect transients("run 0")
+    == CommandResult { exit_code: 2, stderr: "transients: line 1: '0' has to be at least 1ps\n" }
+  expect transients("source V1 a 0 5; source V2 a 0 6; run 1") == CommandResult {
+    exit_code: 2,
+    stderr: "transients: a loop is made only of voltage sources: V1, V2. "
+      + "Nothing fixes the current around it, so remove one or put a resistor in series\n",
+  }
+}
+
+test "a run that can't be solved says when" with scenarios {
+  outcome = transients("source V1 a 0 1e300; resistor R1 a 0 1e-300; run 1")
+  expect outcome.exit_code == 3
+  expect outcome.stderr.starts_with("transients: no solution was found after 0 s")
+}
+
+test "the list may come from standard input, and a missing file is refused" with scenarios {
+  scenarios.run(main, autostart: false, () => {
+    expect run_command("-", input: "source V1 a 0 5\nrun 1").stdout.contains("5.0000 V")
+    expect run_command("x")
+      == CommandResult { exit_code: 2, stderr: "transients: \"x\": no such file or folder\n" }
+  })
+}

@@ -1,0 +1,48 @@
+// Prints the watched values as the simulation goes, so that a long run needs no more memory.
+import ./parts_list { Job }
+import ./units { Instant }
+
+// Rows at evenly spaced times. The first is the first step, and the last is the end of the run.
+pub type Table { last_time: Instant = 0, last_values: List<F64> = [], next_row: Instant = 1 }
+
+pub fn Table.new() -> Table { Table {} }
+
+const time_width = 12
+const value_width = 12
+
+fn cell(text: Str, label: Str) -> Text {
+  "  " + text.pad_start(max(value_width, label.char_count()))
+}
+
+pub fn heading(job: Job) -> Text {
+  labels = job.watched.map(signal => cell(signal.label, signal.label))
+  "{"time".pad_start(time_width)}{labels.join("")}\n"
+}
+
+// Prints the rows that fall within the step that ended at `time`.
+pub fn Table.add<E>(edit self, job: Job, time: Instant, values: [F64], print: fn(Str) fails E) {
+  while @last_time < @next_row <= time {
+    print(@row(job, time, values))
+    if @next_row == job.duration { break }
+    @next_row = min((@next_row + 1).round_up(job.row_spacing), job.duration)
+  }
+
+  @last_time = time
+  @last_values = values
+}
+
+fn Table.row(self, job: Job, time: Instant, values: [F64]) -> Text {
+  share = F64(@next_row - @last_time) / F64(time - @last_time)
+  var line = units.show_exact_time(@next_row).pad_start(time_width)
+  for at, signal in job.watched {
+    value = if @next_row == time {
+      values[at]
+    } else {
+      @last_values[at] + share * (values[at] - @last_values[at])
+    }
+
+    line.add(cell(units.show(value, signal.probe.unit()), signal.label))
+  }
+
+  line + "\n"
+}
