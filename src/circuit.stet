@@ -1,5 +1,6 @@
 // What a parts list describes. All values are in volts, amperes, ohms, farads and henries.
 import math { tau }
+import ./diode { Diode }
 import ./units { Interval }
 
 // A node is its position in Circuit.nodes.
@@ -17,6 +18,7 @@ pub type Device =
   | capacitor(farads: F64, initial_volts: F64)
   | inductor(henries: F64, initial_amps: F64)
   | source(Source)
+  | diode(Diode)  // `from` is the anode.
 
 pub fn Device.initial_value(self) -> F64? {
   match self {

@@ -1,9 +1,10 @@
 // Reads the values that each kind of part takes.
 import ./circuit { Device, Sine, Source }
+import ./diode { Diode }
 import ./fields { Fields, Mistake }
 import ./units { Unit }
 
-pub type Kind = resistor | capacitor | inductor | source
+pub type Kind = resistor | capacitor | inductor | source | diode
 
 pub fn read(kind: Kind, edit given: Fields) -> Device {
   match kind {
@@ -13,6 +14,7 @@ pub fn read(kind: Kind, edit given: Fields) -> Device {
     :inductor =>
       :inductor(main_value(edit given, :henry), given.number("initial", :ampere) else 0.0)
     :source => :source(read_source(edit given))
+    :diode => :diode(read_diode(edit given))
   }
 }
 
@@ -33,4 +35,13 @@ fn read_source(edit given: Fields) -> Source {
     (none, none) if level is not none and phase is none => Source { dc }
     else => fail Mistake { message: "a source needs a voltage, or both sine= and frequency=" }
   }
+}
+
+// The defaults suit a small silicon rectifier.
+fn read_diode(edit given: Fields) -> Diode {
+  Diode(
+    drop_volts: given.positive("drop", :volt) else 0.7,
+    saturation_amps: given.positive("saturation", :ampere) else 1e-9,
+    ohms: given.positive("resistance", :ohm) else 0.01,
+  )
 }

@@ -66,6 +66,8 @@ pub fn Fields.text(edit self, key: Str) -> Text? {
 
 pub fn Fields.number(edit self, key: Str, unit: Unit) -> F64? { number(try @text(key), unit) }
 
+pub fn Fields.positive(edit self, key: Str, unit: Unit) -> F64? { positive(try @text(key), unit) }
+
 pub fn Fields.finish(self) {
   if @bare is some(word) { fail Mistake { message: "unexpected '{word}'" } }
   if @named.keys().first() is some(key) {

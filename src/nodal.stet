@@ -2,15 +2,18 @@
 //
 // Each part is replaced by a straight line that relates its voltage to its current. The unknowns
 // are corrections to a guess, so repeating the solve also removes the last one's rounding errors.
+// A diode's line is its tangent at the guess, which makes the repetition Newton's iteration.
 import ./circuit { Circuit, Part, ground }
 import ./linear
 import ./units { Instant }
 
-// The voltage of each node and the current through each part.
-pub data Point { volts: List<F64>, amps: List<F64> }
+// The voltage of each node and the current through each part. `junctions` has an entry for each
+// part too, which for a diode is where Newton's iteration takes its next tangent.
+pub data Point { volts: List<F64>, amps: List<F64>, junctions: List<F64> }
 
 pub fn Point.zero(wired: Circuit) -> Point {
-  Point { volts: List.filled(wired.nodes.size, 0.0), amps: List.filled(wired.parts.size, 0.0) }
+  zeros = wired.parts.map(_ => 0.0)
+  Point { volts: List.filled(wired.nodes.size, 0.0), amps: zeros, junctions: zeros }
 }
 
 pub fn Point.across(self, part: Part) -> F64 { @volts[part.from] - @volts[part.to] }
@@ -82,24 +85,31 @@ pub fn Solver.solve(
 ) -> Tolerance? {
   for _ in 0..rounds {
     @lines.clear()
-    for at, part in wired.parts { @lines.push(line_of(part, at, stage)) }
+    for at, part in wired.parts { @lines.push(line_of(part, at, stage, point)) }
 
     @build_equations(wired, point)
     if not @equations.solve() { return none }
 
     tolerance = tolerance_at(point, @lines)
-    if @correct(wired, edit point, tolerance) { return tolerance }
+    is_close = @correct(wired, edit point, tolerance)
+    diodes_agree = move_junctions(wired, edit point)
+    if is_close and diodes_agree { return tolerance }
   }
 
   none
 }
 
-fn line_of(part: Part, at: Size, stage: Stage) -> Line {
+fn line_of(part: Part, at: Size, stage: Stage, guess: Point) -> Line {
   match part.device {
     :resistor(ohms) => Line { ohms }
     :capacitor(farads, _) => Line { volts: stage.history[at], ohms: stage.seconds / farads }
     :inductor(henries, _) => Line { amps: stage.history[at], ohms: henries / stage.seconds }
     :source(source) => Line { volts: source.volts(stage.time, stage.later), ohms: 0.0 }
+    :diode(diode) => {
+      junction = guess.junctions[at]
+      (amps, siemens) = diode.conduct(junction)
+      Line { volts: junction + amps * diode.ohms, amps, ohms: diode.ohms + 1.0 / siemens }
+    }
   }
 }
 
@@ -160,4 +170,17 @@ fn Solver.correct(self, wired: Circuit, edit point: Point, tolerance: Tolerance)
   }
 
   is_close
+}
+
+// Returns true if every diode's real current matches the one that its tangent gave.
+fn move_junctions(wired: Circuit, edit point: Point) -> Bool {
+  var all_agree = true
+  for at, part in wired.parts {
+    :diode(diode) = part.device else continue
+    proposed = point.across(part) - point.amps[at] * diode.ohms
+    all_agree = all_agree and diode.obeys(proposed, point.amps[at])
+    point.junctions[at] = diode.next_guess(point.junctions[at], proposed)
+  }
+
+  all_agree
 }

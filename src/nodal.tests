@@ -31,3 +31,19 @@ test "a nano-ohm doesn't round away the gigaohms around it" {
   point = solved("source V1 a 0 10; resistor R1 a b 1G; resistor R2 b c 1n; resistor R3 c 0 3G")
   expect point.volts[2].is_near(7.5, 1e-9)
 }
+
+test "a diode drops its given voltage at 1 A, and more across its resistance" {
+  point = solved("source V1 a 0 1000.5; resistor R1 a b 1k; diode D1 b 0 drop=0.4 resistance=0.1")
+  expect point.volts[2].is_near(0.5, 1e-6)
+  expect point.amps[2].is_near(1.0, 1e-6)
+}
+
+test "a reversed diode passes only its saturation current and its leak" {
+  point = solved("source V1 a 0 100; diode D1 0 a saturation=1u")
+  expect point.amps[1].is_near(-1.1e-6, 1e-12)
+}
+
+test "a diode straight across a large source doesn't overflow" {
+  point = solved("source V1 a 0 1k; diode D1 a 0 resistance=1")
+  expect point.amps[1].is_near(999.067, 0.001)
+}

@@ -71,3 +71,30 @@ test "values too large for a float are reported" {
   var run = Simulation(wiring.check(job.circuit), job.duration)
   expect run.step(job.duration) fails Stuck { time: 0 }
 }
+
+test "a capacitor discharges through a diode as Shockley's equation says" {
+  (saturation, per_e) = (1e-9, 0.7 / 1e9.ln())
+  each_step("capacitor C1 a 0 1m initial=0.6; diode D1 a 0 resistance=1n; run 1", (t, point) => {
+    exact = -per_e * ((-0.6 / per_e).exp() + saturation * t / (1e-3 * per_e)).ln()
+    expect point.volts[1].is_near(exact, 2e-5)
+  })
+}
+
+// The voltage jumps as the current ends, which is where a second-order method would overshoot.
+test "a diode ends an inductor's current without a spike" {
+  var last = 0.0
+  each_step("source V1 a 0 5; inductor L1 b a 1m initial=1; diode D1 0 b; run 1m", (_, point) => {
+    expect -0.72 < point.volts[2] < 5.001
+    last = point.volts[2]
+  })
+
+  expect last.is_near(5.0, 1e-3)
+}
+
+test "a bridge's output is solved while all four diodes block" {
+  bridge = "diode D1 a p; diode D2 0 p; diode D3 n a; diode D4 n 0"
+  load = "resistor R1 p x 1u; capacitor C1 x n 1m; resistor R2 p n 1k"
+  each_step("source V1 a 0 sine=20 frequency=50; {bridge}; {load}; run 100m", (t, point) => {
+    if t > 5e-3 { expect 18.4 < point.volts[2] - point.volts[3] < 19.0 }
+  })
+}
