@@ -1,6 +1,7 @@
 // What a parts list describes. All values are in volts, amperes, ohms, farads and henries.
 import math { tau }
 import ./diode { Diode }
+import ./schedule { Schedule }
 import ./units { Interval }
 
 // A node is its position in Circuit.nodes.
@@ -19,6 +20,7 @@ pub type Device =
   | inductor(henries: F64, initial_amps: F64)
   | source(Source)
   | diode(Diode)  // `from` is the anode.
+  | switch(Switch)
 
 pub fn Device.initial_value(self) -> F64? {
   match self {
@@ -31,8 +33,21 @@ pub fn Device.initial_value(self) -> F64? {
 pub fn Device.period(self) -> Interval? {
   match self {
     :source(source) => source.sine?.period
+    :switch(Switch { schedule: :repeating(pulse), .. }) => pulse.period
     else => none
   }
+}
+
+// Only a switch has any changes.
+pub fn Device.schedule(self) -> Schedule {
+  if self is :switch(switch) { switch.schedule } else { :listed([]) }
+}
+
+pub data Switch { schedule: Schedule, is_normally_closed: Bool, closed_ohms: F64 }
+
+pub fn Switch.ohms_after(self, changes: Int) -> F64 {
+  is_closed = @is_normally_closed == (changes % 2 == 0)
+  if is_closed { @closed_ohms } else { diode.leak_ohms }
 }
 
 pub data Source { dc: F64, sine: Sine? = none }

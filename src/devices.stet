@@ -1,10 +1,11 @@
 // Reads the values that each kind of part takes.
-import ./circuit { Device, Sine, Source }
+import ./circuit { Device, Sine, Source, Switch }
 import ./diode { Diode }
 import ./fields { Fields, Mistake }
-import ./units { Unit }
+import ./schedule { Pulse, Schedule }
+import ./units { Interval, Unit }
 
-pub type Kind = resistor | capacitor | inductor | source | diode
+pub type Kind = resistor | capacitor | inductor | source | diode | switch
 
 pub fn read(kind: Kind, edit given: Fields) -> Device {
   match kind {
@@ -15,6 +16,7 @@ pub fn read(kind: Kind, edit given: Fields) -> Device {
       :inductor(main_value(edit given, :henry), given.number("initial", :ampere) else 0.0)
     :source => :source(read_source(edit given))
     :diode => :diode(read_diode(edit given))
+    :switch => :switch(read_switch(edit given))
   }
 }
 
@@ -44,4 +46,47 @@ fn read_diode(edit given: Fields) -> Diode {
     saturation_amps: given.positive("saturation", :ampere) else 1e-9,
     ohms: given.positive("resistance", :ohm) else 0.01,
   )
+}
+
+fn read_switch(edit given: Fields) -> Switch {
+  is_normally_closed = match given.text("normally") else "open" {
+    "open" => false
+    "closed" => true
+    else => fail Mistake { message: "normally= is either open or closed" }
+  }
+
+  planned: Schedule = match (given.text("at"), given.text("period"), given.text("frequency")) {
+    (some(times), none, none) => read_times(times)
+    (none, some(period), none) => read_pulse(edit given, fields.interval(period))
+    (none, none, some(frequency)) => read_pulse(edit given, fields.period_of_frequency(frequency))
+    else => fail Mistake { message: "a switch needs just one of at=, period= and frequency=" }
+  }
+
+  closed_ohms = given.positive("resistance", :ohm) else 0.01
+  Switch { schedule: planned, is_normally_closed, closed_ohms }
+}
+
+// Two changes in one picosecond would come to none, so they're refused.
+fn read_times(text: Str) -> Schedule {
+  times = text.split(',').map(time => fields.instant(time))
+  if any at in 1..times.size { times[at - 1] >= times[at] } {
+    fail Mistake { message: "each time in at= has to be later than the one before" }
+  }
+
+  :listed(times)
+}
+
+fn read_pulse(edit given: Fields, period: Interval) -> Schedule {
+  width = match (given.text("duty"), given.text("width")) {
+    (some(duty), none) => (F64(period) * fields.share(duty)).round().to_int(1)
+    (none, some(time)) => fields.interval(time)
+    else => fail Mistake { message: "a repeating switch needs either duty= or width=" }
+  }
+
+  delay = fields.instant(given.text("delay") else "0")
+  if width is some(length) and length < period {
+    return :repeating(Pulse { delay, period, width: length })
+  }
+
+  fail Mistake { message: "each period has to leave the switch open and closed for at least 1ps" }
 }

@@ -33,6 +33,16 @@ pub fn period_of_frequency(text: Str) -> Interval {
     else fail Mistake { message: "'{text}' isn't a frequency from 1uHz to 1000GHz" }
 }
 
+// Reads a percentage as a share of 1. The sign is required, since 0.5 might mean either.
+pub fn share(text: Str) -> F64 {
+  value = number(text, :percent) / 100.0
+  if not (text.ends_with("%") and 0.0 < value < 1.0) {
+    fail Mistake { message: "'{text}' isn't a percentage between 0% and 100%" }
+  }
+
+  value
+}
+
 // Each field is removed as it's read, so that `finish` can refuse one that's misspelled.
 pub type Fields { bare: Text?, named: Map<Text, Text>, allowed: List<Text> }
 

@@ -5,7 +5,7 @@
 // A diode's line is its tangent at the guess, which makes the repetition Newton's iteration.
 import ./circuit { Circuit, Part, ground }
 import ./linear
-import ./units { Instant }
+import ./timeline { Timeline }
 
 // The voltage of each node and the current through each part. `junctions` has an entry for each
 // part too, which for a diode is where Newton's iteration takes its next tangent.
@@ -18,9 +18,9 @@ pub fn Point.zero(wired: Circuit) -> Point {
 
 pub fn Point.across(self, part: Part) -> F64 { @volts[part.from] - @volts[part.to] }
 
-// One implicit solve, `later` picoseconds after `time`. A capacitor's voltage or an inductor's
-// current there is its entry in `history` plus `seconds` times its rate of change there.
-pub data Stage { time: Instant, later: F64, seconds: F64, history: [F64] }
+// One implicit solve, `later` picoseconds after the clock's time. A capacitor's voltage or an
+// inductor's current there is its entry in `history` plus `seconds` times its rate of change there.
+pub data Stage { clock: read Timeline, later: F64, seconds: F64, history: [F64] }
 
 // A part's law, as the line through (volts, amps) whose slope is `ohms`.
 data Line { volts: F64 = 0.0, amps: F64 = 0.0, ohms: F64 }
@@ -104,7 +104,8 @@ fn line_of(part: Part, at: Size, stage: Stage, guess: Point) -> Line {
     :resistor(ohms) => Line { ohms }
     :capacitor(farads, _) => Line { volts: stage.history[at], ohms: stage.seconds / farads }
     :inductor(henries, _) => Line { amps: stage.history[at], ohms: henries / stage.seconds }
-    :source(source) => Line { volts: source.volts(stage.time, stage.later), ohms: 0.0 }
+    :source(source) => Line { volts: source.volts(stage.clock.now, stage.later), ohms: 0.0 }
+    :switch(switch) => Line { ohms: switch.ohms_after(stage.clock.changes(at)) }
     :diode(diode) => {
       junction = guess.junctions[at]
       (amps, siemens) = diode.conduct(junction)

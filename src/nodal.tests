@@ -3,7 +3,8 @@ import ./helpers { job_of }
 fn solved(parts: Str, seconds: F64 = 1.0, history: F64 = 0.0) -> Point {
   job = job_of("{parts}; run 1")
   histories = job.circuit.parts.map(_ => history)
-  stage = Stage { time: 0, later: 0.0, seconds, history: histories }
+  clock = Timeline(job.circuit.parts.map(part => part.device.schedule()), job.duration)
+  stage = Stage { clock, later: 0.0, seconds, history: histories }
   var point = Point.zero(job.circuit), solver = Solver()
   _ = solver.solve(job.circuit, stage, edit point, 100) else panic("no solution")
   point

@@ -59,3 +59,14 @@ test "a watch names nodes or a part, before or after they're listed" {
   expect mistakes("{parts}watch i(a)") == "line 4: there's no part named a"
   expect mistakes("{parts}watch {each("a", "v(a", "v(a,b,a)", "p(R1)")}").contains("isn't v(NODE)")
 }
+
+test "a switch's timing has to be clear, and leave no change to be lost" {
+  expect mistakes("switch S1 a 0 at={each("2,1", "1,1", "1p,1.2p")}").contains("has to be later")
+  expect mistakes("switch S1 a 0 {each("", "at=1 period=1")}").contains("just one of")
+  expect mistakes("switch S1 a 0 period=1 duty={each("0.5", "0%", "100%")}").contains("percentage")
+  expect mistakes("switch S1 a 0 period=10p {each("duty=1%", "duty=99%", "width=10p")}")
+    .contains("at least 1ps")
+  expect mistakes("switch S1 a 0 period=1").contains("either duty= or width=")
+  expect mistakes("switch S1 a 0 at=1 delay=1").contains("delay= isn't one of")
+  expect mistakes("switch S1 a 0 at=1 normally=on").contains("either open or closed")
+}

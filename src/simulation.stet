@@ -6,6 +6,7 @@
 // overshoot. An overshoot would be reported as a peak.
 import ./circuit { Circuit, Part }
 import ./nodal { Point, Stage, Tolerance }
+import ./timeline { Timeline }
 import ./units { Instant, Interval }
 import ./wiring { Solvable }
 
@@ -14,7 +15,7 @@ pub data Stuck { time: Instant }
 
 pub type Simulation {
   circuit: Circuit,
-  pub readonly now: Instant,
+  pub readonly clock: Timeline,
   // This is only a solution once a step has been taken.
   pub readonly point: Point,
   // Each capacitor's voltage and inductor's current, and 0 for other parts.
@@ -31,7 +32,7 @@ pub fn Simulation.new(solvable: Solvable, duration: Interval) -> Simulation {
   shortest_period = wired.parts.filter_map(part => part.device.period()).min() else duration
   Simulation {
     circuit: wired,
-    now: 0,
+    clock: Timeline(wired.parts.map(part => part.device.schedule()), duration),
     point: Point.zero(wired),
     stored: wired.parts.map(part => part.device.initial_value() else 0.0),
     wanted_step: 1,
@@ -40,21 +41,34 @@ pub fn Simulation.new(solvable: Solvable, duration: Interval) -> Simulation {
   }
 }
 
-// Takes one step, which ends at `limit` or before it.
+// Takes one step, which ends at `limit` or before it. If it ends on a switching instant, `point` is
+// the solution just before that change.
 pub fn Simulation.step(edit self, limit: Instant) {
-  require @now < limit
+  require @clock.now < limit <= @clock.end
+  claim if succeeds { old @clock.now < @clock.now <= limit }
+  claim @clock.end == old @clock.end and @clock.schedules() == old @clock.schedules()
 
-  length = @solve_step(limit - @now)
+  // No step passes over a change.
+  claim every planned in @clock.schedules() {
+    every time in old @clock.now + 1..@clock.now { not planned.changes_at(time) }
+  }
+
+  length = @solve_step(min(limit, @clock.next_stop()) - @clock.now)
   for at, part in @circuit.parts { @stored[at] = stored_in(part, at, @point) }
-  @now += length
+
+  // The slopes from before a change say nothing about what follows it.
+  if @clock.advance(@clock.now + length) { @wanted_step = 1 }
 }
 
 // Moves `point` on by the longest step that's accurate and fits in `room`, and returns its length.
 fn Simulation.solve_step(edit self, room: Interval) -> Interval {
+  claim if succeeds { result <= room }
+  claim @clock == old @clock
+
   loop {
     length = min(@wanted_step, room)
     if length == 1 {
-      @point = @backward_euler() else fail Stuck { time: @now }
+      @point = @backward_euler() else fail Stuck { time: @clock.now }
       @wanted_step = min(max(@wanted_step, 2), @longest_step)
       return 1
     }
@@ -85,7 +99,7 @@ const ordinary_rounds = 12
 
 fn Simulation.backward_euler(edit self) -> Point? {
   var point = copy @point
-  stage = Stage { time: @now, later: 1.0, seconds: units.seconds(1), history: @stored }
+  stage = Stage { clock: @clock, later: 1.0, seconds: units.seconds(1), history: @stored }
   _ = try @solver.solve(@circuit, stage, edit point, last_resort_rounds)
   point
 }
@@ -103,7 +117,7 @@ fn Simulation.tr_bdf2(edit self, length: Interval) -> Trial? {
 
   var history = copy @stored, inner = copy @point
   for at, part in @circuit.parts { history[at] += seconds * slope_of(part, at, @point) }
-  first = Stage { time: @now, later: F64(length) * inner_share, seconds, history }
+  first = Stage { clock: @clock, later: F64(length) * inner_share, seconds, history }
   _ = try @solver.solve(@circuit, first, edit inner, ordinary_rounds)
 
   for at, part in @circuit.parts {
@@ -112,7 +126,7 @@ fn Simulation.tr_bdf2(edit self, length: Interval) -> Trial? {
   }
 
   var point = copy inner
-  second = Stage { time: @now, later: F64(length), seconds, history }
+  second = Stage { clock: @clock, later: F64(length), seconds, history }
   tolerance = try @solver.solve(@circuit, second, edit point, ordinary_rounds)
   Trial { error: bend(@point, inner, point, tolerance), point }
 }

@@ -1,17 +1,18 @@
 // Waveforms are compared with their textbook solutions at every step.
 import math { tau }
+import random
 import ./helpers { job_of }
 
 // Calls `visit` with the time in seconds and the solution after each step.
 fn each_step(lines: Str, visit: fn(F64, Point)) {
   job = job_of(lines)
   var run = Simulation(wiring.check(job.circuit), job.duration)
-  while run.now < job.duration {
+  while run.clock.now < job.duration {
     run.step(job.duration)
-    visit(units.seconds(run.now), run.point)
+    visit(units.seconds(run.clock.now), run.point)
   }
 
-  expect run.now == job.duration
+  expect run.clock.now == job.duration
 }
 
 test "a capacitor charges through a resistor, from its initial voltage" {
@@ -96,5 +97,55 @@ test "a bridge's output is solved while all four diodes block" {
   load = "resistor R1 p x 1u; capacitor C1 x n 1m; resistor R2 p n 1k"
   each_step("source V1 a 0 sine=20 frequency=50; {bridge}; {load}; run 100m", (t, point) => {
     if t > 5e-3 { expect 18.4 < point.volts[2] - point.volts[3] < 19.0 }
+  })
+}
+
+test "a switch charges a capacitor only while it's closed" {
+  parts = "source V1 a 0 1; switch S1 a b at=1u,2u,5u resistance=1; capacitor C1 b 0 1u"
+  each_step("{parts}; run 8u", (t, point) => {
+    closed_for = (t - 1e-6).clamp(0.0, 1e-6) + max(t - 5e-6, 0.0)
+    expect point.volts[2].is_near(1.0 - (-closed_for / 1e-6).exp(), 2e-5)
+  })
+}
+
+test "a closing of one picosecond in a long run delivers its charge" {
+  var last = 0.0
+  parts =
+    "source V1 a 0 1; switch S1 a b at=1,1.000000000001 resistance=1; capacitor C1 b 0 1m initial=0"
+  each_step(
+    "{parts}; source V2 c 0 1; switch S2 c d at=3 resistance=1; capacitor C2 d 0 1m; run 2",
+    (_, point) => { last = point.volts[2] - point.volts[4] },
+  )
+
+  expect last.is_near(1e-9, 1e-11)
+}
+
+test "two switches that change together are never closed together" {
+  timing = "frequency=300k duty=33.3% delay=1u"
+  parts = "source V1 a 0 1; switch S1 a b {timing}; switch S2 b 0 {timing} normally=closed"
+  each_step("{parts}; run 100u", (_, point) => { expect point.amps[0].abs() < 1e-8 })
+}
+
+// This follows a schedule from its text to the current that flows, one picosecond at a time.
+test "switches conduct exactly when their lines say" (seed: u32) {
+  var rng = random.new(seed), times = List<Int>()
+  for time in 0..600 {
+    if rng.below(40) == 0 or time == 599 { times.push(time) }
+  }
+
+  (delay, width) = (rng.below(50), 1 + rng.below(200))
+  period = width + 1 + rng.below(400)
+
+  listed = "switch S1 a 0 resistance=1 normally=closed at={times.map(time => "{time}p").join(",")}"
+  pulsed = "switch S2 a 0 resistance=1 period={period}p width={width}p delay={delay}p"
+  var from = 0
+  each_step("source V1 a 0 1; {listed}; {pulsed}; run 2n", (t, point) => {
+    to = (t * 1e12).round().to_int_clamped()
+    for now in from..to {
+      expect (point.amps[1] > 0.5) == (times.count(time => time <= now) % 2 == 0)
+      expect (point.amps[2] > 0.5) == (now >= delay and (now - delay) % period < width)
+    }
+
+    from = to
   })
 }
