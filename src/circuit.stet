@@ -60,3 +60,6 @@ pub fn Source.volts(self, time: Int, later: F64 = 0.0) -> F64 {
   turns = (F64(time % sine.period) + later) / F64(sine.period) + sine.phase_degrees / 360.0
   @dc + sine.amplitude * (tau * turns.floor_mod(1.0)).sin()
 }
+
+// The largest voltage that the source reaches, of either sign.
+pub fn Source.crest(self) -> F64 { @dc.abs() + (@sine?.amplitude else 0.0).abs() }

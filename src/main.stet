@@ -5,6 +5,7 @@ import cli
 import io
 import system
 import ./analysis
+import ./initial
 import ./parts_list { Job }
 import ./simulation
 import ./units
@@ -41,7 +42,9 @@ fn print_table(job: Job, solvable: Solvable) {
 fn run(options: Options) -> Exit {
   text = read_text(options.file) catch io.Error(e) { return complain(:refused, ["{e}"]) }
   job = parts_list.parse(text)
-  print_table(job, wiring.check(job.circuit))
+  solvable = wiring.check(job.circuit)
+  initial.check(job.circuit)
+  print_table(job, solvable)
   :fine
 }
 

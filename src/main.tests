@@ -34,6 +34,14 @@ test "bad lines and bad wiring are refused before anything is printed" with scen
   }
 }
 
+test "an infinite surge is refused, with two ways to mend it" with scenarios {
+  expect transients("source V1 a 0 5; capacitor C1 a 0 1u; run 1") == CommandResult {
+    exit_code: 2,
+    stderr: "transients: C1 starts at 0 V, but is held at 5.0000 V by V1. With no resistance in "
+      + "that loop the surge is infinite, so put a resistor in series, or write initial=5\n",
+  }
+}
+
 test "a run that can't be solved says when" with scenarios {
   outcome = transients("source V1 a 0 1e300; resistor R1 a 0 1e-300; run 1")
   expect outcome.exit_code == 3

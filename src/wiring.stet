@@ -17,7 +17,7 @@ spec fn has_no_loop(links: [Link]) -> Bool {
   every at, link in links { not is_joined(links[..at], link.from, link.to) }
 }
 
-fn links_of(parts: [Part]) -> List<Link> {
+pub fn links_of(parts: [Part]) -> List<Link> {
   parts.map(part => Link { from: part.from, to: part.to })
 }
 
@@ -75,4 +75,4 @@ fn explain_loop(sources: [Part], members: [Int]) -> Text {
     + "Nothing fixes the current around it, so remove one or put a resistor in series"
 }
 
-fn names(parts: [Part]) -> Text { parts.map(part => part.name).join(", ") }
+pub fn names(parts: [Part]) -> Text { parts.map(part => part.name).join(", ") }
