@@ -4,9 +4,10 @@
 import cli
 import io
 import system
-import ./analysis
+import ./analysis { Findings }
 import ./initial
 import ./parts_list { Job }
+import ./report
 import ./simulation
 import ./units
 import ./waveform
@@ -31,12 +32,14 @@ fn read_text(file: cli.FileOrDash) -> Text {
     else fail parts_list.Invalid { messages: ["the parts list isn't UTF-8"] }
 }
 
-fn print_table(job: Job, solvable: Solvable) {
-  io.with_stdout(print => {
-    print(waveform.heading(job))
-    var rows = waveform.Table()
-    analysis.run(job, solvable, (time, values) => rows.add(job, time, values, row => print(row)))
-  })
+fn print_table(job: Job, solvable: Solvable) -> Findings {
+  Console.print(waveform.heading(job))
+  var rows = waveform.Table()
+  analysis.run(
+    job,
+    solvable,
+    (time, values) => rows.add(job, time, values, row => Console.print(row)),
+  )
 }
 
 fn run(options: Options) -> Exit {
@@ -44,7 +47,8 @@ fn run(options: Options) -> Exit {
   job = parts_list.parse(text)
   solvable = wiring.check(job.circuit)
   initial.check(job.circuit)
-  print_table(job, solvable)
+  findings = print_table(job, solvable)
+  io.write_stdout("\n" + report.summary(job, findings))
   :fine
 }
 

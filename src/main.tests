@@ -55,3 +55,21 @@ test "the list may come from standard input, and a missing file is refused" with
       == CommandResult { exit_code: 2, stderr: "transients: \"x\": no such file or folder\n" }
   })
 }
+
+// Returns the lines of the section whose title begins with `title`, with single spaces.
+fn section(outcome: CommandResult, title: Str) -> List<Text> {
+  found =
+    outcome.stdout.split_text("\n\n").first_where(text => text.starts_with(title)) else return []
+  found.lines().map(line => line.words().list().join(" "))
+}
+
+test "peaks come from every step, and not just the printed rows" with scenarios {
+  outcome = transients(
+    "source V1 a 0 2; switch S1 a b at=1.1m,1.1001m,5m resistance=1; resistor R1 b 0 1; "
+      + "run 3m; every 1m; watch i(V1)"
+  )
+
+  expect section(outcome, "Peaks")[2] == "i(V1) -1.0000 A 1.1000 ms -2.0000 nA 1.0000 ps -2.0000 nA"
+  expect section(outcome, "Switches")
+    == ["Switches", "S1 made 2 changes, and the run ended before the other 1"]
+}

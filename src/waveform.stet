@@ -16,11 +16,11 @@ fn cell(text: Str, label: Str) -> Text {
 
 pub fn heading(job: Job) -> Text {
   labels = job.watched.map(signal => cell(signal.label, signal.label))
-  "{"time".pad_start(time_width)}{labels.join("")}\n"
+  "{"time".pad_start(time_width)}{labels.join("")}"
 }
 
 // Prints the rows that fall within the step that ended at `time`.
-pub fn Table.add<E>(edit self, job: Job, time: Instant, values: [F64], print: fn(Str) fails E) {
+pub fn Table.add(edit self, job: Job, time: Instant, values: [F64], print: fn(Str)) {
   while @last_time < @next_row <= time {
     print(@row(job, time, values))
     if @next_row == job.duration { break }
@@ -44,5 +44,5 @@ fn Table.row(self, job: Job, time: Instant, values: [F64]) -> Text {
     line.add(cell(units.show(value, signal.probe.unit()), signal.label))
   }
 
-  line + "\n"
+  line
 }

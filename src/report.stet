@@ -1,0 +1,60 @@
+// The summary that follows the waveforms.
+import unicode
+import ./analysis { Findings }
+import ./circuit { Part }
+import ./parts_list { Job }
+import ./units { show, show_time }
+
+pub fn summary(job: Job, findings: Findings) -> Text {
+  sections = [peaks_section(job, findings), switches_section(job, findings)]
+  sections.filter(text => not text.is_empty()).join("\n")
+}
+
+// Returns nothing if there are no lines.
+fn section(title: Str, lines: [Text]) -> Text {
+  if lines.is_empty() { return "" }
+  "{title}\n" + lines.map(line => "  {line}\n").join("")
+}
+
+// Names go on the left, and numbers on the right.
+fn aligned(rows: [List<Text>]) -> List<Text> {
+  alignments: List<unicode.Align> =
+    List.filled_by(rows[0].size, at => if at == 0 { :left } else { :right })
+  unicode.format_table(rows, alignments).lines().map(line => "{line}")
+}
+
+fn peaks_section(job: Job, findings: Findings) -> Text {
+  var rows: List<List<Text>> = [["", "lowest", "at", "highest", "at", "final"]]
+  for at, signal in job.watched {
+    (seen, unit) = (findings.peaks[at], signal.probe.unit())
+    rows.push([
+      signal.label,
+      show(seen.low.value, unit),
+      show_time(seen.low.time),
+      show(seen.high.value, unit),
+      show_time(seen.high.time),
+      show(seen.last.value, unit),
+    ])
+  }
+
+  section("Peaks", aligned(rows))
+}
+
+fn switches_section(job: Job, findings: Findings) -> Text {
+  var lines = List<Text>()
+  for at, part in job.circuit.parts {
+    if describe_changes(part, findings.changes[at]) is some(line) { lines.push(line) }
+  }
+
+  section("Switches", lines)
+}
+
+fn describe_changes(part: Part, made: Int) -> Text? {
+  :switch(switch) = part.device else return none
+  line = "{part.name} made {made.with_noun("change", "changes")}"
+  if switch.schedule is :listed(times) and times.size > made {
+    return "{line}, and the run ended before the other {times.size - made}"
+  }
+
+  line
+}
