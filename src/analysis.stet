@@ -1,6 +1,8 @@
 // Runs a job from start to end, and measures every step of it.
+import ./circuit { Circuit }
 import ./parts_list { Job }
 import ./peaks { Peaks, Reading }
+import ./ratings { Stress }
 import ./simulation { Simulation }
 import ./units { Instant }
 import ./wiring { Solvable }
@@ -10,12 +12,20 @@ pub data Findings {
   peaks: List<Peaks>,
   // How many times each part changed, which is 0 unless it's a switch.
   changes: List<Int>,
+  // One for each rating.
+  stresses: List<Stress>,
+}
+
+pub fn Findings.has_overload(self) -> Bool {
+  @stresses.any(stress => stress.first_over is not none)
 }
 
 // Calls `visit` with the time and the watched values after each step.
 pub fn run(job: Job, solvable: Solvable, visit: fn(Instant, [F64])) -> Findings {
   var simulated = Simulation(solvable, job.duration), seen = List<Peaks>()
+  var stresses = rated_stresses(job.circuit)
   while simulated.clock.now < job.duration {
+    before = simulated.clock.now
     simulated.step(job.duration)
     time = simulated.clock.now
     values = job.watched.map(signal => signal.probe.read(simulated.point))
@@ -24,9 +34,23 @@ pub fn run(job: Job, solvable: Solvable, visit: fn(Instant, [F64])) -> Findings 
       if at < seen.size { seen[at].add(reading) } else { seen.push(Peaks(reading)) }
     }
 
+    for edit stress in stresses {
+      volts = simulated.point.across(job.circuit.parts[stress.part])
+      stress.add(volts, simulated.point.amps[stress.part], before, time)
+    }
+
     visit(time, values)
   }
 
   changes = List.filled_by(job.circuit.parts.size, at => simulated.clock.changes(at))
-  Findings { peaks: seen, changes }
+  Findings { peaks: seen, changes, stresses }
+}
+
+fn rated_stresses(wired: Circuit) -> List<Stress> {
+  var stresses = List<Stress>()
+  for at, part in wired.parts {
+    for rating in part.ratings { stresses.push(Stress(at, rating)) }
+  }
+
+  stresses
 }

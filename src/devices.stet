@@ -2,6 +2,7 @@
 import ./circuit { Device, Sine, Source, Switch }
 import ./diode { Diode }
 import ./fields { Fields, Mistake }
+import ./ratings { Quantity, Rating }
 import ./schedule { Pulse, Schedule }
 import ./units { Interval, Unit }
 
@@ -18,6 +19,12 @@ pub fn read(kind: Kind, edit given: Fields) -> Device {
     :diode => :diode(read_diode(edit given))
     :switch => :switch(read_switch(edit given))
   }
+}
+
+pub fn read_ratings(edit given: Fields) -> List<Rating> {
+  Quantity.all.filter_map(quantity => {
+    Rating { quantity, limit: try given.positive("max_{quantity.name}", quantity.unit) }
+  })
 }
 
 fn main_value(edit given: Fields, unit: Unit) -> F64 {

@@ -22,6 +22,7 @@ Options is cli.Cli { file as "FILE" }
 
 table Exit   | code: u8 {
   fine       | 0
+  overloaded | 1
   refused    | 2
   unfinished | 3
 }
@@ -49,7 +50,7 @@ fn run(options: Options) -> Exit {
   initial.check(job.circuit)
   findings = print_table(job, solvable)
   io.write_stdout("\n" + report.summary(job, findings))
-  :fine
+  if findings.has_overload() { :overloaded } else { :fine }
 }
 
 fn complain(exit: Exit, messages: [Text]) -> Exit {

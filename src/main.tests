@@ -73,3 +73,24 @@ test "peaks come from every step, and not just the printed rows" with scenarios 
   expect section(outcome, "Switches")
     == ["Switches", "S1 made 2 changes, and the run ended before the other 1"]
 }
+
+test "a part that's over its rating for a nanosecond, and backwards, is reported" with scenarios {
+  outcome = transients(
+    "source V1 a 0 3; switch S1 a b at=1,1.000000001 resistance=1; "
+      + "resistor R1 0 b 2 max_voltage=1.9 max_current=1.1 max_power=1.9; run 2; watch v(a)"
+  )
+
+  timing = "over for 1.0000 ns in all, first at 1.0000 s"
+  expect outcome.exit_code == 1
+  expect section(outcome, "Ratings") == [
+    "Ratings",
+    "OVER R1 voltage reached 2.0000 V at 1.0000 s, rated 1.9000 V; {timing}",
+    "ok R1 current reached 1.0000 A, rated 1.1000 A",
+    "OVER R1 power reached 2.0000 W at 1.0000 s, rated 1.9000 W; {timing}",
+  ]
+}
+
+test "a part that only reaches its rating is fine" with scenarios {
+  parts = "source V1 a 0 12; resistor R1 a b 3 max_current=4; capacitor C1 b 0 1u max_voltage=12"
+  expect transients("{parts}; run {each("1m", "1")}").exit_code == 0
+}

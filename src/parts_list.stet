@@ -66,8 +66,9 @@ fn Draft.add_part(edit self, kind: Kind, words: [Str]) {
 
   var given = Fields(words[3..])
   device = devices.read(kind, edit given)
+  ratings = devices.read_ratings(edit given)
   given.finish()
-  added = Part { name, from: @add_node(from), to: @add_node(to), device }
+  added = Part { name, from: @add_node(from), to: @add_node(to), device, ratings }
   @parts.push(added)
 }
 

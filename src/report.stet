@@ -6,7 +6,11 @@ import ./parts_list { Job }
 import ./units { show, show_time }
 
 pub fn summary(job: Job, findings: Findings) -> Text {
-  sections = [peaks_section(job, findings), switches_section(job, findings)]
+  sections = [
+    peaks_section(job, findings),
+    switches_section(job, findings),
+    ratings_section(job, findings),
+  ]
   sections.filter(text => not text.is_empty()).join("\n")
 }
 
@@ -57,4 +61,17 @@ fn describe_changes(part: Part, made: Int) -> Text? {
   }
 
   line
+}
+
+fn ratings_section(job: Job, findings: Findings) -> Text {
+  lines = findings.stresses.map(stress => {
+    (quantity, name) = (stress.rating.quantity, job.circuit.parts[stress.part].name)
+    reached = "{name} {quantity.name} reached {show(stress.peak.value, quantity.unit)}"
+    rated = "rated {show(stress.rating.limit, quantity.unit)}"
+    first = stress.first_over else return "ok    {reached}, {rated}"
+    "OVER  {reached} at {show_time(stress.peak.time)}, {rated}; "
+      + "over for {show_time(stress.time_over)} in all, first at {show_time(first)}"
+  })
+
+  section("Ratings", lines)
 }
