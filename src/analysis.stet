@@ -3,6 +3,8 @@ import ./circuit { Circuit }
 import ./parts_list { Job }
 import ./peaks { Peaks, Reading }
 import ./ratings { Stress }
+import ./rhythm { NoRhythm }
+import ./ripple { Meter, Ripple }
 import ./simulation { Simulation }
 import ./units { Instant }
 import ./wiring { Solvable }
@@ -14,7 +16,10 @@ pub data Findings {
   changes: List<Int>,
   // One for each rating.
   stresses: List<Stress>,
+  ripple: Ripple,
 }
+
+type Metering = metered(Meter) | unmetered(NoRhythm)
 
 pub fn Findings.has_overload(self) -> Bool {
   @stresses.any(stress => stress.first_over is not none)
@@ -24,9 +29,11 @@ pub fn Findings.has_overload(self) -> Bool {
 pub fn run(job: Job, solvable: Solvable, visit: fn(Instant, [F64])) -> Findings {
   var simulated = Simulation(solvable, job.duration), seen = List<Peaks>()
   var stresses = rated_stresses(job.circuit)
+  var metering = Metering.metered(Meter(job)) catch reason { Metering.unmetered(reason) }
   while simulated.clock.now < job.duration {
     before = simulated.clock.now
-    simulated.step(job.duration)
+    edge = if metering is :metered(meter) { meter.next_edge() } else { job.duration }
+    simulated.step(min(edge, job.duration))
     time = simulated.clock.now
     values = job.watched.map(signal => signal.probe.read(simulated.point))
     for at, value in values {
@@ -39,11 +46,17 @@ pub fn run(job: Job, solvable: Solvable, visit: fn(Instant, [F64])) -> Findings 
       stress.add(volts, simulated.point.amps[stress.part], before, time)
     }
 
+    if edit metering is :metered(meter) { meter.add(time, simulated.point) }
     visit(time, values)
   }
 
   changes = List.filled_by(job.circuit.parts.size, at => simulated.clock.changes(at))
-  Findings { peaks: seen, changes, stresses }
+  verdict = match metering {
+    :metered(meter) => meter.verdict()
+    :unmetered(reason) => Ripple.no_rhythm(reason)
+  }
+
+  Findings { peaks: seen, changes, stresses, ripple: verdict }
 }
 
 fn rated_stresses(wired: Circuit) -> List<Stress> {

@@ -94,3 +94,39 @@ test "a part that only reaches its rating is fine" with scenarios {
   parts = "source V1 a 0 12; resistor R1 a b 3 max_current=4; capacitor C1 b 0 1u max_voltage=12"
   expect transients("{parts}; run {each("1m", "1")}").exit_code == 0
 }
+
+// A square wave of 1 V into an RC filter whose time constant is one period.
+const filtered_square = "source V1 a 0 1; switch S1 a b period=1m duty=50% resistance=1u; "
+  + "switch S2 b 0 period=1m duty=50% resistance=1u normally=closed; "
+  + "resistor R1 b out 1k; capacitor C1 out 0 1u; watch v(out)"
+
+// Cycle k and the next differ by 0.2387 V / e^k, which is within 0.1% of the ripple from k = 7.
+test "the settled ripple of a filtered square wave is tanh(1/4)" with scenarios {
+  expect section(transients("{filtered_square}; run 20.5m"), "Ripple") == [
+    "Ripple over the last cycle of 1.0000 ms, settled since 7.0000 ms",
+    "peak to peak mean lowest highest",
+    "v(out) 244.92 mV 500.00 mV 377.54 mV 622.46 mV",
+  ]
+}
+
+test "ripple is withheld until the cycles agree, and the report says why" with scenarios {
+  early = transients("{filtered_square}; run 8m")
+  expect section(early, "Ripple").is_empty()
+  expect section(early, "No ripple")[1].starts_with("Not settled: v(out) changed by 591.5")
+  expect section(transients("{filtered_square}; run 8m; tolerance 10%"), "Ripple").size == 3
+  expect section(transients("{filtered_square}; run 3.9m"), "No ripple")[1]
+    == "The run is too short for 4 whole cycles of 1.0000 ms, counted from 0 s."
+  expect section(transients("source V1 a 0 1; run 1"), "No ripple")[1]
+    .starts_with("Nothing repeats")
+}
+
+test "cycles that agreed before a late load step don't count" with scenarios {
+  outcome = transients("{filtered_square}; switch S3 out 0 at=29.9m resistance=1k; run 30m")
+  expect section(outcome, "Ripple").is_empty()
+  expect section(outcome, "No ripple")[1].ends_with("counted from 29.900 ms.")
+}
+
+test "an unwatched capacitor that's still charging holds the ripple back" with scenarios {
+  outcome = transients("{filtered_square}; resistor R2 a c 1k; capacitor C2 c 0 1m; run 30m")
+  expect section(outcome, "No ripple")[1].starts_with("Not settled: the voltage on C2 changed")
+}

@@ -6,7 +6,13 @@ import ./signal { Probe, Signal }
 import ./units { Interval }
 
 // A circuit, and what to do with it.
-pub data Job { circuit: Circuit, duration: Interval, watched: List<Signal>, row_spacing: Interval }
+pub data Job {
+  circuit: Circuit,
+  duration: Interval,
+  watched: List<Signal>,
+  row_spacing: Interval,
+  tolerance: F64,
+}
 
 // Everything that's wrong with a parts list.
 pub data Invalid { messages: List<Text> }
@@ -16,6 +22,7 @@ type Draft {
   parts: List<Part> = [],
   duration: Interval? = none,
   row_spacing: Interval? = none,
+  tolerance: F64? = none,
   // A watch may come before the part that it names, so it's kept with its line number till the end.
   watches: List<(Int, Text)> = [],
 }
@@ -37,12 +44,13 @@ fn Draft.add_line(edit self, line_number: Int, words: [Str]) {
     [] => {}
     ["run", ..] => @duration = fields.interval(only_value(words, @duration is not none))
     ["every", ..] => @row_spacing = fields.interval(only_value(words, @row_spacing is not none))
+    ["tolerance", ..] => @tolerance = fields.share(only_value(words, @tolerance is not none))
     ["watch"] => fail Mistake { message: "say what to watch, as in 'watch v(out) i(R1)'" }
     ["watch", ..] => for label in words[1..] { @watches.push((line_number, label)) }
     [first, ..] => {
       kind = Kind.from_name(first) else {
         known = Kind.all.map(each_kind => each_kind.name).join(", ")
-        fail Mistake { message: "'{first}' isn't one of {known}, run, watch, every" }
+        fail Mistake { message: "'{first}' isn't one of {known}, run, watch, every, tolerance" }
       }
 
       @add_part(kind, words[1..])
@@ -101,6 +109,7 @@ fn Draft.finish(self) -> Job {
     duration,
     watched: @watched(),
     row_spacing: @row_spacing else duration.ceil_div(20),
+    tolerance: @tolerance else 0.001,
   }
 }
 

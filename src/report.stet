@@ -3,11 +3,14 @@ import unicode
 import ./analysis { Findings }
 import ./circuit { Part }
 import ./parts_list { Job }
+import ./ripple { Settled }
+import ./settling { cycles_needed }
 import ./units { show, show_time }
 
 pub fn summary(job: Job, findings: Findings) -> Text {
   sections = [
     peaks_section(job, findings),
+    ripple_section(job, findings),
     switches_section(job, findings),
     ratings_section(job, findings),
   ]
@@ -42,6 +45,38 @@ fn peaks_section(job: Job, findings: Findings) -> Text {
   }
 
   section("Peaks", aligned(rows))
+}
+
+fn ripple_section(job: Job, findings: Findings) -> Text {
+  reasons: List<Text> = match findings.ripple {
+    :settled(settled) => return settled_section(job, settled)
+    :changing(signal, mismatch) => [
+      "Not settled: {signal.label} changed by {show(mismatch.change, signal.probe.unit())} from "
+        + "one cycle to the next, where {show(mismatch.allowed, signal.probe.unit())} is allowed.",
+      "Run for longer, or raise the tolerance.",
+    ]
+    :too_few_cycles(rhythm) => [
+      "The run is too short for {cycles_needed} whole cycles of {show_time(rhythm.length)}, "
+        + "counted from {show_time(rhythm.start)}.",
+    ]
+    :no_rhythm(:nothing_repeats) => ["Nothing repeats: there's no sine source or repeating switch."]
+    :no_rhythm(:no_common_cycle) => ["The frequencies have no common cycle that fits in the run."]
+  }
+
+  section("No ripple is reported", reasons)
+}
+
+fn settled_section(job: Job, settled: Settled) -> Text {
+  var rows: List<List<Text>> = [["", "peak to peak", "mean", "lowest", "highest"]]
+  for at, signal in job.watched {
+    shape = settled.shapes[at]
+    values = [shape.ripple(), shape.mean, shape.low, shape.high]
+    rows.push([signal.label] + values.map(value => show(value, signal.probe.unit())))
+  }
+
+  title = "Ripple over the last cycle of {show_time(settled.rhythm.length)}, "
+    + "settled since {show_time(settled.since)}"
+  section(title, aligned(rows))
 }
 
 fn switches_section(job: Job, findings: Findings) -> Text {

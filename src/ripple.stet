@@ -1,0 +1,93 @@
+// Cuts a run into cycles, measures each one, and gives the ripple once they've settled.
+import ./nodal { Point }
+import ./parts_list { Job }
+import ./rhythm { NoRhythm, Rhythm }
+import ./settling { Cycle, Settling, Shape }
+import ./signal { Signal }
+import ./units { Instant }
+
+pub type Ripple =
+  | settled(Settled)
+  | changing(signal: Signal, mismatch: settling.Mismatch)
+  | too_few_cycles(Rhythm)
+  | no_rhythm(NoRhythm)
+
+// There's a shape for each watched signal, from the last whole cycle.
+pub data Settled { rhythm: Rhythm, since: Instant, shapes: List<Shape> }
+
+pub type Meter {
+  rhythm: Rhythm,
+  // The watched signals, and then every stored value. Those have to agree too, since a watched one
+  // can look steady while a capacitor behind it is still charging.
+  signals: List<Signal>,
+  watched_count: Size,
+  // The cycle in progress. Its means are only complete at its end.
+  cycle: Cycle,
+  last_time: Instant,
+  whole_cycles: Int,
+  settling: Settling,
+}
+
+// Fails if the circuit has no cycle.
+pub fn Meter.new(job: Job) -> Meter {
+  found = rhythm.find(job.circuit, job.duration)
+  signals = job.watched + signal.stored_values(job.circuit)
+  Meter {
+    rhythm: found,
+    signals,
+    watched_count: job.watched.size,
+    cycle: Cycle { start: found.start, shapes: signals.map(_ => empty_shape(0.0)) },
+    last_time: 0,
+    whole_cycles: 0,
+    settling: Settling(job.tolerance, found.start),
+  }
+}
+
+fn empty_shape(last: F64) -> Shape {
+  Shape { low: F64.infinity(), high: -F64.infinity(), mean: 0.0, last }
+}
+
+// Returns the next edge of a cycle. A step has to end there.
+pub fn Meter.next_edge(self) -> Int {
+  if @last_time < @cycle.start { @cycle.start } else { @cycle.start + @rhythm.length }
+}
+
+// Takes in the solution at the end of each step.
+pub fn Meter.add(edit self, time: Instant, point: Point) {
+  require @last_time < time <= @next_edge()
+
+  share = F64(time - @last_time) / F64(@rhythm.length)
+  for at, measured in @signals {
+    value = measured.probe.read(point)
+    edit shape = @cycle.shapes[at]
+    if time > @cycle.start {
+      shape.low = min(shape.low, value)
+      shape.high = max(shape.high, value)
+
+      // There's no solution at time 0, so the first step counts as flat.
+      shape.mean += share * if @last_time == 0 { value } else { (shape.last + value) / 2.0 }
+    }
+
+    shape.last = value
+  }
+
+  @last_time = time
+  if time == @cycle.start + @rhythm.length {
+    next = Cycle { start: time, shapes: @cycle.shapes.map(shape => empty_shape(shape.last)) }
+    @settling.add(replace(edit @cycle, next))
+    @whole_cycles += 1
+  }
+}
+
+pub fn Meter.verdict(self) -> Ripple {
+  claim (result is :settled(_)) == (@settling.settled() is not none)
+
+  if @settling.settled() is some(cycle) {
+    shapes = copy cycle.shapes[..@watched_count]
+    return :settled(Settled { rhythm: @rhythm, since: @settling.since, shapes })
+  }
+
+  if @whole_cycles < settling.cycles_needed { return :too_few_cycles(@rhythm) }
+  mismatch = @settling.last_mismatch else panic("enough cycles have settled unless two disagreed")
+  :changing(@signals[mismatch.signal], mismatch)
+}
