@@ -178,7 +178,10 @@ fn move_junctions(wired: Circuit, edit point: Point) -> Bool {
   var all_agree = true
   for at, part in wired.parts {
     :diode(diode) = part.device else continue
-    proposed = point.across(part) - point.amps[at] * diode.ohms
+
+    // The tangent gives this more exactly than the nodes do, when both are far from ground.
+    (amps, siemens) = diode.conduct(point.junctions[at])
+    proposed = point.junctions[at] + (point.amps[at] - amps) / siemens
     all_agree = all_agree and diode.obeys(proposed, point.amps[at])
     point.junctions[at] = diode.next_guess(point.junctions[at], proposed)
   }

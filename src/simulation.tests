@@ -149,3 +149,19 @@ test "switches conduct exactly when their lines say" (seed: u32) {
     from = to
   })
 }
+
+// Random circuits found these. A switch cuts off an inductor, which throws both ends of a
+// conducting diode so far from ground that their difference is mostly rounding.
+test "a diode is solved while an inductor's kick carries it to gigavolts" {
+  kicked = each(
+    "source V n1 0 sine=388 frequency=1k phase=90; switch S0 n2 n1 period=.5m duty=32% delay=.1m; "
+      + "diode D1 n3 n2 drop=0.307 saturation=1e-12; inductor L2 0 n3 9.09e-05; "
+      + "switch S3 n2 0 period=1m duty=32% delay=.1m; switch S4 n2 0 period=.5m duty=20%",
+    "source V n1 0 206; switch S0 n1 n2 period=.5m duty=70%; switch S1 n3 0 period=1m duty=85%; "
+      + "inductor L2 0 n4 263u; diode D3 n3 n4 drop=0.432 saturation=5.21u; "
+      + "switch S4 n4 n1 period=.5m duty=92%; diode D5 n3 n4 drop=1.99 saturation=120n; "
+      + "inductor L6 n2 n3 10.6u; switch S7 n4 n3 period=1m duty=79% delay=.1m; resistor R8 n3 n4 91.4",
+  )
+
+  each_step("{kicked}; run 3m", (_, _) => {})
+}
