@@ -1,0 +1,128 @@
+// Whole runs, checked against physics that's worked out here with none of the solver's code.
+import math { tau }
+import random
+import ./helpers { job_of }
+import ./units
+import ./wiring
+
+fn findings_of(lines: Str) -> Findings {
+  job = job_of(lines)
+  run(job, wiring.check(job.circuit), (_, _) => {})
+}
+
+// The default diode's voltage at a current.
+fn diode_volts(amps: F64) -> F64 { 0.7 * (amps / 1e-9).log1p() / 1e9.ln() + 0.01 * amps }
+
+// The current that `volts` drives through a default diode and `ohms`, by bisection.
+fn diode_amps(volts: F64, ohms: F64) -> F64 {
+  var low = 0.0, high = max(volts, 0.0) / ohms
+  for _ in 0..40 {
+    middle = (low + high) / 2.0
+    if diode_volts(middle) + ohms * middle > volts { high = middle } else { low = middle }
+  }
+
+  low
+}
+
+fn is_close(found: F64, expected: F64) -> Bool { found.is_near(expected, 5e-4 * expected.abs()) }
+
+test "a rectifier's surge and ripple match a plain model with tiny explicit steps" {
+  var volts = 0.0, surge = 0.0, last_cycle = List<F64>()
+  for step in 0..160_000 {
+    amps = diode_amps(17.0 * (tau * 50.0 * (F64(step) + 0.5) * 1e-6).sin() - volts, 0.5)
+    volts += (amps - volts / 100.0) * 1e-6 / 1e-3
+    surge = max(surge, amps)
+    if step >= 140_000 { last_cycle.push(volts) }
+  }
+
+  findings = findings_of(
+    "source V1 a 0 sine=17 frequency=50; resistor R1 a b 0.5; diode D1 b out; "
+      + "capacitor C1 out 0 1m; resistor R2 out 0 100; run 160m; watch v(out) i(D1)"
+  )
+
+  :settled(settled) = findings.ripple else panic("not settled")
+  expect is_close(findings.peaks[1].high.value, surge)
+  expect is_close(settled.shapes[0].ripple(), spread(last_cycle))
+  expect is_close(settled.shapes[0].mean, last_cycle.sum() / 20_000.0)
+}
+
+fn spread(values: [F64]) -> F64 { (values.max() else 0.0) - (values.min() else 0.0) }
+
+// With the lighter load, the inductor's current stops in each cycle.
+test "a buck converter's overshoot and ripple match a plain model with tiny explicit steps" {
+  load = each(5.0, 50.0)
+  var volts = 0.0, amps = 0.0, overshoot = 0.0, last_cycle = List<F64>()
+  for step in 0..2_000_000 {
+    switched = if step % 10_000 < 4000 { 12.0 - 0.01 * amps } else { -diode_volts(amps) }
+    amps = max(amps + (switched - volts) * 1e-9 / 47e-6, 0.0)
+    volts += (amps - volts / load) * 1e-9 / 4.7e-6
+    overshoot = max(overshoot, volts)
+    if step >= 1_990_000 { last_cycle.push(volts) }
+  }
+
+  findings = findings_of(
+    "source V1 in 0 12; switch S1 in sw period=10u width=4u; diode D1 0 sw; inductor L1 sw out 47u; "
+      + "capacitor C1 out 0 4.7u; resistor R1 out 0 {load}; run 2m; watch v(out)"
+  )
+
+  :settled(settled) = findings.ripple else panic("not settled")
+  expect findings.changes[1] == 400
+  expect is_close(findings.peaks[0].high.value, overshoot)
+  expect is_close(settled.shapes[0].ripple(), spread(last_cycle))
+  expect is_close(settled.shapes[0].mean, last_cycle.sum() / 10_000.0)
+}
+
+fn random_device(edit rng: random.Rng, ends: Str) -> Text {
+  size = rng.float()
+  match rng.below(5) {
+    0 => "resistor {ends} {10.0.pow(10.0 * size - 3.0)}"
+    1 => "capacitor {ends} {10.0.pow(8.0 * size - 8.0)}"
+    2 => "inductor {ends} {10.0.pow(6.0 * size - 5.0)}"
+    3 => "diode {ends} drop={0.2 + 3.0 * size}"
+    else => "switch {ends} period=500u duty={5.0 + 90.0 * size}% delay={rng.below(2) * 100}u"
+  }
+}
+
+// A tree of parts joins every node to the source, and then others close loops.
+fn random_circuit(edit rng: random.Rng) -> Text {
+  nodes = 3 + rng.below(4)
+  var lines: List<Text> = ["source V 1 0 sine={1 + rng.below(300)} frequency=1k", "run 1m"]
+  for at in 2..nodes + 1 + rng.below(5) {
+    (from, to) = (if at < nodes { at } else { rng.below(nodes) }, rng.below(min(at, nodes)))
+    ends = if rng.below(2) == 0 { "P{at} {from} {to}" } else { "P{at} {to} {from}" }
+    lines.push(random_device(edit rng, ends))
+  }
+
+  lines.join("; ")
+}
+
+test "in any circuit, currents add up at each node and capacitors keep their charge" (seed: u32) {
+  var rng = random.new(seed)
+  job = job_of(random_circuit(edit rng))
+  parts = job.circuit.parts
+  var simulated = Simulation(wiring.check(job.circuit), job.duration)
+  var charges = parts.map(_ => 0.0), traffic = 0.0
+  while simulated.clock.now < job.duration {
+    (start, before) = (simulated.clock.now, copy simulated.point)
+    simulated.step(job.duration)
+    (length, point) = (simulated.clock.now - start, simulated.point)
+
+    var leaving = job.circuit.nodes.map(_ => 0.0)
+    for at, part in parts {
+      leaving[part.from] += point.amps[at]
+      leaving[part.to] -= point.amps[at]
+      amps = if length == 1 { point.amps[at] } else { (before.amps[at] + point.amps[at]) / 2.0 }
+      charges[at] += amps * units.seconds(length)
+      traffic += amps.abs() * units.seconds(length)
+    }
+
+    flow = point.amps.sum(amps => amps.abs())
+    rounding = 1e-15 * point.volts.sum(volts => volts.abs())
+    expect leaving.all(amps => amps.abs() <= 1e-9 * flow + rounding + 1e-15)
+  }
+
+  for at, part in parts {
+    :capacitor(farads, _) = part.device else continue
+    expect charges[at].is_near(farads * simulated.point.across(part), 1e-4 * traffic + 1e-11)
+  }
+}
