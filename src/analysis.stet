@@ -7,6 +7,7 @@ import ./rhythm { NoRhythm }
 import ./ripple { Meter, Ripple }
 import ./simulation { Simulation }
 import ./units { Instant }
+import ./warnings
 import ./wiring { Solvable }
 
 pub data Findings {
@@ -17,6 +18,7 @@ pub data Findings {
   // One for each rating.
   stresses: List<Stress>,
   ripple: Ripple,
+  warnings: List<Text>,
 }
 
 type Metering = metered(Meter) | unmetered(NoRhythm)
@@ -28,7 +30,7 @@ pub fn Findings.has_overload(self) -> Bool {
 // Calls `visit` with the time and the watched values after each step.
 pub fn run(job: Job, solvable: Solvable, visit: fn(Instant, [F64])) -> Findings {
   var simulated = Simulation(solvable, job.duration), seen = List<Peaks>()
-  var stresses = rated_stresses(job.circuit)
+  var stresses = rated_stresses(job.circuit), kick_watches = warnings.kick_watches(job.circuit)
   var metering = Metering.metered(Meter(job)) catch reason { Metering.unmetered(reason) }
   while simulated.clock.now < job.duration {
     before = simulated.clock.now
@@ -41,11 +43,8 @@ pub fn run(job: Job, solvable: Solvable, visit: fn(Instant, [F64])) -> Findings 
       if at < seen.size { seen[at].add(reading) } else { seen.push(Peaks(reading)) }
     }
 
-    for edit stress in stresses {
-      volts = simulated.point.across(job.circuit.parts[stress.part])
-      stress.add(volts, simulated.point.amps[stress.part], before, time)
-    }
-
+    add_to_stresses(edit stresses, job.circuit, simulated, before)
+    add_to_stresses(edit kick_watches, job.circuit, simulated, before)
     if edit metering is :metered(meter) { meter.add(time, simulated.point) }
     visit(time, values)
   }
@@ -56,7 +55,8 @@ pub fn run(job: Job, solvable: Solvable, visit: fn(Instant, [F64])) -> Findings 
     :unmetered(reason) => Ripple.no_rhythm(reason)
   }
 
-  Findings { peaks: seen, changes, stresses, ripple: verdict }
+  noticed = warnings.loose_ends(job.circuit) + warnings.kicks(job.circuit, kick_watches)
+  Findings { peaks: seen, changes, stresses, ripple: verdict, warnings: noticed }
 }
 
 fn rated_stresses(wired: Circuit) -> List<Stress> {
@@ -66,4 +66,16 @@ fn rated_stresses(wired: Circuit) -> List<Stress> {
   }
 
   stresses
+}
+
+fn add_to_stresses(
+  edit stresses: [Stress],
+  wired: Circuit,
+  simulated: Simulation,
+  step_start: Instant,
+) {
+  for edit stress in stresses {
+    volts = simulated.point.across(wired.parts[stress.part])
+    stress.add(volts, simulated.point.amps[stress.part], step_start, simulated.clock.now)
+  }
 }

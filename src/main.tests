@@ -130,3 +130,19 @@ test "an unwatched capacitor that's still charging holds the ripple back" with s
   outcome = transients("{filtered_square}; resistor R2 a c 1k; capacitor C2 c 0 1m; run 30m")
   expect section(outcome, "No ripple")[1].starts_with("Not settled: the voltage on C2 changed")
 }
+
+test "a switch that cuts off an inductor gets a warning, until a diode is added" with scenarios {
+  parts = "source V1 a 0 12; switch S1 a b at=0,1m; inductor L1 b c 1m; resistor R1 c 0 10; run 2m"
+  expect section(transients(parts), "Warnings")[1]
+    .starts_with("S1 had 599.37 MV across it at 1.0000 ms.")
+  expect section(transients("{parts}; diode D1 0 b"), "Warnings").is_empty()
+}
+
+test "a misspelled node gets a warning" with scenarios {
+  outcome = transients("source V1 a 0 1; resistor R1 a out 1; resistor R2 Out 0 1; run 1")
+  expect section(outcome, "Warnings") == [
+    "Warnings",
+    "Only R1 touches node out, so no current flows in R1.",
+    "Only R2 touches node Out, so no current flows in R2.",
+  ]
+}

@@ -13,6 +13,7 @@ pub fn summary(job: Job, findings: Findings) -> Text {
     ripple_section(job, findings),
     switches_section(job, findings),
     ratings_section(job, findings),
+    section("Warnings", findings.warnings),
   ]
   sections.filter(text => not text.is_empty()).join("\n")
 }
