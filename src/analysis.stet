@@ -28,7 +28,7 @@ pub fn Findings.has_overload(self) -> Bool {
 }
 
 // Calls `visit` with the time and the watched values after each step.
-pub fn run(job: Job, solvable: Solvable, visit: fn(Instant, [F64])) -> Findings {
+pub fn run<E>(job: Job, solvable: Solvable, visit: fn(Instant, [F64]) fails E) -> Findings {
   var simulated = Simulation(solvable, job.duration), seen = List<Peaks>()
   var stresses = rated_stresses(job.circuit), kick_watches = warnings.kick_watches(job.circuit)
   var metering = Metering.metered(Meter(job)) catch reason { Metering.unmetered(reason) }

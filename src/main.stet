@@ -1,4 +1,4 @@
-// transients FILE
+// transients [--csv] FILE
 //
 // Reads a parts list, checks its wiring, simulates it and prints what happened.
 import cli
@@ -16,6 +16,7 @@ import ./wiring { Solvable }
 // Simulates a circuit from its parts list.
 data Options {
   file: cli.FileOrDash,  // the parts list, or - for standard input
+  csv: Bool,             // print every step as CSV, and the summary on standard error
 }
 
 Options is cli.Cli { file as "FILE" }
@@ -33,14 +34,15 @@ fn read_text(file: cli.FileOrDash) -> Text {
     else fail parts_list.Invalid { messages: ["the parts list isn't UTF-8"] }
 }
 
-fn print_table(job: Job, solvable: Solvable) -> Findings {
-  Console.print(waveform.heading(job))
+fn print_table(job: Job, solvable: Solvable, print: fn(Str) fails io.Error) -> Findings {
+  print(waveform.heading(job))
   var rows = waveform.Table()
-  analysis.run(
-    job,
-    solvable,
-    (time, values) => rows.add(job, time, values, row => Console.print(row)),
-  )
+  analysis.run(job, solvable, (time, values) => rows.add(job, time, values, print))
+}
+
+fn print_csv(job: Job, solvable: Solvable, print: fn(Str) fails io.Error) -> Findings {
+  print(waveform.csv_heading(job))
+  analysis.run(job, solvable, (time, values) => print(waveform.csv_row(time, values)))
 }
 
 fn run(options: Options) -> Exit {
@@ -48,9 +50,21 @@ fn run(options: Options) -> Exit {
   job = parts_list.parse(text)
   solvable = wiring.check(job.circuit)
   initial.check(job.circuit)
-  findings = print_table(job, solvable)
-  io.write_stdout("\n" + report.summary(job, findings))
-  if findings.has_overload() { :overloaded } else { :fine }
+
+  var exit = Exit.fine, summary = ""
+  io.with_stdout(add => {
+    findings = if options.csv {
+      print_csv(job, solvable, line => add("{line}\n"))
+    } else {
+      print_table(job, solvable, line => add("{line}\n"))
+    }
+
+    summary = report.summary(job, findings)
+    if findings.has_overload() { exit = :overloaded }
+  })
+
+  if options.csv { io.print_error(summary.trim_end()) } else { io.write_stdout("\n" + summary) }
+  exit
 }
 
 fn complain(exit: Exit, messages: [Text]) -> Exit {

@@ -146,3 +146,17 @@ test "a misspelled node gets a warning" with scenarios {
     "Only R2 touches node Out, so no current flows in R2.",
   ]
 }
+
+test "the CSV has a row on each switching instant, and another just after it" with scenarios {
+  outcome = transients(
+    "source V1 a 0 2; switch S1 a b at=333.333u resistance=1; resistor R1 b 0 1; run 1; watch v(a,b)",
+    "--csv",
+  )
+
+  rows = outcome.stdout.lines()
+  at = rows.find_where(row => row.starts_with("0.000333333000,1.999999")) else panic("no such row")
+  expect rows[0] == `time,"v(a,b)"`
+  expect rows[at + 1] == "0.000333333001,1"
+  expect rows.last() == "1.000000000000,1"
+  expect outcome.stderr.starts_with("Peaks\n")
+}

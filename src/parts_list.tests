@@ -70,3 +70,24 @@ test "a switch's timing has to be clear, and leave no change to be lost" {
   expect mistakes("switch S1 a 0 at=1 delay=1").contains("delay= isn't one of")
   expect mistakes("switch S1 a 0 at=1 normally=on").contains("either open or closed")
 }
+
+// Changes one byte of a list that uses every kind of line.
+test "a damaged list is read or refused, and never panics" (position: u16, new_byte: u8) {
+  var damaged = copy """
+    source V1 a 0 1 sine=2 frequency=50 phase=9
+    switch S1 a b at=1m,2m normally=closed max_power=1
+    switch S2 a b period=1m duty=5% delay=1u
+    diode D1 b c drop=0.4
+    inductor L1 c d 1µH initial=1
+    capacitor C1 d 0 1e-6
+    resistor R1 d gnd 4.7kΩ
+    watch v(a,b) i(R1)
+    every 1m
+    tolerance 1%
+    run 1
+    """.bytes
+
+  expect mistakes(damaged.utf8_lossy()) == ""
+  damaged[Int(position) % damaged.size] = new_byte
+  _ = mistakes(damaged.utf8_lossy())
+}

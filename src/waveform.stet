@@ -20,7 +20,7 @@ pub fn heading(job: Job) -> Text {
 }
 
 // Prints the rows that fall within the step that ended at `time`.
-pub fn Table.add(edit self, job: Job, time: Instant, values: [F64], print: fn(Str)) {
+pub fn Table.add<E>(edit self, job: Job, time: Instant, values: [F64], print: fn(Str) fails E) {
   while @last_time < @next_row <= time {
     print(@row(job, time, values))
     if @next_row == job.duration { break }
@@ -45,4 +45,16 @@ fn Table.row(self, job: Job, time: Instant, values: [F64]) -> Text {
   }
 
   line
+}
+
+// A name can't hold a quote, but a label such as v(a,b) has a comma.
+pub fn csv_heading(job: Job) -> Text {
+  "time" + job.watched.map(signal => ",\"{signal.label}\"").join("")
+}
+
+// One step, in seconds, volts and amperes.
+pub fn csv_row(time: Instant, values: [F64]) -> Text {
+  picoseconds = 1_000_000_000_000
+  "{time / picoseconds}.{(time % picoseconds).zero_pad(12)}"
+    + values.map(value => ",{value}").join("")
 }
