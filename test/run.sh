@@ -1,0 +1,51 @@
+#!/bin/sh
+# Runs the built program, $PROGRAM, on the examples and on large jobs. It starts in an empty folder.
+set -eu
+examples=$(dirname "$0")/../examples
+
+# run CODE ARGUMENTS... leaves what was printed in the files out and err.
+run() {
+  wanted=$1
+  shift
+  code=0
+  "$PROGRAM" "$@" > out 2> err || code=$?
+  [ "$code" = "$wanted" ] || { echo "$*: exit code $code, not $wanted"; cat err; exit 1; }
+}
+
+has() {
+  grep -q -- "$2" "$1" || { echo "no '$2' in:"; cat "$1"; exit 1; }
+}
+
+run 0 "$examples/rectifier.txt"
+has out 'v(out)  *1.670. V  *13.70. V'
+has out 'D1 current reached 29.56. A'
+
+run 1 "$examples/buck.txt"
+has out 'v(out)  *8.13.. mV  *5.150. V'
+has out 'OVER  C1 voltage reached 8.98.. V'
+
+echo "Every one of 2,000 switching instants has its own row."
+run 1 --csv "$examples/buck.txt"
+[ "$(grep -c '^0\.....[0-9]\(0000000\|4500000\),' out)" = 2000 ]
+
+echo "Lost output isn't mistaken for a result."
+if [ -w /dev/full ]; then
+  code=0
+  "$PROGRAM" --csv "$examples/buck.txt" > /dev/full 2> err || code=$?
+  [ "$code" = 3 ]
+  has err 'the output is incomplete'
+fi
+
+echo "Twenty thousand cycles at a frequency that isn't a whole number of picoseconds."
+printf '%s\n' 'source V1 a 0 1' 'switch S1 a b frequency=300k duty=25%' 'resistor R1 b 0 1k' \
+  'run 66.666m' > long
+run 0 long
+has out 'S1 made 40,000 changes'
+
+echo "A ladder of two hundred parts."
+awk 'BEGIN {
+  print "source V1 n0 0 1\nrun 1\nwatch v(n100)"
+  for (i = 1; i <= 100; i++) print "resistor R" i, "n" i - 1, "n" i, "1\ncapacitor C" i, "n" i, "0 1u"
+}' > ladder
+run 0 ladder
+has out '  1 s  *1.0000 V'
