@@ -18,9 +18,10 @@ pub fn Point.zero(wired: Circuit) -> Point {
 
 pub fn Point.across(self, part: Part) -> F64 { @volts[part.from] - @volts[part.to] }
 
-// One implicit solve, `later` picoseconds after the clock's time. A capacitor's voltage or an
-// inductor's current there is its entry in `history` plus `seconds` times its rate of change there.
-pub data Stage { clock: read Timeline, later: F64, seconds: F64, history: [F64] }
+// One implicit solve, `later` picoseconds after the clock's time. A capacitor's voltage there is
+// `stored + seconds * (carried + its current) / farads`, and an inductor's current likewise follows
+// its voltage. `carried` is kept apart from `stored`, which in a short step would round it away.
+pub data Stage { clock: read Timeline, later: F64, seconds: F64, stored: [F64], carried: [F64] }
 
 // A part's law, as the line through (volts, amps) whose slope is `ohms`.
 data Line { volts: F64 = 0.0, amps: F64 = 0.0, ohms: F64 }
@@ -29,9 +30,16 @@ data Line { volts: F64 = 0.0, amps: F64 = 0.0, ohms: F64 }
 // to the far smaller ones at its nodes and round them away, or for a source be infinite.
 fn Line.needs_own_row(self) -> Bool { @ohms < 1.0 }
 
+// Weighting a row by its conductance makes elimination use the lowest resistances first, before
+// higher ones can be added to them. A power of two does that with no rounding of its own.
+fn Line.row_weight(self) -> F64 { 1.0.ldexp(-max(@ohms, 1e-100).frexp().1) }
+
 fn Line.amps_at(self, volts: F64) -> F64 { @amps + (volts - @volts) / @ohms }
 
-fn Line.volts_at(self, amps: F64) -> F64 { @volts + (amps - @amps) * @ohms }
+// The nearly equal voltages are subtracted first, so that they don't round away the last term.
+fn Line.missing_volts(self, volts: F64, amps: F64) -> F64 {
+  (@volts - volts) + (amps - @amps) * @ohms
+}
 
 // The error that's allowed in a value: a share of its size, plus a floor for values near zero.
 pub data Tolerance { volts_floor: F64, amps_floor: F64 }
@@ -102,8 +110,16 @@ pub fn Solver.solve(
 fn line_of(part: Part, at: Size, stage: Stage, guess: Point) -> Line {
   match part.device {
     :resistor(ohms) => Line { ohms }
-    :capacitor(farads, _) => Line { volts: stage.history[at], ohms: stage.seconds / farads }
-    :inductor(henries, _) => Line { amps: stage.history[at], ohms: henries / stage.seconds }
+    :capacitor(farads, _) => Line {
+      volts: stage.stored[at],
+      amps: -stage.carried[at],
+      ohms: stage.seconds / farads,
+    }
+    :inductor(henries, _) => Line {
+      volts: -stage.carried[at],
+      amps: stage.stored[at],
+      ohms: henries / stage.seconds,
+    }
     :source(source) => Line { volts: source.volts(stage.clock.now, stage.later), ohms: 0.0 }
     :switch(switch) => Line { ohms: switch.ohms_after(stage.clock.changes(at)) }
     :diode(diode) => {
@@ -131,10 +147,11 @@ fn Solver.build_equations(edit self, wired: Circuit, guess: Point) {
     if line.needs_own_row() {
       equations.add(part.from, row, 1.0)
       equations.add(part.to, row, -1.0)
-      equations.add(row, part.from, 1.0)
-      equations.add(row, part.to, -1.0)
-      equations.add(row, row, -line.ohms)
-      equations.add_right(row, line.volts_at(amps) - volts)
+      weight = line.row_weight()
+      equations.add(row, part.from, weight)
+      equations.add(row, part.to, -weight)
+      equations.add(row, row, -weight * line.ohms)
+      equations.add_right(row, weight * line.missing_volts(volts, amps))
       row += 1
     } else {
       siemens = 1.0 / line.ohms

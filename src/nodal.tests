@@ -1,10 +1,10 @@
 import ./helpers { job_of }
 
-fn solved(parts: Str, seconds: F64 = 1.0, history: F64 = 0.0) -> Point {
+fn solved(parts: Str, seconds: F64 = 1.0, stored: F64 = 0.0) -> Point {
   job = job_of("{parts}; run 1")
-  histories = job.circuit.parts.map(_ => history)
+  (values, zeros) = (job.circuit.parts.map(_ => stored), job.circuit.parts.map(_ => 0.0))
   clock = Timeline(job.circuit.parts.map(part => part.device.schedule()), job.duration)
-  stage = Stage { clock, later: 0.0, seconds, history: histories }
+  stage = Stage { clock, later: 0.0, seconds, stored: values, carried: zeros }
   var point = Point.zero(job.circuit), solver = Solver()
   _ = solver.solve(job.circuit, stage, edit point, 100) else panic("no solution")
   point
@@ -18,7 +18,7 @@ test "a divider, whose source carries a negative current as it supplies power" {
   expect point.amps[2].is_near(2.0, 1e-12)
 }
 
-test "capacitors and inductors go on from their history" {
+test "capacitors and inductors go on from what they stored" {
   // v = 1 + 2 i / 4, and i = 10 - v.
   charging = solved("source V1 a 0 10; resistor R1 a b 1; capacitor C1 b 0 4", 2.0, 1.0)
   expect charging.volts[2].is_near(4.0, 1e-12)

@@ -99,7 +99,8 @@ const ordinary_rounds = 12
 
 fn Simulation.backward_euler(edit self) -> Point? {
   var point = copy @point
-  stage = Stage { clock: @clock, later: 1.0, seconds: units.seconds(1), history: @stored }
+  carried = @stored.map(_ => 0.0)
+  stage = Stage { clock: @clock, later: 1.0, seconds: units.seconds(1), stored: @stored, carried }
   _ = try @solver.solve(@circuit, stage, edit point, last_resort_rounds)
   point
 }
@@ -107,26 +108,32 @@ fn Simulation.backward_euler(edit self) -> Point? {
 // An error of 1 is just tolerable.
 data Trial { point: Point, error: F64 }
 
-// The share of a step at which the first stage ends, and how far the second one's history carries
-// on the first one's change.
+// The share of a step at which the first stage ends, and the weight that the second stage gives to
+// the two earlier slopes, against 1 for its own.
 const inner_share = 2.0 - 2.0.sqrt()
-const carry_on = (2.0.sqrt() - 1.0) / 2.0
+const earlier_weight = (2.0.sqrt() + 1.0) / 2.0
 
 fn Simulation.tr_bdf2(edit self, length: Interval) -> Trial? {
   seconds = units.seconds(length) * inner_share / 2.0
 
-  var history = copy @stored, inner = copy @point
-  for at, part in @circuit.parts { history[at] += seconds * slope_of(part, at, @point) }
-  first = Stage { clock: @clock, later: F64(length) * inner_share, seconds, history }
+  var carried = copy @stored, inner = copy @point
+  for at, part in @circuit.parts { carried[at] = drive_of(part, at, @point) }
+  first = Stage {
+    clock: @clock,
+    later: F64(length) * inner_share,
+    seconds,
+    stored: @stored,
+    carried,
+  }
+
   _ = try @solver.solve(@circuit, first, edit inner, ordinary_rounds)
 
   for at, part in @circuit.parts {
-    reached = stored_in(part, at, inner)
-    history[at] = reached + carry_on * (reached - @stored[at])
+    carried[at] = earlier_weight * (carried[at] + drive_of(part, at, inner))
   }
 
   var point = copy inner
-  second = Stage { clock: @clock, later: F64(length), seconds, history }
+  second = Stage { clock: @clock, later: F64(length), seconds, stored: @stored, carried }
   tolerance = try @solver.solve(@circuit, second, edit point, ordinary_rounds)
   Trial { error: bend(@point, inner, point, tolerance), point }
 }
@@ -157,10 +164,11 @@ fn stored_in(part: Part, at: Size, point: Point) -> F64 {
   }
 }
 
-fn slope_of(part: Part, at: Size, point: Point) -> F64 {
+// What changes a part's stored value: a capacitor's current, or an inductor's voltage.
+fn drive_of(part: Part, at: Size, point: Point) -> F64 {
   match part.device {
-    :capacitor(farads, _) => point.amps[at] / farads
-    :inductor(henries, _) => point.across(part) / henries
+    :capacitor(_, _) => point.amps[at]
+    :inductor(_, _) => point.across(part)
     else => 0.0
   }
 }

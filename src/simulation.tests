@@ -165,3 +165,10 @@ test "a diode is solved while an inductor's kick carries it to gigavolts" {
 
   each_step("{kicked}; run 3m", (_, _) => {})
 }
+
+test "supercapacitors in parallel share a current by size, even in the shortest steps" {
+  bank = "capacitor C1 b 0 100; capacitor C2 b 0 3000; source V1 a 0 12; resistor R1 a b 10m"
+  each_step("{bank}; switch S1 b 0 period=100 duty=10% resistance=1; run 500", (_, point) => {
+    expect point.amps[1].is_near(30.0 * point.amps[0], 1e-6)
+  })
+}
