@@ -39,6 +39,10 @@ fn read_source(edit given: Fields) -> Source {
   match (given.number("sine", :volt), given.text("frequency")) {
     (some(amplitude), some(frequency)) => {
       period = fields.period_of_frequency(frequency)
+      if period < 100 {
+        fail Mistake { message: "a sine above 10GHz can't be followed in steps of 1ps" }
+      }
+
       Source { dc, sine: Sine { amplitude, period, phase_degrees: phase else 0.0 } }
     }
     (none, none) if level is not none and phase is none => Source { dc }

@@ -40,6 +40,7 @@ test "each mistake is reported with its line" {
   expect mistakes("capacitor C1 a 0 1u initial=1 initial=2") == "line 1: initial= is given twice"
   expect mistakes("source V1 a 0 {each("", "sine=1", "1 frequency=50", "1 phase=90")}")
     == "line 1: a source needs a voltage, or both sine= and frequency="
+  expect mistakes("source V1 a 0 sine=1 frequency=11G").contains("above 10GHz")
   expect mistakes("fuse F1 a 0").starts_with("line 1: 'fuse' isn't one of resistor, ")
 }
 
