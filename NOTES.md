@@ -17,3 +17,23 @@
 5. A part that's pushed past its rating is reported, however briefly that lasts.
 6. The numbers are the circuit's: currents add up at each node, and each part obeys its law. If the
    equations can't be solved, the command says so and doesn't guess.
+
+## Other rules
+- Names of parts and nodes are case-sensitive, apart from ground's. `#` starts a comment.
+- The circuit starts from its `initial=` values, and not from a steady state. The first row is at 1 ps.
+- Starting values that would take an infinite surge are refused, such as an empty capacitor straight
+  across a DC source, or different currents in inductors in series.
+- Resistances, capacitances, inductances and ratings have to be above zero.
+- Times and periods are rounded to picoseconds, and go up to a million seconds. A sine goes up to 10 GHz.
+- The times in `at=` have to rise. A change at time 0 is made before the first step. One at or after
+  the end of the run isn't made, and the report counts listed ones that are left.
+- A row on a switching instant shows the values just before the change.
+- A cycle is the shortest time in which every sine and repeating switch repeats. Cycles are counted from
+  the last `at=` change or `delay=` in the run, and an unfinished last cycle is left out.
+- Two cycles agree if the lowest, highest, mean and last value of every watched signal, capacitor
+  voltage and inductor current differ by no more than the tolerance times its ripple, plus a
+  ten-millionth of its mean, plus 1 nV or 1 nA. Ripple that isn't settled doesn't change the exit code.
+- A part is over its rating when it passes it by more than a millionth.
+- There's a warning for a node that only one part touches, and for a switch or diode that sees a thousand
+  times the largest source or initial voltage (or 1 kV, if that's more). Warnings don't change the exit code.
+- Values smaller than 1e-12 are shown as 0, except in the CSV.
