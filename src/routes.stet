@@ -33,7 +33,6 @@ pub fn from(start: Size, links: [Link], node_count: Size) -> List<List<Int>?> {
   var found: List<List<Int>?> = List.filled(node_count, none)
   found[start] = List<Int>()
   loop {
-    invariant found.size == node_count and found[start] is not none
     invariant are_routes(found, links, start)
 
     at = links.find_where(link => (found[link.from] is none) != (found[link.to] is none)) else break

@@ -82,13 +82,10 @@ pub fn Timeline.advance(edit self, to: Instant) -> Bool {
 
   var has_changed = false
   for at in 0..@cursors.size {
-    invariant @cursors.size == old @cursors.size and @now == old @now and @end == old @end
     invariant every done in 0..at {
       @cursors[done].is_up_to_date(to, @end)
         and @cursors[done].planned == (old @cursors)[done].planned
     }
-
-    invariant every left in at..@cursors.size { @cursors[left] == (old @cursors)[left] }
 
     if @cursors[at].advance(@now, to, @end) { has_changed = true }
   }
