@@ -81,12 +81,12 @@ as the square of the circuit's size, so a thousand parts take about half a minut
 ## What's proved, and what's tested
 These are proved for every input:
 - The wiring check refuses a circuit exactly when a node has no path to ground or voltage sources
-  form a loop, and only a circuit that passed it can be simulated. The names in the messages are
-  only tested.
+  form a loop, and only a circuit that passed it can be simulated. Turning parts into the links that
+  it searches, and the names in the messages, are only tested.
 - No step passes over a scheduled switch change, and at every step each switch has made exactly the
   changes that were due by then. Reading a schedule from its line, and turning the count of changes
   into open or closed, are only tested.
-- A run counts as settled exactly when each of its last four measured cycles agrees with the next.
+- A run counts as settled exactly when its last four measured cycles agree, one after another.
   Finding the cycle, measuring it and printing the ripple are only tested.
 - Once one step's value is over a rating, the overload is recorded and stays recorded. That every
   step is looked at, and the size that's compared, are only tested.
