@@ -89,7 +89,7 @@ fn read_times(text: Str) -> Schedule {
 
 fn read_pulse(edit given: Fields, period: Interval) -> Schedule {
   width = match (given.text("duty"), given.text("width")) {
-    (some(duty), none) => (F64(period) * fields.share(duty)).round().to_int(1)
+    (some(duty), none) => fields.part_of(period, duty)
     (none, some(time)) => fields.interval(time)
     else => fail Mistake { message: "a repeating switch needs either duty= or width=" }
   }

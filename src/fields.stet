@@ -29,7 +29,8 @@ pub fn interval(text: Str) -> Interval {
 
 // Reads a frequency, and returns its period to the nearest picosecond.
 pub fn period_of_frequency(text: Str) -> Interval {
-  (1e12 / positive(text, :hertz)).round().to_int(1, units.last_instant)
+  _ = positive(text, :hertz)
+  units.parse_period(text)
     else fail Mistake { message: "'{text}' isn't a frequency from 1uHz to 1000GHz" }
 }
 
@@ -41,6 +42,12 @@ pub fn share(text: Str) -> F64 {
   }
 
   value
+}
+
+// Reads a percentage, and returns that much of `whole`, or none if it rounds to no time at all.
+pub fn part_of(whole: Interval, text: Str) -> Interval? {
+  _ = share(text)
+  units.parse_part_of(whole, text)
 }
 
 // Each field is removed as it's read, so that `finish` can refuse one that's misspelled.

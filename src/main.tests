@@ -74,6 +74,16 @@ test "peaks come from every step, and not just the printed rows" with scenarios 
     == ["Switches", "S1 made 2 changes, and the run ended before the other 1"]
 }
 
+test "a change keeps its own picosecond in the longest run" with scenarios {
+  parts = "source V a 0 1; resistor R a b 1; run 1M; switch S b 0"
+  expect section(transients("{parts} at=999999.999999999999"), "Switches")[1] == "S made 1 change"
+  expect section(transients("{parts} at=100000,100000.000000000001"), "Switches")[1]
+    == "S made 2 changes"
+
+  // The fourth period begins in the last picosecond.
+  expect section(transients("{parts} frequency=3u duty=50%"), "Switches")[1] == "S made 7 changes"
+}
+
 test "a part that's over its rating for a nanosecond, and backwards, is reported" with scenarios {
   outcome = transients(
     "source V1 a 0 3; switch S1 a b at=1,1.000000001 resistance=1; "

@@ -1,5 +1,6 @@
 // Numbers as they're written on a schematic, such as 4.7k or 100uF, and the simulation's clock.
 import printf
+import ./fraction { Fraction }
 
 // A million seconds. The sum of a few instants still fits an Int.
 pub const last_instant = 1_000_000_000_000_000_000
@@ -40,25 +41,41 @@ fn prefix_power(prefix: Str) -> Int? {
 
 const numeral = ascii_set("0123456789.+-eE")
 
-// Returns the number times 10^shift. The decimal point is moved before rounding to a float, so
-// that 0.1m and 100u are the same number.
-fn parse_shifted(text: Str, unit: Unit, shift: Int) -> F64? {
+// Splits a number such as "4.7kohm" into its numeral and the power of ten of its prefix.
+fn split(text: Str, unit: Unit) -> (Str, Int)? {
   end = text.skip(0, numeral)
   suffix = if unit is :ohm { text[end..].replace("Ω", "ohm") } else { copy text[end..] }
-  power = try prefix_power(suffix.trim_suffix(unit.symbol))
-  (digits, exponent) = try (try text[..end].to_float()).decimal_digits()
-  value = F64.from_decimal(digits, exponent + power + shift)
+  (text[..end], try prefix_power(suffix.trim_suffix(unit.symbol)))
+}
+
+// Reads a number with an optional prefix, and then optionally the symbol of `unit`. The decimal
+// point is moved before rounding to a float, so that 0.1m and 100u are the same number.
+pub fn parse(text: Str, unit: Unit) -> F64? {
+  (written, power) = try split(text, unit)
+  (digits, exponent) = try (try written.to_float()).decimal_digits()
+  value = F64.from_decimal(digits, exponent + power)
   if value.is_finite() { value } else { none }
 }
 
-// Reads a number with an optional prefix, and then optionally the symbol of `unit`.
-pub fn parse(text: Str, unit: Unit) -> F64? { parse_shifted(text, unit, 0) }
+// Returns the number times 10^shift with all of its digits, or none if it's negative.
+fn parse_exactly(text: Str, unit: Unit, shift: Int) -> Fraction? {
+  (written, power) = try split(text, unit)
+  fraction.parse(written, power + shift)
+}
 
 // Reads a time, to the nearest picosecond.
 pub fn parse_instant(text: Str) -> Instant? {
-  picoseconds = try parse_shifted(text, :second, 12)
-  if picoseconds < 0.0 { return none }
-  Instant.of(try picoseconds.round().to_int())
+  Instant.of(try parse_exactly(text, :second, 12)?.nearest())
+}
+
+// Reads a frequency, and returns its period to the nearest picosecond.
+pub fn parse_period(frequency: Str) -> Interval? {
+  Interval.of(try parse_exactly(frequency, :hertz, -12)?.inverse().nearest())
+}
+
+// Reads a percentage, and returns that much of `whole` to the nearest picosecond, if it isn't 0.
+pub fn parse_part_of(whole: Interval, percentage: Str) -> Interval? {
+  Interval.of(try parse_exactly(percentage, :percent, -2)?.times(u64(whole)).nearest())
 }
 
 const prefixes: List<Text> = ["p", "n", "u", "m", "", "k", "M", "G"]
