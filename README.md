@@ -76,7 +76,8 @@ whose length keeps each value's error near 0.01%. Time is counted in whole picos
 switch and a diode leak like 1 GΩ, and diodes have no capacitance, recovery time or breakdown.
 
 A converter takes about a second for each few thousand switching cycles. The time for a step grows
-as the square of the circuit's size, so a thousand parts take about half a minute for ten cycles.
+as the square of the circuit's size if it's a chain that's listed in order, and at worst as the cube.
+Five cycles of an RC ladder take about 1 s with 200 parts, 5 s with 400 and 30 s with 1,000.
 
 ## What's proved, and what's tested
 These are proved for every input:

@@ -78,9 +78,30 @@ fn largest(values: [F64]) -> F64 {
   most
 }
 
-pub type Solver { equations: linear.System, lines: List<Line> }
+// Where each unknown and its equation stand. A part's place only counts if it needs its own row.
+type Places { of_node: List<Size> = [], of_part: List<Size> = [], count: Size = 0 }
 
-pub fn Solver.new() -> Solver { Solver { equations: linear.System(), lines: [] } }
+// Puts each current straight after the later of its part's nodes. With all the currents last,
+// elimination would tie each one in a chain to all the others, and take the cube of their number.
+fn Places.assign(edit self, wired: Circuit, lines: [Line]) {
+  // At first these count the currents that follow each node.
+  @of_node.clear()
+  @of_node.grow_by(wired.nodes.size, 0)
+  @of_part.clear()
+  for at, part in wired.parts {
+    edit followers = @of_node[max(part.from, part.to)]
+    if lines[at].needs_own_row() { followers += 1 }
+    @of_part.push(followers)
+  }
+
+  @count = 0
+  for edit place in @of_node { (place, @count) = (@count, @count + 1 + place) }
+  for at, part in wired.parts { @of_part[at] += @of_node[max(part.from, part.to)] }
+}
+
+pub type Solver { equations: linear.System, lines: List<Line> = [], places: Places = Places {} }
+
+pub fn Solver.new() -> Solver { Solver { equations: linear.System() } }
 
 // Improves the guess in `point` until it's the solution, and returns the tolerance that it met.
 // Returns none if it isn't there after `rounds` tries.
@@ -133,53 +154,52 @@ fn line_of(part: Part, at: Size, stage: Stage, guess: Point) -> Line {
 // A node's row says that the currents leaving it add up to zero. A part's row says that it's on
 // its line.
 fn Solver.build_equations(edit self, wired: Circuit, guess: Point) {
+  @places.assign(wired, @lines)
   edit equations = @equations
-  equations.reset(wired.nodes.size + @lines.count(line => line.needs_own_row()))
+  equations.reset(@places.count)
 
-  var row = wired.nodes.size
   for at, part in wired.parts {
     line = @lines[at]
+    (from, to) = (@places.of_node[part.from], @places.of_node[part.to])
     volts = guess.across(part)
     amps = if line.needs_own_row() { guess.amps[at] } else { line.amps_at(volts) }
-    equations.add_right(part.from, -amps)
-    equations.add_right(part.to, amps)
+    equations.add_right(from, -amps)
+    equations.add_right(to, amps)
 
     if line.needs_own_row() {
-      equations.add(part.from, row, 1.0)
-      equations.add(part.to, row, -1.0)
+      row = @places.of_part[at]
+      equations.add(from, row, 1.0)
+      equations.add(to, row, -1.0)
       weight = line.row_weight()
-      equations.add(row, part.from, weight)
-      equations.add(row, part.to, -weight)
+      equations.add(row, from, weight)
+      equations.add(row, to, -weight)
       equations.add(row, row, -weight * line.ohms)
       equations.add_right(row, weight * line.missing_volts(volts, amps))
-      row += 1
     } else {
       siemens = 1.0 / line.ohms
-      equations.add(part.from, part.from, siemens)
-      equations.add(part.from, part.to, -siemens)
-      equations.add(part.to, part.from, -siemens)
-      equations.add(part.to, part.to, siemens)
+      equations.add(from, from, siemens)
+      equations.add(from, to, -siemens)
+      equations.add(to, from, -siemens)
+      equations.add(to, to, siemens)
     }
   }
 
-  equations.pin(ground)
+  equations.pin(@places.of_node[ground])
 }
 
 // Applies the solved corrections, and returns true if all of them were within tolerance.
 fn Solver.correct(self, wired: Circuit, edit point: Point, tolerance: Tolerance) -> Bool {
   var is_close = true
   for node in 0..wired.nodes.size {
-    change = @equations.solution(node)
+    change = @equations.solution(@places.of_node[node])
     point.volts[node] += change
     is_close = is_close and tolerance.volts_ratio(change, point.volts[node]) <= 1.0
   }
 
-  var row = wired.nodes.size
   for at, part in wired.parts {
     before = point.amps[at]
     if @lines[at].needs_own_row() {
-      point.amps[at] += @equations.solution(row)
-      row += 1
+      point.amps[at] += @equations.solution(@places.of_part[at])
     } else {
       point.amps[at] = @lines[at].amps_at(point.across(part))
     }

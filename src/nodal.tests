@@ -48,3 +48,24 @@ test "a diode straight across a large source doesn't overflow" {
   point = solved("source V1 a 0 1k; diode D1 a 0 resistance=1")
   expect point.amps[1].is_near(999.067, 0.001)
 }
+
+// Elimination only fills in between a part's unknowns, so this keeps a step's time from growing as
+// the cube of a ladder's length.
+test "each part of a ladder has its unknowns side by side" {
+  ohms = each(0.5, 2.0)
+  rungs = List.filled_by(50, at => {
+    "resistor R{at} {at + 1} {at + 2} {ohms}; capacitor C{at} {at + 2} 0 1"
+  })
+
+  wired = job_of("source V1 1 0 1; {rungs.join("; ")}; run 1").circuit
+  var places = Places {}
+  places.assign(wired, wired.parts.map(part => Line {
+    ohms: if part.to == 0 { 0.0 } else { ohms },
+  }))
+
+  for at, part in wired.parts {
+    from = places.of_node[part.from]
+    if part.to != ground { expect 0 < places.of_node[part.to] - from <= 3 }
+    expect 0 < places.of_part[at] - from <= 4
+  }
+}

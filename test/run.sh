@@ -49,3 +49,8 @@ awk 'BEGIN {
 }' > ladder
 run 0 ladder
 has out '  1 s  *1.0000 V'
+
+echo "The same ladder on a sine, for which a plain model with tiny steps gives -0.301 V."
+sed 's/n0 0 1$/n0 0 sine=1 frequency=1k/; s/^run 1$/run 5m/; s/v(n100)/v(n10)/' ladder > driven
+run 0 driven
+has out '  5 ms  *-301.[01]. mV'
