@@ -27,7 +27,8 @@
 - Times and periods are rounded to picoseconds, and go up to a million seconds. A sine goes up to 10 GHz.
 - The times in `at=` have to rise. A change at time 0 is made before the first step. One at or after
   the end of the run isn't made, and the report counts listed ones that are left.
-- A row on a switching instant shows the values just before the change.
+- A row on a switching instant shows the values just before the change. Peaks, ripple and ratings
+  also take in those just after it, and those at time 0, which have no row.
 - A cycle is the shortest time in which every sine and repeating switch repeats. Cycles are counted from
   the last `at=` change or `delay=` in the run, and an unfinished last cycle is left out.
 - Two cycles agree if the lowest, highest, mean and last value of every watched signal, capacitor

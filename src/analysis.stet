@@ -5,7 +5,7 @@ import ./peaks { Peaks, Reading }
 import ./ratings { Stress }
 import ./rhythm { NoRhythm }
 import ./ripple { Meter, Ripple }
-import ./simulation { Simulation }
+import ./simulation { Sample, Simulation }
 import ./units { Instant }
 import ./warnings
 import ./wiring { Solvable }
@@ -33,20 +33,17 @@ pub fn run<E>(job: Job, solvable: Solvable, visit: fn(Instant, [F64]) fails E) -
   var stresses = rated_stresses(job.circuit), kick_watches = warnings.kick_watches(job.circuit)
   var metering = Metering.metered(Meter(job)) catch reason { Metering.unmetered(reason) }
   while simulated.clock.now < job.duration {
-    before = simulated.clock.now
     edge = if metering is :metered(meter) { meter.next_edge() } else { job.duration }
     simulated.step(min(edge, job.duration))
-    time = simulated.clock.now
-    values = job.watched.map(signal => signal.probe.read(simulated.point))
-    for at, value in values {
-      reading = Reading { value, time }
-      if at < seen.size { seen[at].add(reading) } else { seen.push(Peaks(reading)) }
+    for sample in simulated.samples {
+      add_to_peaks(edit seen, job, sample)
+      add_to_stresses(edit stresses, job.circuit, sample)
+      add_to_stresses(edit kick_watches, job.circuit, sample)
     }
 
-    add_to_stresses(edit stresses, job.circuit, simulated, before)
-    add_to_stresses(edit kick_watches, job.circuit, simulated, before)
-    if edit metering is :metered(meter) { meter.add(time, simulated.point) }
-    visit(time, values)
+    time = simulated.clock.now
+    if edit metering is :metered(meter) { meter.add(time, simulated.samples) }
+    visit(time, job.watched.map(signal => signal.probe.read(simulated.point)))
   }
 
   changes = List.filled_by(job.circuit.parts.size, at => simulated.clock.changes(at))
@@ -68,14 +65,16 @@ fn rated_stresses(wired: Circuit) -> List<Stress> {
   stresses
 }
 
-fn add_to_stresses(
-  edit stresses: [Stress],
-  wired: Circuit,
-  simulated: Simulation,
-  step_start: Instant,
-) {
+fn add_to_peaks(edit seen: List<Peaks>, job: Job, sample: Sample) {
+  for at, signal in job.watched {
+    reading = Reading { value: signal.probe.read(sample.point), time: sample.time }
+    if at < seen.size { seen[at].add(reading) } else { seen.push(Peaks(reading)) }
+  }
+}
+
+fn add_to_stresses(edit stresses: [Stress], wired: Circuit, sample: Sample) {
   for edit stress in stresses {
-    volts = simulated.point.across(wired.parts[stress.part])
-    stress.add(volts, simulated.point.amps[stress.part], step_start, simulated.clock.now)
+    volts = sample.point.across(wired.parts[stress.part])
+    stress.add(volts, sample.point.amps[stress.part], sample.time, sample.span)
   }
 }

@@ -54,12 +54,22 @@ pub fn Switch.ohms_after(self, changes: Int) -> F64 {
 pub data Source { dc: F64, sine: Sine? = none }
 pub data Sine { amplitude: F64, period: Interval, phase_degrees: F64 }
 
-// Returns the voltage `later` picoseconds after `time`. Whole periods are taken out before the
-// time becomes a float, so that a late cycle is as exact as the first.
+// Returns the angle `later` picoseconds after `time`. Whole periods are taken out before the time
+// becomes a float, so that a late cycle is as exact as the first.
+fn Sine.radians(self, time: Int, later: F64) -> F64 {
+  turns = (F64(time % @period) + later) / F64(@period) + @phase_degrees / 360.0
+  tau * turns.floor_mod(1.0)
+}
+
 pub fn Source.volts(self, time: Int, later: F64 = 0.0) -> F64 {
   sine = @sine else return @dc
-  turns = (F64(time % sine.period) + later) / F64(sine.period) + sine.phase_degrees / 360.0
-  @dc + sine.amplitude * (tau * turns.floor_mod(1.0)).sin()
+  @dc + sine.amplitude * sine.radians(time, later).sin()
+}
+
+// In volts per second.
+pub fn Source.slope(self, time: Int, later: F64) -> F64 {
+  sine = @sine else return 0.0
+  sine.amplitude * tau / units.seconds(sine.period) * sine.radians(time, later).cos()
 }
 
 // The largest voltage that the source reaches, of either sign.

@@ -21,15 +21,15 @@ pub fn System.add(edit self, row: Size, column: Size, value: F64) {
 
 pub fn System.add_right(edit self, row: Size, value: F64) { @add(row, @size, value) }
 
+pub fn System.clear_row(edit self, row: Size) {
+  for column in 0..=@size { @cells[@place(row, column)] = 0.0 }
+}
+
 // Replaces an unknown's equation with one that says it's zero.
 pub fn System.pin(edit self, unknown: Size) {
-  for other in 0..@size {
-    @cells[@place(unknown, other)] = 0.0
-    @cells[@place(other, unknown)] = 0.0
-  }
-
+  @clear_row(unknown)
+  for row in 0..@size { @cells[@place(row, unknown)] = 0.0 }
   @cells[@place(unknown, unknown)] = 1.0
-  @cells[@place(unknown, @size)] = 0.0
 }
 
 // Returns false if there's no single finite solution. Otherwise `solution` gives it.

@@ -69,7 +69,7 @@ test "peaks come from every step, and not just the printed rows" with scenarios 
       + "run 3m; every 1m; watch i(V1)"
   )
 
-  expect section(outcome, "Peaks")[2] == "i(V1) -1.0000 A 1.1000 ms -2.0000 nA 1.0000 ps -2.0000 nA"
+  expect section(outcome, "Peaks")[2] == "i(V1) -1.0000 A 1.1000 ms -2.0000 nA 0 s -2.0000 nA"
   expect section(outcome, "Switches")
     == ["Switches", "S1 made 2 changes, and the run ended before the other 1"]
 }
@@ -98,6 +98,43 @@ test "a part that's over its rating for a nanosecond, and backwards, is reported
     "ok R1 current reached 1.0000 A, rated 1.1000 A",
     "OVER R1 power reached 2.0000 W at 1.0000 s, rated 1.9000 W; {timing}",
   ]
+}
+
+// 12 V across 10 milliohms is 1,200 A, however small the capacitor is.
+test "the surge at the very instant of a change, or of the start, is reported" with scenarios {
+  (part, time) = each(("switch P a b at=1u", "1.0000 us"), ("resistor P a b 10m", "0 s"))
+  outcome = transients(
+    "source V1 a 0 12; {part} max_current=1000; capacitor C1 b 0 {each("100p", "0.1p")}; "
+      + "resistor R1 b 0 1k; run 2u; watch i(P)"
+  )
+
+  expect outcome.exit_code == 1
+  expect section(outcome, "Peaks")[2].contains("1.2000 kA {time}")
+  expect section(outcome, "Ratings")[1]
+    == "OVER P current reached 1.2000 kA at {time}, "
+      + "rated 1.0000 kA; over for less than 1 ps in all, first at {time}"
+}
+
+// What's left is 10 kilohms beside the open switch's gigaohm.
+test "an inductor's whole current is forced through what's left when a switch opens"
+    with scenarios {
+  outcome = transients(
+    "inductor L1 a 0 1n initial=1; switch S1 a 0 at=0,1n resistance=1n; "
+      + "resistor R1 a 0 10k max_voltage=5k; run 2n"
+  )
+
+  expect section(outcome, "Ratings")[1]
+    .starts_with("OVER R1 voltage reached 9.9999 kV at 1.0000 ns")
+}
+
+// Each cycle takes 100 pF to 12 V, which is 1.2 nC, and R1 draws 12 mA for a tenth of it.
+test "a cycle's ripple takes in the surge at a change, and its mean the charge" with scenarios {
+  outcome = transients(
+    "source V1 a 0 12; switch S1 a b period=10u width=1u; capacitor C1 b 0 100p; "
+      + "resistor R1 b 0 1k; run 60u; watch i(S1)"
+  )
+
+  expect section(outcome, "Ripple")[2].starts_with("i(S1) 1.2000 kA 1.3200 mA")
 }
 
 test "a part that only reaches its rating is fine" with scenarios {
@@ -144,7 +181,7 @@ test "an unwatched capacitor that's still charging holds the ripple back" with s
 test "a switch that cuts off an inductor gets a warning, until a diode is added" with scenarios {
   parts = "source V1 a 0 12; switch S1 a b at=0,1m; inductor L1 b c 1m; resistor R1 c 0 10; run 2m"
   expect section(transients(parts), "Warnings")[1]
-    .starts_with("S1 had 599.37 MV across it at 1.0000 ms.")
+    .starts_with("S1 had 1.1987 GV across it at 1.0000 ms.")
   expect section(transients("{parts}; diode D1 0 b"), "Warnings").is_empty()
 }
 

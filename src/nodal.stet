@@ -5,6 +5,7 @@
 // A diode's line is its tangent at the guess, which makes the repetition Newton's iteration.
 import ./circuit { Circuit, Part, ground }
 import ./linear
+import ./ties { Cut, Loop, Term, Ties }
 import ./timeline { Timeline }
 
 // The voltage of each node and the current through each part. `junctions` has an entry for each
@@ -22,6 +23,10 @@ pub fn Point.across(self, part: Part) -> F64 { @volts[part.from] - @volts[part.t
 // `stored + seconds * (carried + its current) / farads`, and an inductor's current likewise follows
 // its voltage. `carried` is kept apart from `stored`, which in a short step would round it away.
 pub data Stage { clock: read Timeline, later: F64, seconds: F64, stored: [F64], carried: [F64] }
+
+// A stage is brief if it's shorter than any in a step of whole picoseconds. With no length at all,
+// it finds the values that go with the stored ones.
+fn Stage.is_brief(self) -> Bool { @seconds < 0.5e-12 }
 
 // A part's law, as the line through (volts, amps) whose slope is `ohms`.
 data Line { volts: F64 = 0.0, amps: F64 = 0.0, ohms: F64 }
@@ -57,9 +62,11 @@ pub fn Tolerance.amps_ratio(self, error: F64, value: F64) -> F64 {
 
 // The floors follow the circuit's largest values, and stay above the noise of rounding. That noise
 // grows as steps get shorter, so chasing it would shorten them for ever.
-fn tolerance_at(point: Point, lines: [Line]) -> Tolerance {
+fn tolerance_at(wired: Circuit, stage: Stage, point: Point, lines: [Line]) -> Tolerance {
   var most_ohms = 0.0, least_ohms = F64.infinity()
-  for line in lines {
+  for at, line in lines {
+    // The ties keep these parts from making any noise.
+    if stage.is_brief() and wired.parts[at].device.initial_value() is not none { continue }
     most_ohms = max(most_ohms, line.ohms)
     if line.ohms > 0.0 { least_ohms = min(least_ohms, line.ohms) }
   }
@@ -99,9 +106,16 @@ fn Places.assign(edit self, wired: Circuit, lines: [Line]) {
   for at, part in wired.parts { @of_part[at] += @of_node[max(part.from, part.to)] }
 }
 
-pub type Solver { equations: linear.System, lines: List<Line> = [], places: Places = Places {} }
+pub type Solver {
+  equations: linear.System,
+  ties: Ties,
+  lines: List<Line> = [],
+  places: Places = Places {},
+}
 
-pub fn Solver.new() -> Solver { Solver { equations: linear.System() } }
+pub fn Solver.new(wired: Circuit) -> Solver {
+  Solver { equations: linear.System(), ties: Ties(wired) }
+}
 
 // Improves the guess in `point` until it's the solution, and returns the tolerance that it met.
 // Returns none if it isn't there after `rounds` tries.
@@ -117,9 +131,11 @@ pub fn Solver.solve(
     for at, part in wired.parts { @lines.push(line_of(part, at, stage, point)) }
 
     @build_equations(wired, point)
+    if stage.is_brief() { @apply_ties(wired, stage, point) }
+    @equations.pin(@places.of_node[ground])
     if not @equations.solve() { return none }
 
-    tolerance = tolerance_at(point, @lines)
+    tolerance = tolerance_at(wired, stage, point, @lines)
     is_close = @correct(wired, edit point, tolerance)
     diodes_agree = move_junctions(wired, edit point)
     if is_close and diodes_agree { return tolerance }
@@ -183,8 +199,61 @@ fn Solver.build_equations(edit self, wired: Circuit, guess: Point) {
       equations.add(to, to, siemens)
     }
   }
+}
 
-  equations.pin(@places.of_node[ground])
+// As a stage shrinks to nothing, one equation in each loop or cut only repeats the others, and the
+// current around the loop or the voltage across the cut is left to rounding. So that equation is
+// replaced by one which says that the tied values change together.
+fn Solver.apply_ties(edit self, wired: Circuit, stage: Stage, guess: Point) {
+  for around in copy @ties.loops { @tie_loop(wired, around, stage, guess) }
+  for cut in copy @ties.cuts { @tie_cut(wired, cut, guess) }
+}
+
+fn Solver.tie_loop(edit self, wired: Circuit, around: Loop, stage: Stage, guess: Point) {
+  terms = around.others + [Term { part: around.capacitor, sign: -1.0 }]
+
+  // An ohm anywhere in the loop is enough to fix its current.
+  if not terms.all(term => @lines[term.part].needs_own_row()) { return }
+
+  (row, scale) = (@places.of_part[around.capacitor], smallest_store(wired, terms))
+  @equations.clear_row(row)
+  for term in terms {
+    match wired.parts[term.part].device {
+      :capacitor(farads, _) => {
+        factor = term.sign * scale / farads
+        @equations.add(row, @places.of_part[term.part], factor)
+        @equations.add_right(row, -factor * guess.amps[term.part])
+      }
+      :source(source) =>
+        @equations.add_right(row, -term.sign * scale * source.slope(stage.clock.now, stage.later))
+      else => panic("a loop has only capacitors and sources")
+    }
+  }
+}
+
+fn Solver.tie_cut(edit self, wired: Circuit, cut: Cut, guess: Point) {
+  (row, scale) = (@places.of_node[cut.node], smallest_store(wired, cut.inductors))
+  @equations.clear_row(row)
+  for term in cut.inductors {
+    part = wired.parts[term.part]
+    :inductor(henries, _) = part.device else panic("a cut has only inductors")
+    factor = term.sign * scale / henries
+    @equations.add(row, @places.of_node[part.from], factor)
+    @equations.add(row, @places.of_node[part.to], -factor)
+    @equations.add_right(row, -factor * guess.across(part))
+  }
+}
+
+// The fewest farads or henries among some parts. Scaling by it makes a tie's largest factor 1.
+fn smallest_store(wired: Circuit, terms: [Term]) -> F64 {
+  var least = F64.infinity()
+  for term in terms {
+    if wired.parts[term.part].device is :capacitor(size, _) | :inductor(size, _) {
+      least = min(least, size)
+    }
+  }
+
+  least
 }
 
 // Applies the solved corrections, and returns true if all of them were within tolerance.

@@ -5,7 +5,7 @@ fn solved(parts: Str, seconds: F64 = 1.0, stored: F64 = 0.0) -> Point {
   (values, zeros) = (job.circuit.parts.map(_ => stored), job.circuit.parts.map(_ => 0.0))
   clock = Timeline(job.circuit.parts.map(part => part.device.schedule()), job.duration)
   stage = Stage { clock, later: 0.0, seconds, stored: values, carried: zeros }
-  var point = Point.zero(job.circuit), solver = Solver()
+  var point = Point.zero(job.circuit), solver = Solver(job.circuit)
   _ = solver.solve(job.circuit, stage, edit point, 100) else panic("no solution")
   point
 }

@@ -28,19 +28,19 @@ pub type Stress {
   pub readonly part: Size,
   pub readonly rating: Rating,
   pub readonly peak: Reading,
-  // The end of the first step that went past the rating, and the total length of such steps.
+  // The first sample that was past the rating, and the picoseconds that led up to such samples.
   pub readonly first_over: Instant?,
-  pub readonly time_over: Int,
+  pub readonly time_over: F64,
 }
 
 pub fn Stress.new(part: Size, rating: Rating) -> Stress {
   claim result.first_over is none
 
-  Stress { part, rating, peak: Reading { value: 0.0, time: 0 }, first_over: none, time_over: 0 }
+  Stress { part, rating, peak: Reading { value: 0.0, time: 0 }, first_over: none, time_over: 0.0 }
 }
 
-// Takes in the part's voltage and current at the end of the step from `from` to `to`.
-pub fn Stress.add(edit self, volts: F64, amps: F64, from: Instant, to: Instant) {
+// Takes in the part's voltage and current at `time`, `span` picoseconds after the last ones.
+pub fn Stress.add(edit self, volts: F64, amps: F64, time: Instant, span: F64) {
   // One step over the rating is enough, and nothing later clears it.
   claim (@first_over is not none)
     == (old @first_over is not none
@@ -48,9 +48,9 @@ pub fn Stress.add(edit self, volts: F64, amps: F64, from: Instant, to: Instant) 
   claim identical(@rating, old @rating)
 
   size = @rating.size_of(volts, amps)
-  if size > @peak.value { @peak = Reading { value: size, time: to } }
+  if size > @peak.value { @peak = Reading { value: size, time } }
   if @rating.is_exceeded_by(size) {
-    @first_over = @first_over else to
-    @time_over += to - from
+    @first_over = @first_over else time
+    @time_over += span
   }
 }

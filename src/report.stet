@@ -106,8 +106,12 @@ fn ratings_section(job: Job, findings: Findings) -> Text {
     rated = "rated {show(stress.rating.limit, quantity.unit)}"
     first = stress.first_over else return "ok    {reached}, {rated}"
     "OVER  {reached} at {show_time(stress.peak.time)}, {rated}; "
-      + "over for {show_time(stress.time_over)} in all, first at {show_time(first)}"
+      + "over for {show_span(stress.time_over)} in all, first at {show_time(first)}"
   })
 
   section("Ratings", lines)
+}
+
+fn show_span(picoseconds: F64) -> Text {
+  if picoseconds < 1.0 { "less than 1 ps" } else { show(picoseconds / 1e12, :second) }
 }

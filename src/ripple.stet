@@ -1,9 +1,9 @@
 // Cuts a run into cycles, measures each one, and gives the ripple once they've settled.
-import ./nodal { Point }
 import ./parts_list { Job }
 import ./rhythm { NoRhythm, Rhythm }
 import ./settling { Cycle, Settling, Shape }
 import ./signal { Signal }
+import ./simulation { Sample }
 import ./units { Instant }
 
 pub type Ripple =
@@ -52,23 +52,23 @@ pub fn Meter.next_edge(self) -> Int {
   if @last_time < @cycle.start { @cycle.start } else { @cycle.start + @rhythm.length }
 }
 
-// Takes in the solution at the end of each step.
-pub fn Meter.add(edit self, time: Instant, point: Point) {
+// Takes in the samples of the step that ended at `time`.
+pub fn Meter.add(edit self, time: Instant, samples: [Sample]) {
   require @last_time < time <= @next_edge()
 
-  share = F64(time - @last_time) / F64(@rhythm.length)
-  for at, measured in @signals {
-    value = measured.probe.read(point)
-    edit shape = @cycle.shapes[at]
-    if time > @cycle.start {
-      shape.low = min(shape.low, value)
-      shape.high = max(shape.high, value)
+  for sample in samples {
+    share = sample.span / F64(@rhythm.length)
+    for at, measured in @signals {
+      value = measured.probe.read(sample.point)
+      edit shape = @cycle.shapes[at]
+      if time > @cycle.start {
+        shape.low = min(shape.low, value)
+        shape.high = max(shape.high, value)
+        shape.mean += share * if sample.is_level { value } else { (shape.last + value) / 2.0 }
+      }
 
-      // There's no solution at time 0, so the first step counts as flat.
-      shape.mean += share * if @last_time == 0 { value } else { (shape.last + value) / 2.0 }
+      shape.last = value
     }
-
-    shape.last = value
   }
 
   @last_time = time

@@ -13,11 +13,19 @@ import ./wiring { Solvable }
 // The equations couldn't be solved just after this time, even with the shortest step.
 pub data Stuck { time: Instant }
 
+// A solution that a step passed through, `span` picoseconds after the one before it. If it
+// `is_level`, its values stand for that whole span, and otherwise they were reached along a line.
+pub data Sample { point: Point, time: Instant, span: F64, is_level: Bool = false }
+
 pub type Simulation {
   circuit: Circuit,
   pub readonly clock: Timeline,
   // This is only a solution once a step has been taken.
   pub readonly point: Point,
+  // All that the last step passed through, ending with `point`.
+  pub readonly samples: List<Sample> = [],
+  // True at the start and after a switch's change, when the values may have jumped from `point`.
+  has_jumped: Bool = true,
   // Each capacitor's voltage and inductor's current, and 0 for other parts.
   stored: List<F64>,
   wanted_step: Interval,
@@ -37,7 +45,7 @@ pub fn Simulation.new(solvable: Solvable, duration: Interval) -> Simulation {
     stored: wired.parts.map(part => part.device.initial_value() else 0.0),
     wanted_step: 1,
     longest_step: max(min(shortest_period, duration) / 100, 1),
-    solver: nodal.Solver(),
+    solver: nodal.Solver(wired),
   }
 }
 
@@ -53,11 +61,21 @@ pub fn Simulation.step(edit self, limit: Instant) {
     every time in old @clock.now + 1..@clock.now { not planned.changes_at(time) }
   }
 
+  // A surge can be mostly over within a picosecond, so the instant of the jump is solved too.
+  @samples.clear()
+  if @has_jumped {
+    @point = @backward_euler(0) else fail Stuck { time: @clock.now }
+    @samples.push(Sample { point: @point, time: @clock.now, span: 0.0 })
+  }
+
   length = @solve_step(min(limit, @clock.next_stop()) - @clock.now)
+  end = @clock.now + length
+  @samples.push(Sample { point: @point, time: end, span: F64(length), is_level: length == 1 })
   for at, part in @circuit.parts { @stored[at] = stored_in(part, at, @point) }
 
   // The slopes from before a change say nothing about what follows it.
-  if @clock.advance(@clock.now + length) { @wanted_step = 1 }
+  @has_jumped = @clock.advance(end)
+  if @has_jumped { @wanted_step = 1 }
 }
 
 // Moves `point` on by the longest step that's accurate and fits in `room`, and returns its length.
@@ -68,7 +86,7 @@ fn Simulation.solve_step(edit self, room: Interval) -> Interval {
   loop {
     length = min(@wanted_step, room)
     if length == 1 {
-      @point = @backward_euler() else fail Stuck { time: @clock.now }
+      @point = @backward_euler(1) else fail Stuck { time: @clock.now }
       @wanted_step = min(max(@wanted_step, 2), @longest_step)
       return 1
     }
@@ -97,10 +115,17 @@ fn Simulation.solve_step(edit self, room: Interval) -> Interval {
 const last_resort_rounds = 500
 const ordinary_rounds = 12
 
-fn Simulation.backward_euler(edit self) -> Point? {
+fn Simulation.backward_euler(edit self, length: Instant) -> Point? {
   var point = copy @point
   carried = @stored.map(_ => 0.0)
-  stage = Stage { clock: @clock, later: 1.0, seconds: units.seconds(1), stored: @stored, carried }
+  stage = Stage {
+    clock: @clock,
+    later: F64(length),
+    seconds: units.seconds(length),
+    stored: @stored,
+    carried,
+  }
+
   _ = try @solver.solve(@circuit, stage, edit point, last_resort_rounds)
   point
 }

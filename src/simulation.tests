@@ -172,3 +172,24 @@ test "supercapacitors in parallel share a current by size, even in the shortest 
     expect point.amps[1].is_near(30.0 * point.amps[0], 1e-6)
   })
 }
+
+// Returns the solution at time 0.
+fn start_of(lines: Str) -> Point {
+  job = job_of("{lines}; run 1")
+  var run = Simulation(wiring.check(job.circuit), job.duration)
+  run.step(job.duration)
+  expect run.samples[0].time == 0
+  run.samples[0].point
+}
+
+test "at a jump, tied capacitors share a current by size, and tied inductors a voltage" {
+  shared_amps =
+    start_of("capacitor C1 b 0 1p; capacitor C2 0 b 3p; source V a 0 8; resistor R a b 1").amps
+  expect shared_amps[0].is_near(2.0, 1e-12) and shared_amps[1].is_near(-6.0, 1e-12)
+
+  chain = "inductor L1 a b 1n initial=2; resistor R b c 1; inductor L2 0 c 3n initial=-2"
+  expect start_of("source V a 0 10; {chain}").volts[3].is_near(6.0, 1e-12)
+
+  driven = start_of("source V a 0 sine=10 frequency=50; capacitor C1 a b 2m; capacitor C2 0 b 2m")
+  expect driven.amps[1].is_near(1e-3 * 10.0 * tau * 50.0, 1e-12)
+}
