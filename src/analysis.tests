@@ -72,6 +72,30 @@ test "a buck converter's overshoot and ripple match a plain model with tiny expl
   expect is_close(settled.shapes[0].mean, last_cycle.sum() / 10_000.0)
 }
 
+// `lines` has a rating whose value is LIMIT. It has to hold at the true peak, and not just below.
+fn expect_peak(lines: Str, peak: F64) {
+  expect not findings_of(lines.replace("LIMIT", "{peak}")).has_overload()
+  expect findings_of(lines.replace("LIMIT", "{peak * (1.0 - 1.1e-6)}")).has_overload()
+}
+
+test "a sine's one crest is judged to a millionth, wherever it falls" (seed: u32) {
+  var rng = random.new(seed)
+  (volts, phase) = (1.0 + 300.0 * rng.float(), 360.0 * rng.float())
+  lines = "source V a 0 sine={volts} frequency=50 phase={phase}; run 10m; resistor R a 0 4"
+  expect_peak("{lines} max_voltage=LIMIT", volts)
+  expect_peak("{lines} max_current=LIMIT", volts / 4.0)
+  expect_peak("{lines} max_power=LIMIT", volts * volts / 4.0)
+}
+
+// The load's large current loosens the tolerance on the capacitor's, so the steps grow long.
+test "a capacitor that levels off at its rating isn't carried over it" {
+  expect_peak(
+    "source V a 0 12; resistor R a b {each("77k", "300k", "1M")}; resistor Load a 0 0.1; "
+      + "capacitor C b 0 1u max_voltage=LIMIT; run {each(100, 10_000)}",
+    12.0,
+  )
+}
+
 fn random_device(edit rng: random.Rng, ends: Str) -> Text {
   size = rng.float()
   match rng.below(5) {

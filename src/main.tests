@@ -142,6 +142,15 @@ test "a part that only reaches its rating is fine" with scenarios {
   expect transients("{parts}; run {each("1m", "1")}").exit_code == 0
 }
 
+test "a crest that falls between two steps is reported" with scenarios {
+  outcome = transients(
+    "source V1 a 0 sine=10 frequency=50 phase=1; resistor R1 a 0 1 max_voltage=9.9999; run 10m"
+  )
+
+  expect outcome.exit_code == 1
+  expect section(outcome, "Ratings")[1].starts_with("OVER R1 voltage reached 10.000 V at 4.944")
+}
+
 // A square wave of 1 V into an RC filter whose time constant is one period.
 const filtered_square = "source V1 a 0 1; switch S1 a b period=1m duty=50% resistance=1u; "
   + "switch S2 b 0 period=1m duty=50% resistance=1u normally=closed; "

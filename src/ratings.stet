@@ -1,4 +1,5 @@
 // Follows how hard a part is pushed, against a limit that was given for it.
+import ./curve { Curve }
 import ./peaks { Reading }
 import ./units { Instant, Unit }
 
@@ -14,15 +15,35 @@ pub data Rating { quantity: Quantity, limit: F64 }
 // Rounding shouldn't fail a part that's run exactly at its rating.
 const allowance = 1.000001
 
-pub fn Rating.size_of(self, volts: F64, amps: F64) -> F64 {
-  match @quantity {
-    :voltage => volts.abs()
-    :current => amps.abs()
-    :power => (volts * amps).abs()
+pub fn Quantity.value(self, volts: F64, amps: F64) -> F64 {
+  match self {
+    :voltage => volts
+    :current => amps
+    :power => volts * amps
   }
 }
 
+fn Rating.size_of(self, volts: F64, amps: F64) -> F64 { @quantity.value(volts, amps).abs() }
+
 pub fn Rating.is_exceeded_by(self, size: F64) -> Bool { size > @limit * allowance }
+
+// A rating is judged at the ends of steps. If this step's ends could misjudge it, returns the share
+// of the step to take instead.
+pub fn Rating.shorter_share(self, followed: Curve) -> F64? {
+  (start, end) = (followed.start.abs(), followed.end.abs())
+
+  // End on a crest, unless it's too slight to matter, or so small that it may be only noise.
+  if followed.turn() is some(turn)
+      and turn.value.abs() > max(max(start, end) * (1.0 + 1e-8), @limit / 100.0) {
+    return turn.share
+  }
+
+  // A value that levels off at its rating can be carried over it by the step's own error.
+  is_newly_over = @is_exceeded_by(end) and not @is_exceeded_by(start)
+  if is_newly_over and not @is_exceeded_by(end - followed.bend().abs()) { return 0.5 }
+
+  none
+}
 
 pub type Stress {
   pub readonly part: Size,

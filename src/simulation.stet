@@ -5,6 +5,7 @@
 // shrinks to one picosecond and uses backward Euler, which needs no starting slope and can't
 // overshoot. An overshoot would be reported as a peak.
 import ./circuit { Circuit, Part }
+import ./curve { Curve, inner_share }
 import ./nodal { Point, Stage, Tolerance }
 import ./timeline { Timeline }
 import ./units { Instant, Interval }
@@ -83,8 +84,9 @@ fn Simulation.solve_step(edit self, room: Interval) -> Interval {
   claim if succeeds { result <= room }
   claim @clock == old @clock
 
+  var longest = room
   loop {
-    length = min(@wanted_step, room)
+    length = min(@wanted_step, longest)
     if length == 1 {
       @point = @backward_euler(1) else fail Stuck { time: @clock.now }
       @wanted_step = min(max(@wanted_step, 2), @longest_step)
@@ -106,6 +108,11 @@ fn Simulation.solve_step(edit self, room: Interval) -> Interval {
 
     // A step that was cut short says nothing against a longer one.
     @wanted_step = if length < @wanted_step { max(fitting, @wanted_step) } else { fitting }
+    if trial.shorter_share is some(share) {
+      longest = (F64(length) * share).round().to_int_clamped(1, length - 1)
+      continue
+    }
+
     @point = trial.point
     return length
   }
@@ -130,12 +137,10 @@ fn Simulation.backward_euler(edit self, length: Instant) -> Point? {
   point
 }
 
-// An error of 1 is just tolerable.
-data Trial { point: Point, error: F64 }
+// An error of 1 is just tolerable. Even then, a rating may need just a share of the step taken.
+data Trial { point: Point, error: F64, shorter_share: F64? }
 
-// The share of a step at which the first stage ends, and the weight that the second stage gives to
-// the two earlier slopes, against 1 for its own.
-const inner_share = 2.0 - 2.0.sqrt()
+// The weight that the second stage gives to the two earlier slopes, against 1 for its own.
 const earlier_weight = (2.0.sqrt() + 1.0) / 2.0
 
 fn Simulation.tr_bdf2(edit self, length: Interval) -> Trial? {
@@ -160,26 +165,47 @@ fn Simulation.tr_bdf2(edit self, length: Interval) -> Trial? {
   var point = copy inner
   second = Stage { clock: @clock, later: F64(length), seconds, stored: @stored, carried }
   tolerance = try @solver.solve(@circuit, second, edit point, ordinary_rounds)
-  Trial { error: bend(@point, inner, point, tolerance), point }
+  Trial {
+    error: bend(@point, inner, point, tolerance),
+    shorter_share: shorter_share(@circuit, @point, inner, point),
+    point,
+  }
 }
 
-// Returns how far the inner point is from the straight line between a step's ends. Keeping that
-// small for every value keeps the step accurate, and lets peaks be read from the ends alone.
+// Returns the worst bend of any value. Keeping that small keeps the step accurate, and keeps any
+// peak within the tolerance of one of its ends.
 fn bend(start: Point, inner: Point, end: Point, tolerance: Tolerance) -> F64 {
   var worst = 0.0
   for at, volts in inner.volts {
-    worst =
-      max(worst, tolerance.volts_ratio(off_line(start.volts[at], volts, end.volts[at]), volts))
+    followed = Curve { start: start.volts[at], inner: volts, end: end.volts[at] }
+    worst = max(worst, tolerance.volts_ratio(followed.bend(), volts))
   }
 
   for at, amps in inner.amps {
-    worst = max(worst, tolerance.amps_ratio(off_line(start.amps[at], amps, end.amps[at]), amps))
+    followed = Curve { start: start.amps[at], inner: amps, end: end.amps[at] }
+    worst = max(worst, tolerance.amps_ratio(followed.bend(), amps))
   }
 
   worst
 }
 
-fn off_line(start: F64, inner: F64, end: F64) -> F64 { inner - start - inner_share * (end - start) }
+// Returns the smallest share of a step that any rating asks for.
+fn shorter_share(wired: Circuit, start: Point, inner: Point, end: Point) -> F64? {
+  var least: F64? = none
+  for at, part in wired.parts {
+    for rating in part.ratings {
+      followed = Curve {
+        start: rating.quantity.value(start.across(part), start.amps[at]),
+        inner: rating.quantity.value(inner.across(part), inner.amps[at]),
+        end: rating.quantity.value(end.across(part), end.amps[at]),
+      }
+
+      if rating.shorter_share(followed) is some(share) { least = min(share, least else 1.0) }
+    }
+  }
+
+  least
+}
 
 fn stored_in(part: Part, at: Size, point: Point) -> F64 {
   match part.device {

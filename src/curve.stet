@@ -1,0 +1,19 @@
+// What one value does within a step: the parabola through its start, its inner point and its end.
+
+// The share of a step at which the inner point is solved.
+pub const inner_share = 2.0 - 2.0.sqrt()
+
+pub data Curve { start: F64, inner: F64, end: F64 }
+
+// How far the inner point is from the straight line between the ends.
+pub fn Curve.bend(self) -> F64 { @inner - @start - inner_share * (@end - @start) }
+
+pub data Turn { share: F64, value: F64 }
+
+// Returns where the value turns back, if it does so inside the step.
+pub fn Curve.turn(self) -> Turn? {
+  (rise, bulge) = (@end - @start, @bend() / (inner_share * (1.0 - inner_share)))
+  share = 0.5 + rise / (2.0 * bulge)
+  if not (0.0 < share < 1.0) { return none }
+  Turn { share, value: @start + share * (rise + bulge * (1.0 - share)) }
+}
