@@ -36,5 +36,7 @@
   ten-millionth of its mean, plus 1 nV or 1 nA. Ripple that isn't settled doesn't change the exit code.
 - A part is over its rating when it passes it by more than a millionth.
 - There's a warning for a node that only one part touches, and for a switch or diode that sees a thousand
-  times the largest source or initial voltage (or 1 kV, if that's more). Warnings don't change the exit code.
+  times the largest source or initial voltage (or 1 kV, if that's more). There's another if the circuit
+  goes on changing too fast for steps of 1 ps, after 3,000 shorter ones have been tried in a row.
+  Warnings don't change the exit code.
 - Values smaller than 1e-12 are shown as 0, except in the CSV.

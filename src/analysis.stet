@@ -52,7 +52,9 @@ pub fn run<E>(job: Job, solvable: Solvable, visit: fn(Instant, [F64]) fails E) -
     :unmetered(reason) => Ripple.no_rhythm(reason)
   }
 
-  noticed = warnings.loose_ends(job.circuit) + warnings.kicks(job.circuit, kick_watches)
+  noticed = warnings.loose_ends(job.circuit)
+    + warnings.kicks(job.circuit, kick_watches)
+    + warnings.blur(simulated.first_blur)
   Findings { peaks: seen, changes, stresses, ripple: verdict, warnings: noticed }
 }
 

@@ -2,7 +2,6 @@
 import math { tau }
 import random
 import ./helpers { job_of }
-import ./units
 import ./wiring
 
 fn findings_of(lines: Str) -> Findings {
@@ -96,6 +95,28 @@ test "a capacitor that levels off at its rating isn't carried over it" {
   )
 }
 
+// The power is 0 as the switch closes and again a picosecond later. At half charge it's 6 V * 600
+// A.
+test "a crest that comes and goes within a picosecond is found" {
+  findings = findings_of(
+    "source V a 0 12; switch S a b at=1p; capacitor C b 0 {each("100p", "1p", "0.01p")} max_power=3500; run 1n"
+  )
+
+  expect findings.stresses[0].peak.value.is_near(3600.0, 0.001)
+  expect findings.has_overload() and findings.warnings.is_empty()
+}
+
+// Steps of backward Euler would damp it, and never reach twice the source's voltage.
+test "a very fast ringing has its first crest found, and a warning for the rest" {
+  findings = findings_of(
+    "source V a 0 10; inductor L a b {each("1n", "1p")}; capacitor C b 0 0.1p max_voltage=19.99; run 10n"
+  )
+
+  expect findings.stresses[0].peak.value.is_near(20.0, 0.002)
+  expect findings.has_overload()
+  expect findings.warnings is [warning] and warning.contains("too fast to follow")
+}
+
 fn random_device(edit rng: random.Rng, ends: Str) -> Text {
   size = rng.float()
   match rng.below(5) {
@@ -127,22 +148,29 @@ test "in any circuit, currents add up at each node and capacitors keep their cha
   var simulated = Simulation(wiring.check(job.circuit), job.duration)
   var charges = parts.map(_ => 0.0), traffic = 0.0
   while simulated.clock.now < job.duration {
-    (start, before) = (simulated.clock.now, copy simulated.point)
+    var before = copy simulated.point
     simulated.step(job.duration)
-    (length, point) = (simulated.clock.now - start, simulated.point)
+    for sample in simulated.samples {
+      point = sample.point
+      var leaving = job.circuit.nodes.map(_ => 0.0)
+      for at, part in parts {
+        leaving[part.from] += point.amps[at]
+        leaving[part.to] -= point.amps[at]
+        amps = if sample.is_level {
+          point.amps[at]
+        } else {
+          (before.amps[at] + point.amps[at]) / 2.0
+        }
 
-    var leaving = job.circuit.nodes.map(_ => 0.0)
-    for at, part in parts {
-      leaving[part.from] += point.amps[at]
-      leaving[part.to] -= point.amps[at]
-      amps = if length == 1 { point.amps[at] } else { (before.amps[at] + point.amps[at]) / 2.0 }
-      charges[at] += amps * units.seconds(length)
-      traffic += amps.abs() * units.seconds(length)
+        charges[at] += amps * sample.span / 1e12
+        traffic += amps.abs() * sample.span / 1e12
+      }
+
+      flow = point.amps.sum(amps => amps.abs())
+      rounding = 1e-15 * point.volts.sum(volts => volts.abs())
+      expect leaving.all(amps => amps.abs() <= 1e-9 * flow + rounding + 1e-15)
+      before = point
     }
-
-    flow = point.amps.sum(amps => amps.abs())
-    rounding = 1e-15 * point.volts.sum(volts => volts.abs())
-    expect leaving.all(amps => amps.abs() <= 1e-9 * flow + rounding + 1e-15)
   }
 
   for at, part in parts {

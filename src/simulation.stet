@@ -3,7 +3,8 @@
 // Steps use TR-BDF2, a trapezoidal stage and then a second-order backward difference, which keeps
 // ringing alive and still damps what's much faster than the step. Where a value jumps, the step
 // shrinks to one picosecond and uses backward Euler, which needs no starting slope and can't
-// overshoot. An overshoot would be reported as a peak.
+// overshoot. An overshoot would be reported as a peak. If even a picosecond is too long for that to
+// be accurate, the step is solved in pieces.
 import ./circuit { Circuit, Part }
 import ./curve { Curve, inner_share }
 import ./nodal { Point, Stage, Tolerance }
@@ -32,6 +33,9 @@ pub type Simulation {
   wanted_step: Interval,
   longest_step: Interval,
   solver: nodal.Solver,
+  pieces_left: Size = most_pieces,
+  // When the pieces first ran out, so that something went by too fast to follow.
+  pub readonly first_blur: Instant? = none,
 }
 
 pub fn Simulation.new(solvable: Solvable, duration: Interval) -> Simulation {
@@ -64,19 +68,24 @@ pub fn Simulation.step(edit self, limit: Instant) {
 
   // A surge can be mostly over within a picosecond, so the instant of the jump is solved too.
   @samples.clear()
-  if @has_jumped {
-    @point = @backward_euler(0) else fail Stuck { time: @clock.now }
-    @samples.push(Sample { point: @point, time: @clock.now, span: 0.0 })
-  }
+  if @has_jumped { @solve_instant() }
 
   length = @solve_step(min(limit, @clock.next_stop()) - @clock.now)
-  end = @clock.now + length
-  @samples.push(Sample { point: @point, time: end, span: F64(length), is_level: length == 1 })
-  for at, part in @circuit.parts { @stored[at] = stored_in(part, at, @point) }
 
   // The slopes from before a change say nothing about what follows it.
-  @has_jumped = @clock.advance(end)
+  @has_jumped = @clock.advance(@clock.now + length)
   if @has_jumped { @wanted_step = 1 }
+  if @has_jumped or length > 1 { @pieces_left = most_pieces }
+}
+
+fn Simulation.reach(edit self, take sample: Sample) {
+  @point = sample.point
+  for at, part in @circuit.parts { @stored[at] = stored_in(part, at, @point) }
+  @samples.push(sample)
+}
+
+fn Simulation.solve_instant(edit self) {
+  @reach(Sample { point: @backward_euler(0.0, 0.0).point, time: @clock.now, span: 0.0 })
 }
 
 // Moves `point` on by the longest step that's accurate and fits in `room`, and returns its length.
@@ -88,19 +97,17 @@ fn Simulation.solve_step(edit self, room: Interval) -> Interval {
   loop {
     length = min(@wanted_step, longest)
     if length == 1 {
-      @point = @backward_euler(1) else fail Stuck { time: @clock.now }
+      @solve_picosecond()
       @wanted_step = min(max(@wanted_step, 2), @longest_step)
       return 1
     }
 
-    trial = @tr_bdf2(length) else {
+    trial = @tr_bdf2(0.0, F64(length)) else {
       @wanted_step = max(length / 8, 1)
       continue
     }
 
-    // The error grows as the square of the length.
-    scale = (0.9 / trial.error.sqrt()).clamp(0.1, 8.0)
-    fitting = (F64(length) * scale).to_int_clamped(1, @longest_step)
+    fitting = (F64(length) * growth(trial.error)).to_int_clamped(1, @longest_step)
     if trial.error > 1.0 {
       @wanted_step = min(fitting, length - 1)
       continue
@@ -113,44 +120,122 @@ fn Simulation.solve_step(edit self, room: Interval) -> Interval {
       continue
     }
 
-    @point = trial.point
+    @reach(Sample { point: trial.point, time: @clock.now + length, span: F64(length) })
     return length
   }
+}
+
+// The pieces that may be tried in one burst of picosecond steps. That follows a surge, or the first
+// crests of a fast ringing. Following all of the ringing could take hours.
+const most_pieces = 3000
+
+// A piece may bend this many times more than a step, or a small capacitor on a converter's switch
+// would take most of the run's time.
+const piece_leeway = 10.0
+
+fn Simulation.solve_picosecond(edit self) {
+  var rest = @backward_euler(0.0, 1.0), left = 1.0
+  if rest.error > 1.0 {
+    left = @solve_pieces()
+    if left == 0.0 { return }
+    @first_blur = @first_blur else @clock.now
+    if left < 1.0 { rest = @backward_euler(1.0 - left, left) }
+  }
+
+  @reach(Sample { point: rest.point, time: @clock.now + 1, span: left, is_level: true })
+}
+
+// Follows a picosecond for as long as the pieces last, and returns how much of it is left.
+fn Simulation.solve_pieces(edit self) -> F64 {
+  // Pieces need to start from slopes that keep the ties exactly.
+  if @pieces_left > 0 { @solve_instant() }
+
+  var left = 1.0, wanted = 1.0
+  while left > 0.0 and @pieces_left > 0 {
+    @pieces_left -= 1
+    span = min(wanted, left)
+    trial = @tr_bdf2(1.0 - left, span) else {
+      wanted = span / 8.0
+      continue
+    }
+
+    wanted = span * growth(trial.error / piece_leeway)
+    if trial.error > piece_leeway { continue }
+    if trial.shorter_share is some(share) {
+      wanted = span * share
+      continue
+    }
+
+    left -= span
+    @reach(Sample { point: trial.point, time: @clock.now + if left > 0.5 { 0 } else { 1 }, span })
+  }
+
+  left
 }
 
 // The shortest step has nothing to fall back on, so its solve gets many more rounds.
 const last_resort_rounds = 500
 const ordinary_rounds = 12
 
-fn Simulation.backward_euler(edit self, length: Instant) -> Point? {
+// Like `tr_bdf2`, this tries `length` picoseconds, starting `from` that many after the clock's
+// time.
+fn Simulation.backward_euler(edit self, from: F64, length: F64) -> Trial {
   var point = copy @point
-  carried = @stored.map(_ => 0.0)
-  stage = Stage {
-    clock: @clock,
-    later: F64(length),
-    seconds: units.seconds(length),
-    stored: @stored,
-    carried,
+  (seconds, carried) = (length / 1e12, @stored.map(_ => 0.0))
+  stage = Stage { clock: @clock, later: from + length, seconds, stored: @stored, carried }
+  tolerance = @solver.solve(@circuit, stage, edit point, last_resort_rounds)
+    else fail Stuck { time: @clock.now }
+  Trial { error: euler_error(@circuit, @point, point, seconds, tolerance), point }
+}
+
+// An inductor's current settles into a leak in far less than a picosecond, which isn't worth
+// following.
+const leak_amps = 1e-6
+
+// Backward Euler gives a whole step the slope of its end. So it misses a stored value by half of
+// what the slope's change would add, though by no more than the value moved.
+fn euler_error(
+  wired: Circuit,
+  start: Point,
+  end: Point,
+  seconds: F64,
+  tolerance: Tolerance,
+) -> F64 {
+  var worst = 0.0
+  for at, part in wired.parts {
+    stored = stored_in(part, at, end)
+    moved = (stored - stored_in(part, at, start)).abs()
+    missed = (drive_of(part, at, end) - drive_of(part, at, start)).abs() * seconds / 2.0
+    ratio = match part.device {
+      :capacitor(farads, _) => tolerance.volts_ratio(min(moved, missed / farads), stored)
+      :inductor(henries, _) if moved > leak_amps =>
+        tolerance.amps_ratio(min(moved, missed / henries), stored)
+      else => 0.0
+    }
+
+    worst = max(worst, ratio)
   }
 
-  _ = try @solver.solve(@circuit, stage, edit point, last_resort_rounds)
-  point
+  worst
 }
 
 // An error of 1 is just tolerable. Even then, a rating may need just a share of the step taken.
-data Trial { point: Point, error: F64, shorter_share: F64? }
+data Trial { point: Point, error: F64, shorter_share: F64? = none }
+
+// How many times longer the next try should be. The error grows as the square of the length.
+fn growth(error: F64) -> F64 { (0.9 / error.sqrt()).clamp(0.1, 8.0) }
 
 // The weight that the second stage gives to the two earlier slopes, against 1 for its own.
 const earlier_weight = (2.0.sqrt() + 1.0) / 2.0
 
-fn Simulation.tr_bdf2(edit self, length: Interval) -> Trial? {
-  seconds = units.seconds(length) * inner_share / 2.0
+fn Simulation.tr_bdf2(edit self, from: F64, length: F64) -> Trial? {
+  seconds = length / 1e12 * inner_share / 2.0
 
   var carried = copy @stored, inner = copy @point
   for at, part in @circuit.parts { carried[at] = drive_of(part, at, @point) }
   first = Stage {
     clock: @clock,
-    later: F64(length) * inner_share,
+    later: from + length * inner_share,
     seconds,
     stored: @stored,
     carried,
@@ -163,7 +248,7 @@ fn Simulation.tr_bdf2(edit self, length: Interval) -> Trial? {
   }
 
   var point = copy inner
-  second = Stage { clock: @clock, later: F64(length), seconds, stored: @stored, carried }
+  second = Stage { clock: @clock, later: from + length, seconds, stored: @stored, carried }
   tolerance = try @solver.solve(@circuit, second, edit point, ordinary_rounds)
   Trial {
     error: bend(@point, inner, point, tolerance),

@@ -1,7 +1,7 @@
 // Wiring that can be solved, but that's probably a mistake.
 import ./circuit { Circuit, ground }
 import ./ratings { Rating, Stress }
-import ./units { show, show_time }
+import ./units { Instant, show, show_time }
 
 // A node that only one part touches is usually a misspelled name.
 pub fn loose_ends(wired: Circuit) -> List<Text> {
@@ -43,4 +43,12 @@ pub fn kicks(wired: Circuit, watches: [Stress]) -> List<Text> {
       + "{show_time(watch.peak.time)}. A real part would break down first. If it cuts off an "
       + "inductor's current, give that a path through a diode or a snubber."
   })
+}
+
+pub fn blur(first: Instant?) -> List<Text> {
+  time = first else return []
+  [
+    "At {show_time(time)} the circuit changed too fast to follow, so a peak or an overload from then "
+      + "on may have been missed. Look for a tiny capacitance or inductance, and damp it or leave it out.",
+  ]
 }
