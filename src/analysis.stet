@@ -1,11 +1,11 @@
 // Runs a job from start to end, and measures every step of it.
-import ./circuit { Circuit }
 import ./parts_list { Job }
 import ./peaks { Peaks, Reading }
 import ./ratings { Stress }
 import ./rhythm { NoRhythm }
 import ./ripple { Meter, Ripple }
 import ./simulation { Sample, Simulation }
+import ./stresses
 import ./units { Instant }
 import ./warnings
 import ./wiring { Solvable }
@@ -19,27 +19,45 @@ pub data Findings {
   stresses: List<Stress>,
   ripple: Ripple,
   warnings: List<Text>,
+  // Every sample of the run.
+  history: ProofOnly<List<Sample>>,
 }
 
 type Metering = metered(Meter) | unmetered(NoRhythm)
 
 pub fn Findings.has_overload(self) -> Bool {
+  claim result == any stress in @stresses { stress.rating.is_passed_by(stress.peak.value) }
+
   @stresses.any(stress => stress.first_over is not none)
 }
 
 // Calls `visit` with the time and the watched values after each step.
 pub fn run<E>(job: Job, solvable: Solvable, visit: fn(Instant, [F64]) fails E) -> Findings {
+  claim if succeeds {
+    result.history.last() is some(last) and last.time == job.duration
+  }
+
+  claim if succeeds {
+    result.has_overload() == stresses.is_overloaded(job.circuit, result.history)
+  }
+
+  claim if succeeds { stresses.are_ratings_of(result.stresses, job.circuit) }
+  claim if succeeds {
+    every stress in result.stresses { stresses.has_peak_of(stress, job.circuit, result.history) }
+  }
+
   var simulated = Simulation(solvable, job.duration), seen = List<Peaks>()
-  var stresses = rated_stresses(job.circuit), kick_watches = warnings.kick_watches(job.circuit)
+  var rated = stresses.of_ratings(job.circuit), kick_watches = warnings.kick_watches(job.circuit)
   var metering = Metering.metered(Meter(job)) catch reason { Metering.unmetered(reason) }
   while simulated.clock.now < job.duration {
+    invariant stresses.are_ratings_of(rated, job.circuit)
+    invariant every stress in rated { stresses.has_peak_of(stress, job.circuit, simulated.history) }
+
     edge = if metering is :metered(meter) { meter.next_edge() } else { job.duration }
     simulated.step(min(edge, job.duration))
-    for sample in simulated.samples {
-      add_to_peaks(edit seen, job, sample)
-      add_to_stresses(edit stresses, job.circuit, sample)
-      add_to_stresses(edit kick_watches, job.circuit, sample)
-    }
+    for sample in simulated.samples { add_to_peaks(edit seen, job, sample) }
+    stresses.add(edit rated, job.circuit, simulated.samples)
+    stresses.add(edit kick_watches, job.circuit, simulated.samples)
 
     time = simulated.clock.now
     if edit metering is :metered(meter) { meter.add(time, simulated.samples) }
@@ -55,28 +73,19 @@ pub fn run<E>(job: Job, solvable: Solvable, visit: fn(Instant, [F64]) fails E) -
   noticed = warnings.loose_ends(job.circuit)
     + warnings.kicks(job.circuit, kick_watches)
     + warnings.blur(simulated.first_blur)
-  Findings { peaks: seen, changes, stresses, ripple: verdict, warnings: noticed }
-}
-
-fn rated_stresses(wired: Circuit) -> List<Stress> {
-  var stresses = List<Stress>()
-  for at, part in wired.parts {
-    for rating in part.ratings { stresses.push(Stress(at, rating)) }
+  Findings {
+    peaks: seen,
+    changes,
+    stresses: rated,
+    ripple: verdict,
+    warnings: noticed,
+    history: simulated.history,
   }
-
-  stresses
 }
 
 fn add_to_peaks(edit seen: List<Peaks>, job: Job, sample: Sample) {
   for at, signal in job.watched {
     reading = Reading { value: signal.probe.read(sample.point), time: sample.time }
     if at < seen.size { seen[at].add(reading) } else { seen.push(Peaks(reading)) }
-  }
-}
-
-fn add_to_stresses(edit stresses: [Stress], wired: Circuit, sample: Sample) {
-  for edit stress in stresses {
-    volts = sample.point.across(wired.parts[stress.part])
-    stress.add(volts, sample.point.amps[stress.part], sample.time, sample.span)
   }
 }

@@ -76,6 +76,11 @@ fn complain(exit: Exit, messages: [Text]) -> Exit {
 }
 
 fn main() -> u8 {
+  // After a whole run, only lost output keeps the exit code from saying whether a part was over.
+  claim every analysis.run returned findings {
+    result == 3 or result == if findings.has_overload() { 1 } else { 0 }
+  }
+
   options = cli.read<Options>("transients") catch e { return cli.report(e) }
   exit = run(options) catch e {
     match e {

@@ -10,7 +10,18 @@ pub table Quantity | unit: Unit {
 }
 
 // The limit is on the instantaneous size, in either direction.
-pub data Rating { quantity: Quantity, limit: F64 }
+pub data Rating { quantity: Quantity, limit: F64 } where limit > 0.0
+
+// The claims use these two, which are worded from NOTES.md and share nothing with the code below.
+pub spec fn Rating.load(self, volts: F64, amps: F64) -> F64 {
+  match @quantity {
+    :voltage => volts.abs()
+    :current => amps.abs()
+    :power => (volts * amps).abs()
+  }
+}
+
+pub spec fn Rating.is_passed_by(self, load: F64) -> Bool { load > @limit * 1.000001 }
 
 // Rounding shouldn't fail a part that's run exactly at its rating.
 const allowance = 1.000001
@@ -53,20 +64,30 @@ pub type Stress {
   pub readonly first_over: Instant?,
   pub readonly time_over: F64,
 }
+  claim @peak.value >= 0.0
+
+  // The verdict never contradicts the peak that's printed beside it.
+  claim (@first_over is not none) == @rating.is_passed_by(@peak.value)
 
 pub fn Stress.new(part: Size, rating: Rating) -> Stress {
-  claim result.first_over is none
+  claim result.first_over is none and result.peak.value == 0.0
+  claim result.part == part and identical(result.rating, rating)
 
   Stress { part, rating, peak: Reading { value: 0.0, time: 0 }, first_over: none, time_over: 0.0 }
 }
 
 // Takes in the part's voltage and current at `time`, `span` picoseconds after the last ones.
 pub fn Stress.add(edit self, volts: F64, amps: F64, time: Instant, span: F64) {
-  // One step over the rating is enough, and nothing later clears it.
+  // One sample over the rating is enough, and nothing later clears it.
   claim (@first_over is not none)
-    == (old @first_over is not none
-      or (old @rating).is_exceeded_by((old @rating).size_of(volts, amps)))
-  claim identical(@rating, old @rating)
+    == (old @first_over is not none or @rating.is_passed_by(@rating.load(volts, amps)))
+  claim if @rating.load(volts, amps) > old @peak.value {
+    identical(@peak, Reading { value: @rating.load(volts, amps), time })
+  } else {
+    identical(@peak, old @peak)
+  }
+
+  claim @part == old @part and identical(@rating, old @rating)
 
   size = @rating.size_of(volts, amps)
   if size > @peak.value { @peak = Reading { value: size, time } }

@@ -3,6 +3,7 @@ import unicode
 import ./analysis { Findings }
 import ./circuit { Part }
 import ./parts_list { Job }
+import ./ratings { Stress }
 import ./ripple { Settled }
 import ./settling { cycles_needed }
 import ./units { show, show_time }
@@ -100,16 +101,22 @@ fn describe_changes(part: Part, made: Int) -> Text? {
 }
 
 fn ratings_section(job: Job, findings: Findings) -> Text {
-  lines = findings.stresses.map(stress => {
-    (quantity, name) = (stress.rating.quantity, job.circuit.parts[stress.part].name)
-    reached = "{name} {quantity.name} reached {show(stress.peak.value, quantity.unit)}"
-    rated = "rated {show(stress.rating.limit, quantity.unit)}"
-    first = stress.first_over else return "ok    {reached}, {rated}"
-    "OVER  {reached} at {show_time(stress.peak.time)}, {rated}; "
-      + "over for {show_span(stress.time_over)} in all, first at {show_time(first)}"
-  })
-
+  lines = findings.stresses.map(stress => rating_line(job.circuit.parts[stress.part].name, stress))
   section("Ratings", lines)
+}
+
+fn rating_line(name: Str, stress: Stress) -> Text {
+  claim result.starts_with("OVER") == stress.rating.is_passed_by(stress.peak.value)
+  claim result.bytes[6..].starts_with(
+    "{name} {stress.rating.quantity.name} reached {show(stress.peak.value, stress.rating.quantity.unit)}"
+  )
+
+  quantity = stress.rating.quantity
+  reached = "{name} {quantity.name} reached {show(stress.peak.value, quantity.unit)}"
+  rated = "rated {show(stress.rating.limit, quantity.unit)}"
+  first = stress.first_over else return "ok    {reached}, {rated}"
+  "OVER  {reached} at {show_time(stress.peak.time)}, {rated}; "
+    + "over for {show_span(stress.time_over)} in all, first at {show_time(first)}"
 }
 
 fn show_span(picoseconds: F64) -> Text {

@@ -26,6 +26,8 @@ pub type Simulation {
   pub readonly point: Point,
   // All that the last step passed through, ending with `point`.
   pub readonly samples: List<Sample> = [],
+  // The samples of all the steps so far.
+  pub readonly history: ProofOnly<List<Sample>> = proof_only([]),
   // True at the start and after a switch's change, when the values may have jumped from `point`.
   has_jumped: Bool = true,
   // Each capacitor's voltage and inductor's current, and 0 for other parts.
@@ -37,6 +39,7 @@ pub type Simulation {
   // When the pieces first ran out, so that something went by too fast to follow.
   pub readonly first_blur: Instant? = none,
 }
+  claim if @clock.is_at_change() { @has_jumped }
 
 pub fn Simulation.new(solvable: Solvable, duration: Interval) -> Simulation {
   wired = solvable.circuit
@@ -61,6 +64,14 @@ pub fn Simulation.step(edit self, limit: Instant) {
   claim if succeeds { old @clock.now < @clock.now <= limit }
   claim @clock.end == old @clock.end and @clock.schedules() == old @clock.schedules()
 
+  // The samples take in the step's end, and the instant of a change that it starts from.
+  claim if succeeds { @has_reached(@clock.now) }
+  claim if succeeds and (old @clock).is_at_change() {
+    @samples[0].time == old @clock.now and @samples[0].span == 0.0
+  }
+
+  claim if succeeds { identical(@history, old @history + @samples) }
+
   // No step passes over a change.
   claim every planned in @clock.schedules() {
     every time in old @clock.now + 1..@clock.now { not planned.changes_at(time) }
@@ -71,6 +82,7 @@ pub fn Simulation.step(edit self, limit: Instant) {
   if @has_jumped { @solve_instant() }
 
   length = @solve_step(min(limit, @clock.next_stop()) - @clock.now)
+  @history = proof_only(@history + @samples)
 
   // The slopes from before a change say nothing about what follows it.
   @has_jumped = @clock.advance(@clock.now + length)
@@ -78,7 +90,17 @@ pub fn Simulation.step(edit self, limit: Instant) {
   if @has_jumped or length > 1 { @pieces_left = most_pieces }
 }
 
+spec fn Simulation.has_reached(self, time: Int) -> Bool {
+  @samples.last() is some(last) and last.time == time and identical(last.point, @point)
+}
+
+spec fn keeps_first(samples: [Sample], earlier: [Sample]) -> Bool {
+  if earlier.size > 0 { samples.size > 0 and identical(samples[0], earlier[0]) }
+}
+
 fn Simulation.reach(edit self, take sample: Sample) {
+  claim identical(@samples, old @samples + [sample]) and identical(@point, sample.point)
+
   @point = sample.point
   for at, part in @circuit.parts { @stored[at] = stored_in(part, at, @point) }
   @samples.push(sample)
@@ -90,7 +112,8 @@ fn Simulation.solve_instant(edit self) {
 
 // Moves `point` on by the longest step that's accurate and fits in `room`, and returns its length.
 fn Simulation.solve_step(edit self, room: Interval) -> Interval {
-  claim if succeeds { result <= room }
+  claim if succeeds { result <= room and @has_reached(@clock.now + result) }
+  claim keeps_first(@samples, old @samples)
   claim @clock == old @clock
 
   var longest = room
@@ -134,6 +157,9 @@ const most_pieces = 3000
 const piece_leeway = 10.0
 
 fn Simulation.solve_picosecond(edit self) {
+  claim if succeeds { @has_reached(@clock.now + 1) }
+  claim keeps_first(@samples, old @samples)
+
   var rest = @backward_euler(0.0, 1.0), left = 1.0
   if rest.error > 1.0 {
     left = @solve_pieces()
@@ -147,6 +173,8 @@ fn Simulation.solve_picosecond(edit self) {
 
 // Follows a picosecond for as long as the pieces last, and returns how much of it is left.
 fn Simulation.solve_pieces(edit self) -> F64 {
+  claim keeps_first(@samples, old @samples)
+
   // Pieces need to start from slopes that keep the ties exactly.
   if @pieces_left > 0 { @solve_instant() }
 

@@ -53,6 +53,11 @@ pub fn Timeline.new(schedules: [Schedule], end: Instant) -> Timeline {
 
 pub spec fn Timeline.schedules(self) -> [Schedule] { @cursors.map(cursor => cursor.planned) }
 
+// The start counts too, since that's when the sources come on.
+pub spec fn Timeline.is_at_change(self) -> Bool {
+  @now == 0 or (@now < @end and any planned in @schedules() { planned.changes_at(@now) })
+}
+
 // How many times a switch has changed. A change at the end of the run has no effect, and isn't
 // made.
 pub fn Timeline.changes(self, switch: Size) -> Int {
@@ -75,6 +80,7 @@ pub fn Timeline.next_stop(self) -> Instant {
 // Moves the clock on, makes the changes that are due at the new time, and returns true if any were.
 pub fn Timeline.advance(edit self, to: Instant) -> Bool {
   proved require @now < to <= @next_stop()
+  claim result == @is_at_change()
   claim @now == to and @end == old @end and @schedules() == old @schedules()
   claim every planned in @schedules() {
     every time in old @now + 1..to { not planned.changes_at(time) }
@@ -86,6 +92,9 @@ pub fn Timeline.advance(edit self, to: Instant) -> Bool {
       @cursors[done].is_up_to_date(to, @end)
         and @cursors[done].planned == (old @cursors)[done].planned
     }
+
+    invariant has_changed
+      == (to < @end and any done in 0..at { @cursors[done].planned.changes_at(to) })
 
     if @cursors[at].advance(@now, to, @end) { has_changed = true }
   }

@@ -1,0 +1,94 @@
+// Holds each rating in a circuit against every sample of a run.
+import ./circuit { Circuit }
+import ./ratings { Rating, Stress }
+import ./simulation { Sample }
+
+// What a sample puts on a part. A part or a node that isn't there gives NaN, which passes nothing.
+spec fn load_in(sample: Sample, wired: Circuit, part: Int, rating: Rating) -> F64 {
+  ends = wired.parts.get(part) else return F64.nan()
+  from = sample.point.volts.get(ends.from) else return F64.nan()
+  to = sample.point.volts.get(ends.to) else return F64.nan()
+  amps = sample.point.amps.get(part) else return F64.nan()
+  rating.load(from - to, amps)
+}
+
+pub spec fn is_overloaded(wired: Circuit, samples: [Sample]) -> Bool {
+  any at, part in wired.parts {
+    any rating in part.ratings {
+      any sample in samples { rating.is_passed_by(load_in(sample, wired, at, rating)) }
+    }
+  }
+}
+
+// No sample puts more on the part than its peak, and unless that's 0, one did at the peak's time.
+pub spec fn has_peak_of(stress: Stress, wired: Circuit, samples: [Sample]) -> Bool {
+  (every sample in samples {
+    not (load_in(sample, wired, stress.part, stress.rating) > stress.peak.value)
+  })
+    and (stress.peak.value == 0.0 or any sample in samples {
+      sample.time == stress.peak.time
+        and identical(load_in(sample, wired, stress.part, stress.rating), stress.peak.value)
+    })
+}
+
+pub spec fn follows(all: [Stress], part: Int, rating: Rating) -> Bool {
+  any stress in all { stress.part == part and identical(stress.rating, rating) }
+}
+
+// There's a stress for each of the circuit's ratings, and for no others.
+pub spec fn are_ratings_of(all: [Stress], wired: Circuit) -> Bool {
+  (every at, part in wired.parts {
+    every rating in part.ratings { follows(all, at, rating) }
+  })
+    and every stress in all {
+      stress.part < wired.parts.size
+        and any rating in wired.parts[stress.part].ratings { identical(stress.rating, rating) }
+    }
+}
+
+pub fn of_ratings(wired: Circuit) -> List<Stress> {
+  claim are_ratings_of(result, wired)
+  claim every stress in result { stress.peak.value == 0.0 }
+
+  var all = List<Stress>()
+  for at, part in wired.parts {
+    for rating in part.ratings { all.push(Stress(at, rating)) }
+  }
+
+  all
+}
+
+pub fn add(edit all: [Stress], wired: Circuit, samples: [Sample]) {
+  claim every at, stress in all { has_taken_in(stress, (old all)[at], wired, samples) }
+
+  for edit stress in all { add_to(edit stress, wired, samples) }
+}
+
+pub spec fn has_taken_in(
+  stress: Stress,
+  before: Stress,
+  wired: Circuit,
+  samples: [Sample],
+) -> Bool {
+  stress.part == before.part
+    and identical(stress.rating, before.rating)
+    and stress.peak.value >= before.peak.value
+    and (every sample in samples {
+      not (load_in(sample, wired, stress.part, stress.rating) > stress.peak.value)
+    })
+    and (identical(stress.peak, before.peak) or any sample in samples {
+      sample.time == stress.peak.time
+        and identical(load_in(sample, wired, stress.part, stress.rating), stress.peak.value)
+    })
+}
+
+fn add_to(edit stress: Stress, wired: Circuit, samples: [Sample]) {
+  claim has_taken_in(stress, old stress, wired, samples)
+
+  for at, sample in samples {
+    invariant has_taken_in(stress, old stress, wired, samples[..at])
+
+    volts = sample.point.across(wired.parts[stress.part])
+    stress.add(volts, sample.point.amps[stress.part], sample.time, sample.span)
+  }
+}
