@@ -6,6 +6,7 @@ import ./rhythm { NoRhythm }
 import ./ripple { Meter, Ripple }
 import ./simulation { Sample, Simulation }
 import ./stresses
+import ./timeline { changes_before }
 import ./units { Instant }
 import ./warnings
 import ./wiring { Solvable }
@@ -33,6 +34,18 @@ pub fn Findings.has_overload(self) -> Bool {
 
 // Calls `visit` with the time and the watched values after each step.
 pub fn run<E>(job: Job, solvable: Solvable, visit: fn(Instant, [F64]) fails E) -> Findings {
+  proved require identical(solvable.circuit, job.circuit)
+
+  // Each switch has made just the changes that were due before the end.
+  claim if succeeds {
+    every at, part in job.circuit.parts {
+      if part.device is :switch(switch) {
+        result.changes.get(at) == changes_before(switch.schedule, job.duration)
+      }
+    }
+  }
+
+  // Every rating is held against every sample, up to the end of the run.
   claim if succeeds {
     result.history.last() is some(last) and last.time == job.duration
   }

@@ -46,7 +46,23 @@ pub fn Device.schedule(self) -> Schedule {
 
 pub data Switch { schedule: Schedule, is_normally_closed: Bool, closed_ohms: F64 }
 
+// A switch starts in its normal state, and each change takes it to the other one.
+spec fn Switch.is_closed_after(self, changes: Int) -> Bool {
+  if changes <= 0 { @is_normally_closed } else { not @is_closed_after(changes - 1) }
+}
+
+proof fn even_changes_cancel(switch: Switch, changes: Int) {
+  require changes >= 0
+  claim switch.is_closed_after(changes) == (switch.is_normally_closed == (changes % 2 == 0))
+
+  if changes > 0 { even_changes_cancel(switch, changes - 1) }
+}
+
 pub fn Switch.ohms_after(self, changes: Int) -> F64 {
+  require changes >= 0
+  claim identical(result, if @is_closed_after(changes) { @closed_ohms } else { 1e9 })
+
+  proof even_changes_cancel(self, changes)
   is_closed = @is_normally_closed == (changes % 2 == 0)
   if is_closed { @closed_ohms } else { diode.leak_ohms }
 }

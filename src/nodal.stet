@@ -145,6 +145,10 @@ pub fn Solver.solve(
 }
 
 fn line_of(part: Part, at: Size, stage: Stage, guess: Point) -> Line {
+  claim if part.device is :switch(switch) {
+    identical(result, Line { ohms: switch.ohms_after(stage.clock.changes(at)) })
+  }
+
   match part.device {
     :resistor(ohms) => Line { ohms }
     :capacitor(farads, _) => Line {

@@ -20,7 +20,7 @@ pub data Stuck { time: Instant }
 pub data Sample { point: Point, time: Instant, span: F64, is_level: Bool = false }
 
 pub type Simulation {
-  circuit: Circuit,
+  pub readonly circuit: Circuit,
   pub readonly clock: Timeline,
   // This is only a solution once a step has been taken.
   pub readonly point: Point,
@@ -40,6 +40,12 @@ pub type Simulation {
   pub readonly first_blur: Instant? = none,
 }
   claim if @clock.is_at_change() { @has_jumped }
+
+  // The clock counts for each switch by that switch's own schedule.
+  claim @clock.schedules().size == @circuit.parts.size
+  claim every at, part in @circuit.parts {
+    if part.device is :switch(switch) { @clock.schedules()[at] == switch.schedule }
+  }
 
 pub fn Simulation.new(solvable: Solvable, duration: Interval) -> Simulation {
   wired = solvable.circuit
@@ -63,6 +69,7 @@ pub fn Simulation.step(edit self, limit: Instant) {
   require @clock.now < limit <= @clock.end
   claim if succeeds { old @clock.now < @clock.now <= limit }
   claim @clock.end == old @clock.end and @clock.schedules() == old @clock.schedules()
+  claim identical(@circuit, old @circuit)
 
   // The samples take in the step's end, and the instant of a change that it starts from.
   claim if succeeds { @has_reached(@clock.now) }

@@ -3,7 +3,7 @@ import ./schedule { Schedule }
 import ./units { Instant }
 
 // How many changes the schedule has before `end`, found by looking at every picosecond.
-spec fn changes_before(planned: Schedule, end: Int) -> Int {
+pub spec fn changes_before(planned: Schedule, end: Int) -> Int {
   range_list(0, end).count(time => planned.changes_at(time))
 }
 

@@ -27,6 +27,7 @@ fn sources_of(wired: Circuit) -> List<Part> {
 
 pub fn check(wired: Circuit) -> Solvable {
   claim succeeds == (is_grounded(wired) and has_no_loop(links_of(sources_of(wired))))
+  claim if succeeds { identical(result.circuit, wired) }
 
   floating = routes.cut_off(ground, links_of(wired.parts), wired.nodes.size)
   sources = sources_of(wired)
