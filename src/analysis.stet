@@ -45,6 +45,13 @@ pub fn run<E>(job: Job, solvable: Solvable, visit: fn(Instant, [F64]) fails E) -
     }
   }
 
+  // Ripple is that of the run's last whole cycle, which settled within the job's tolerance.
+  claim if succeeds and result.ripple is :settled(settled) {
+    settled.is_last_before(job.duration)
+      and settled.shapes.size == job.watched.size
+      and identical(settled.tolerance, job.tolerance)
+  }
+
   // Every rating is held against every sample, up to the end of the run.
   claim if succeeds {
     result.history.last() is some(last) and last.time == job.duration
@@ -63,6 +70,7 @@ pub fn run<E>(job: Job, solvable: Solvable, visit: fn(Instant, [F64]) fails E) -
   var rated = stresses.of_ratings(job.circuit), kick_watches = warnings.kick_watches(job.circuit)
   var metering = Metering.metered(Meter(job)) catch reason { Metering.unmetered(reason) }
   while simulated.clock.now < job.duration {
+    invariant if metering is :metered(meter) { meter.has_measured(job, simulated.clock.now) }
     invariant stresses.are_ratings_of(rated, job.circuit)
     invariant every stress in rated { stresses.has_peak_of(stress, job.circuit, simulated.history) }
 

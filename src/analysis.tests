@@ -71,6 +71,30 @@ test "a buck converter's overshoot and ripple match a plain model with tiny expl
   expect is_close(settled.shapes[0].mean, last_cycle.sum() / 10_000.0)
 }
 
+// The tolerance is loose, so cycles that agree still differ, and any other cycle would show.
+test "the ripple is that of the last whole cycle's steps" {
+  (delay, cycles) = (each(0, 300), each(5, 6))
+  end = (delay + 1000 * cycles) * 1_000_000
+  job = job_of(
+    "source V a 0 1; switch S a b period=1m duty=50% delay={delay}u resistance=2k; "
+      + "capacitor C b 0 1u; resistor R b 0 1k; tolerance 90%; watch i(R) v(b); "
+      + "run {end + each(0, 1, 999_999_999)}p"
+  )
+
+  var last_cycle = List<List<F64>>()
+  findings = run(job, wiring.check(job.circuit), (time, values) => {
+    if end - 1_000_000_000 <= time <= end { last_cycle.push(values) }
+  })
+
+  :settled(settled) = findings.ripple else panic("not settled")
+  expect settled.shapes.size == 2
+  for at, shape in settled.shapes {
+    values = last_cycle.map(row => row[at])
+    expect shape.ripple().is_near(spread(values), 1e-12)
+    expect shape.last == values.last()
+  }
+}
+
 // `lines` has a rating whose value is LIMIT. It has to hold at the true peak, and not just below.
 fn expect_peak(lines: Str, peak: F64) {
   expect not findings_of(lines.replace("LIMIT", "{peak}")).has_overload()

@@ -5,7 +5,8 @@ import ./circuit { Part }
 import ./parts_list { Job }
 import ./ratings { Stress }
 import ./ripple { Settled }
-import ./settling { cycles_needed }
+import ./settling { Shape, cycles_needed }
+import ./signal { Signal }
 import ./units { show, show_time }
 
 pub fn summary(job: Job, findings: Findings) -> Text {
@@ -70,15 +71,24 @@ fn ripple_section(job: Job, findings: Findings) -> Text {
 
 fn settled_section(job: Job, settled: Settled) -> Text {
   var rows: List<List<Text>> = [["", "peak to peak", "mean", "lowest", "highest"]]
-  for at, signal in job.watched {
-    shape = settled.shapes[at]
-    values = [shape.ripple(), shape.mean, shape.low, shape.high]
-    rows.push([signal.label] + values.map(value => show(value, signal.probe.unit())))
-  }
+  for at, signal in job.watched { rows.push(ripple_row(signal, settled.shapes[at])) }
 
   title = "Ripple over the last cycle of {show_time(settled.rhythm.length)}, "
     + "settled since {show_time(settled.since)}"
   section(title, aligned(rows))
+}
+
+fn ripple_row(signal: Signal, shape: Shape) -> List<Text> {
+  claim result[0] == signal.label and result[1] == show(shape.high - shape.low, signal.probe.unit())
+
+  unit = signal.probe.unit()
+  [
+    signal.label,
+    show(shape.ripple(), unit),
+    show(shape.mean, unit),
+    show(shape.low, unit),
+    show(shape.high, unit),
+  ]
 }
 
 fn switches_section(job: Job, findings: Findings) -> Text {

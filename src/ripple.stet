@@ -1,7 +1,7 @@
 // Cuts a run into cycles, measures each one, and gives the ripple once they've settled.
 import ./parts_list { Job }
 import ./rhythm { NoRhythm, Rhythm }
-import ./settling { Cycle, Settling, Shape }
+import ./settling { Cycle, Settling, Shape, cycles_agree }
 import ./signal { Signal }
 import ./simulation { Sample }
 import ./units { Instant }
@@ -13,7 +13,26 @@ pub type Ripple =
   | no_rhythm(NoRhythm)
 
 // There's a shape for each watched signal, from the last whole cycle.
-pub data Settled { rhythm: Rhythm, since: Instant, shapes: List<Shape> }
+pub type Settled {
+  pub readonly rhythm: Rhythm,
+  pub readonly since: Instant,
+  pub readonly shapes: List<Shape>,
+  pub readonly tolerance: ProofOnly<F64>,
+  pub readonly cycles: ProofOnly<List<Cycle>>,
+}
+  // Four cycles in a row agreed, and the shapes are those of the last.
+  claim @cycles.size == 4
+  claim every at in 1..4 {
+    @cycles[at].start == @cycles[at - 1].start + @rhythm.length
+      and cycles_agree(@cycles[at - 1], @cycles[at], @tolerance)
+  }
+
+  claim identical(@shapes, @cycles[3].shapes.first_items(@shapes.size))
+
+// The cycle was over by `time`, and the next one wasn't.
+pub spec fn Settled.is_last_before(self, time: Int) -> Bool {
+  @cycles[3].start + @rhythm.length <= time < @cycles[3].start + 2 * @rhythm.length
+}
 
 pub type Meter {
   rhythm: Rhythm,
@@ -27,9 +46,23 @@ pub type Meter {
   whole_cycles: Int,
   settling: Settling,
 }
+  // The cycles that are compared lead up to the one in progress, with none left out.
+  claim @last_time < @cycle.start + @rhythm.length
+  claim @settling.latest().is_empty() or @cycle.start <= @last_time
+  claim every at, whole in @settling.latest() {
+    whole.start + @rhythm.length == (@settling.latest().get(at + 1) else @cycle).start
+  }
+
+pub spec fn Meter.has_measured(self, job: Job, time: Int) -> Bool {
+  @last_time == time
+    and @watched_count == job.watched.size
+    and identical(@settling.tolerance, job.tolerance)
+}
 
 // Fails if the circuit has no cycle.
 pub fn Meter.new(job: Job) -> Meter {
+  claim if succeeds { result.has_measured(job, 0) }
+
   found = rhythm.find(job.circuit, job.duration)
   signals = job.watched + signal.stored_values(job.circuit)
   Meter {
@@ -84,7 +117,13 @@ pub fn Meter.verdict(self) -> Ripple {
 
   if @settling.settled() is some(cycle) {
     shapes = copy cycle.shapes[..@watched_count]
-    return :settled(Settled { rhythm: @rhythm, since: @settling.since, shapes })
+    return :settled(Settled {
+      rhythm: @rhythm,
+      since: @settling.since,
+      shapes,
+      tolerance: proof_only(@settling.tolerance),
+      cycles: proof_only(@settling.latest()),
+    })
   }
 
   if @whole_cycles < settling.cycles_needed { return :too_few_cycles(@rhythm) }

@@ -25,7 +25,7 @@ spec fn shapes_agree(earlier: Shape, later: Shape, tolerance: F64) -> Bool {
     and (later.last - earlier.last).abs() <= allowed
 }
 
-spec fn cycles_agree(earlier: Cycle, later: Cycle, tolerance: F64) -> Bool {
+pub spec fn cycles_agree(earlier: Cycle, later: Cycle, tolerance: F64) -> Bool {
   earlier.shapes.size == later.shapes.size
     and every at, shape in later.shapes { shapes_agree(earlier.shapes[at], shape, tolerance) }
 }
@@ -68,6 +68,8 @@ pub type Settling {
 }
   claim @agreeing.size <= cycles_needed
   claim every at in 1..@agreeing.size { cycles_agree(@agreeing[at - 1], @agreeing[at], @tolerance) }
+
+pub spec fn Settling.latest(self) -> [Cycle] { @agreeing }
 
 pub fn Settling.new(tolerance: F64, start: Instant) -> Settling {
   claim result.agreeing.is_empty()
