@@ -13,6 +13,12 @@ pub spec fn leads(links: [Link], route: [Int], start: Int, end: Int) -> Bool {
     or (link.from == end and leads(links, before, start, link.to))
 }
 
+pub spec fn has_no_repeat(route: [Int]) -> Bool {
+  every later in 0..route.size {
+    every earlier in 0..later { route[earlier] != route[later] }
+  }
+}
+
 pub spec fn is_joined(links: [Link], start: Int, end: Int) -> Bool {
   any route: List<Int> { leads(links, route, start, end) }
 }
@@ -25,6 +31,8 @@ pub fn from(start: Size, links: [Link], node_count: Size) -> List<List<Int>?> {
   claim every node, found in result {
     if found is some(route) {
       leads(links, route, start, node)
+        and has_no_repeat(route)
+        and every at in route { 0 <= at < links.size }
     } else {
       not is_joined(links, start, node)
     }
@@ -57,8 +65,20 @@ pub fn from(start: Size, links: [Link], node_count: Size) -> List<List<Int>?> {
 
 spec fn are_routes(found: [List<Int>?], links: [Link], start: Int) -> Bool {
   every node, entry in found {
-    if entry is some(route) { leads(links, route, start, node) }
+    if entry is some(route) {
+      leads(links, route, start, node)
+        and has_no_repeat(route)
+        and every at in route { is_inside(found, links, at) }
+    }
   }
+}
+
+spec fn is_inside(found: [List<Int>?], links: [Link], at: Int) -> Bool {
+  links.get(at) is some(link)
+    and link.from < found.size
+    and found[link.from] is not none
+    and link.to < found.size
+    and found[link.to] is not none
 }
 
 // If no link leaves the nodes that were found, then no route does.
@@ -99,7 +119,7 @@ pub fn around(at: Size, links: [Link], node_count: Size) -> List<Int>? {
   require at < links.size
   require every link in links { link.from < node_count and link.to < node_count }
   claim if result is some(route) {
-    leads(links[..at], route, links[at].from, links[at].to)
+    leads(links[..at], route, links[at].from, links[at].to) and has_no_repeat(route + [at])
   } else {
     not is_joined(links[..at], links[at].from, links[at].to)
   }

@@ -1,6 +1,6 @@
 // Refuses wiring that leaves the equations without a solution, and explains it.
 import ./circuit { Circuit, Part, ground }
-import ./routes { Link, is_joined }
+import ./routes { Link, has_no_repeat, is_joined, leads }
 
 // A circuit that has passed `check`, which is the only way to make one.
 pub type Solvable { pub readonly circuit: Circuit }
@@ -18,6 +18,9 @@ spec fn has_no_loop(links: [Link]) -> Bool {
 }
 
 pub fn links_of(parts: [Part]) -> List<Link> {
+  claim result.size == parts.size
+  claim every at, part in parts { result[at].from == part.from and result[at].to == part.to }
+
   parts.map(part => Link { from: part.from, to: part.to })
 }
 
@@ -35,15 +38,23 @@ pub fn check(wired: Circuit) -> Solvable {
   if floating.is_empty() and loops.is_empty() { return Solvable { circuit: wired } }
 
   fail Unsolvable {
-    messages: explain_floating(wired, floating)
+    messages: find_islands(wired, floating).map(island => explain_island(wired, island))
       + loops.map(members => explain_loop(sources, members)),
   }
+}
+
+// The other members lead from one end of the last to its other end, and none is there twice.
+spec fn is_loop(links: [Link], members: [Int]) -> Bool {
+  last = members.last() else return false
+  link = links.get(last) else return false
+  leads(links[..last], members[..members.size - 1], link.from, link.to) and has_no_repeat(members)
 }
 
 // Returns the links of one loop for each link that closes one.
 fn find_loops(links: [Link], node_count: Size) -> List<List<Int>> {
   require every link in links { link.from < node_count and link.to < node_count }
   claim result.is_empty() == has_no_loop(links)
+  claim every members in result { is_loop(links, members) }
 
   var loops = List<List<Int>>()
   for at in 0..links.size {
@@ -53,22 +64,47 @@ fn find_loops(links: [Link], node_count: Size) -> List<List<Int>> {
   loops
 }
 
-// Each group of floating nodes needs its own connection, so each gets its own message.
-fn explain_floating(wired: Circuit, floating: [Int]) -> List<Text> {
-  var messages = List<Text>(), left = copy floating
-  while left.first() is some(first) {
-    found = routes.from(first, links_of(wired.parts), wired.nodes.size)
-    nodes = left.filter(node => found[node] is not none).map(node => wired.nodes[node])
-    parts = wired.parts.filter(part => found[part.from] is not none)
-    messages.push(
-      "no path to ground from {if nodes.size == 1 { "node" } else { "nodes" }} {nodes.join(", ")}, "
-        + "on {names(parts)}. Nothing fixes the voltage there, so join it to node 0, "
-        + "through a large resistor if it's meant to be isolated"
+// A group of floating nodes. Each needs its own connection, so each gets its own message.
+data Island { nodes: List<Int>, parts: List<Part> }
+
+fn find_islands(wired: Circuit, floating: [Int]) -> List<Island> {
+  claim every node in floating {
+    any island in result { island.nodes.has(node) }
+  }
+
+  claim every island in result {
+    every node in island.nodes { floating.has(node) }
+  }
+
+  claim every island in result {
+    identical(
+      island.parts,
+      wired.parts.filter(part => island.nodes.has(part.from) or island.nodes.has(part.to)),
     )
+  }
+
+  var islands = List<Island>(), left = copy floating
+  while left.first() is some(first) {
+    invariant every node in left { floating.has(node) }
+    invariant every node in floating {
+      left.has(node) or any island in islands { island.nodes.has(node) }
+    }
+
+    found = routes.from(first, links_of(wired.parts), wired.nodes.size)
+    nodes = left.filter(node => found[node] is not none)
+    parts = wired.parts.filter(part => nodes.has(part.from) or nodes.has(part.to))
+    islands.push(Island { nodes, parts })
     left.retain(node => found[node] is none)
   }
 
-  messages
+  islands
+}
+
+fn explain_island(wired: Circuit, island: Island) -> Text {
+  nodes = island.nodes.map(node => wired.nodes[node])
+  "no path to ground from {if nodes.size == 1 { "node" } else { "nodes" }} {nodes.join(", ")}, "
+    + "on {names(island.parts)}. Nothing fixes the voltage there, so join it to node 0, "
+    + "through a large resistor if it's meant to be isolated"
 }
 
 fn explain_loop(sources: [Part], members: [Int]) -> Text {
