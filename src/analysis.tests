@@ -1,6 +1,7 @@
 // Whole runs, checked against physics that's worked out here with none of the solver's code.
 import math { tau }
 import random
+import ./circuit { Device }
 import ./helpers { job_of }
 import ./wiring
 
@@ -200,5 +201,61 @@ test "in any circuit, currents add up at each node and capacitors keep their cha
   for at, part in parts {
     :capacitor(farads, _) = part.device else continue
     expect charges[at].is_near(farads * simulated.point.across(part), 1e-4 * traffic + 1e-11)
+  }
+}
+
+// Says whether a part that stores nothing has this voltage and current at `time`, give or take
+// `slack` volts. A switch is as it was in the picosecond that begins at `from`.
+fn obeys(device: Device, volts: F64, amps: F64, from: Int, time: Int, slack: F64) -> Bool {
+  match device {
+    :resistor(ohms) => volts.is_near(amps * ohms, slack)
+    :source(source) =>
+      volts.is_near(source.crest() * (tau * F64(time) / 1e9).sin(), slack + 1e-8 * source.crest())
+    :switch(switch) => {
+      :repeating(pulse) = switch.schedule else panic("these switches repeat")
+      is_closed = from >= pulse.delay and (from - pulse.delay) % pulse.period < pulse.width
+      volts.is_near(amps * if is_closed { 0.01 } else { 1e9 }, slack)
+    }
+    :diode(diode) => {
+      (junction, error) = (volts - 0.01 * amps, 1e-4 * amps.abs() + 1e-11)
+      shockley(junction - slack, diode.volts_per_e) - error <= amps
+        and amps <= shockley(junction + slack, diode.volts_per_e) + error
+    }
+    :capacitor(_, _) | :inductor(_, _) => true
+  }
+}
+
+fn shockley(volts: F64, volts_per_e: F64) -> F64 {
+  1e-9 * ((volts / volts_per_e).exp() - 1.0 + volts)
+}
+
+test "in any circuit, each part obeys its law and inductors keep their flux" (seed: u32) {
+  var rng = random.new(seed)
+  job = job_of(random_circuit(edit rng))
+  parts = job.circuit.parts
+  var simulated = Simulation(wiring.check(job.circuit), job.duration)
+  var fluxes = parts.map(_ => 0.0), traffic = 0.0
+  while simulated.clock.now < job.duration {
+    from = simulated.clock.now
+    var before = copy simulated.point
+    simulated.step(job.duration)
+    for sample in simulated.samples {
+      slack = 1e-12 * sample.point.volts.sum(volts => volts.abs()) + 1e-15
+      for at, part in parts {
+        volts = sample.point.across(part)
+        expect obeys(part.device, volts, sample.point.amps[at], from, sample.time, slack)
+
+        mean = if sample.is_level { volts } else { (before.across(part) + volts) / 2.0 }
+        fluxes[at] += mean * sample.span / 1e12
+        traffic += mean.abs() * sample.span / 1e12
+      }
+
+      before = sample.point
+    }
+  }
+
+  for at, part in parts {
+    :inductor(henries, _) = part.device else continue
+    expect fluxes[at].is_near(henries * simulated.point.amps[at], 1e-4 * traffic)
   }
 }
