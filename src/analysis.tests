@@ -111,6 +111,15 @@ test "a sine's one crest is judged to a millionth, wherever it falls" (seed: u32
   expect_peak("{lines} max_power=LIMIT", volts * volts / 4.0)
 }
 
+test "two crests in one step are both found" (phase: u8) {
+  findings = findings_of(
+    "source V a 0 sine=10 frequency=50 phase={phase}.2 max_voltage=11; "
+      + "source W b 0 sine=10 frequency=50 phase={phase}.6 max_voltage=11; run 10m"
+  )
+
+  expect findings.stresses.all(stress => stress.peak.value.is_near(10.0, 1e-6))
+}
+
 // The load's large current loosens the tolerance on the capacitor's, so the steps grow long.
 test "a capacitor that levels off at its rating isn't carried over it" {
   expect_peak(
@@ -129,6 +138,18 @@ test "a crest that comes and goes within a picosecond is found" {
 
   expect findings.stresses[0].peak.value.is_near(3600.0, 0.001)
   expect findings.has_overload() and findings.warnings.is_empty()
+}
+
+test "so is an inductor's, and a hundred such surges are each followed" {
+  findings = findings_of(
+    "source V a 0 12; switch S a b period=1n duty=50% resistance=1n; resistor R b c 10k; "
+      + "resistor T b 0 1; inductor L c 0 1n max_power=3.5m; run 50n"
+  )
+
+  // As the switch opens, the inductor gives its 1.2 mA to both resistors.
+  expect findings.stresses[0].peak.value.is_near(1.2e-3 * 1.2e-3 * 10_001.0, 1e-8)
+  expect findings.stresses[0].first_over == 0
+  expect findings.warnings.is_empty()
 }
 
 // Steps of backward Euler would damp it, and never reach twice the source's voltage.

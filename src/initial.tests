@@ -30,5 +30,6 @@ test "inductors in series have to start with one current" {
   parts = "inductor L1 0 a 1m initial=2; resistor R1 a b 1; inductor L2 0 b 1m"
   expect conflicts(parts) == ["the initial currents of L1, L2 don't add up to zero at node a"]
   expect conflicts("{parts} initial=-2").is_empty()
+  expect conflicts("{parts.replace("L2 0 b", "L2 b 0")} initial=2").is_empty()
   expect conflicts("{parts}; resistor R2 b 0 1k").is_empty()
 }

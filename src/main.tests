@@ -187,6 +187,43 @@ test "an unwatched capacitor that's still charging holds the ripple back" with s
   expect section(outcome, "No ripple")[1].starts_with("Not settled: the voltage on C2 changed")
 }
 
+test "so does an unwatched inductor whose current is still rising" with scenarios {
+  outcome = transients("{filtered_square}; inductor L1 a 0 1; run 30m")
+  expect section(outcome, "No ripple")[1].starts_with("Not settled: the current in L1 changed")
+}
+
+test "each signal and each rating gets a line, with its own values" with scenarios {
+  outcome = transients(
+    "source V1 a 0 2 sine=8 frequency=1k max_voltage=11 max_current=3 max_power=21; "
+      + "resistor R1 a b 4 max_voltage=9; resistor R2 b 0 1 max_power=3; run 5m; watch v(a) i(R2)"
+  )
+
+  expect outcome.exit_code == 1
+  expect section(outcome, "Peaks")[2].starts_with("v(a) -6.0000 V")
+  expect section(outcome, "Peaks")[3].starts_with("i(R2) -1.2000 A")
+  expect section(outcome, "Ripple")[2].starts_with("v(a) 16.000 V")
+
+  // The mean is added up along straight lines, which is only good to the solver's 0.01%.
+  (mean, rest) = section(outcome, "Ripple")[3].trim_prefix("i(R2) 3.2000 A ").cut(' ')
+  expect mean.to_float() is some(milliamps) and milliamps.is_near(400.0, 0.04)
+  expect rest == "mA -1.2000 A 2.0000 A"
+  expect section(outcome, "Ratings")[1..].map(line => line.words().list()[..5].join(" ")) == [
+    "ok V1 voltage reached 10.000",
+    "ok V1 current reached 2.0000",
+    "ok V1 power reached 20.000",
+    "ok R1 voltage reached 8.0000",
+    "OVER R2 power reached 4.0000",
+  ]
+}
+
+// 1 A into these resistors is just under and just over a thousand times the capacitor's 5 V.
+test "a kick is measured against the largest voltage that's supplied" with scenarios {
+  parts = "capacitor C1 c 0 1 initial=-5; resistor R2 c 0 1; inductor L1 a 0 1 initial=1; "
+    + "switch S1 a 0 at=1; run 1u; resistor R1 a 0"
+  expect section(transients("{parts} 4.99k"), "Warnings").is_empty()
+  expect section(transients("{parts} 5.01k"), "Warnings")[1].starts_with("S1 had 5.0100 kV")
+}
+
 test "a switch that cuts off an inductor gets a warning, until a diode is added" with scenarios {
   parts = "source V1 a 0 12; switch S1 a b at=0,1m; inductor L1 b c 1m; resistor R1 c 0 10; run 2m"
   expect section(transients(parts), "Warnings")[1]

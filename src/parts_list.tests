@@ -18,6 +18,7 @@ test "parts are joined by the names of their nodes" {
 
   sine = Sine { amplitude: 17.0, period: 20_000_000_000, phase_degrees: 0.0 }
   expect job.duration == 20_000_000_000
+  expect job.row_spacing == 1_000_000_000 and job.tolerance == 0.001
   expect job.circuit.nodes == ["0", "in", "out"]
   expect job.circuit.parts == [
     Part { name: "V1", from: 1, to: 0, device: :source(Source { dc: 1.0, sine }) },

@@ -228,7 +228,7 @@ fn Simulation.backward_euler(edit self, from: F64, length: F64) -> Trial {
 const leak_amps = 1e-6
 
 // Backward Euler gives a whole step the slope of its end. So it misses a stored value by half of
-// what the slope's change would add, though by no more than the value moved.
+// what the slope's change would add.
 fn euler_error(
   wired: Circuit,
   start: Point,
@@ -239,12 +239,11 @@ fn euler_error(
   var worst = 0.0
   for at, part in wired.parts {
     stored = stored_in(part, at, end)
-    moved = (stored - stored_in(part, at, start)).abs()
     missed = (drive_of(part, at, end) - drive_of(part, at, start)).abs() * seconds / 2.0
     ratio = match part.device {
-      :capacitor(farads, _) => tolerance.volts_ratio(min(moved, missed / farads), stored)
-      :inductor(henries, _) if moved > leak_amps =>
-        tolerance.amps_ratio(min(moved, missed / henries), stored)
+      :capacitor(farads, _) => tolerance.volts_ratio(missed / farads, stored)
+      :inductor(henries, _) if max(start.amps[at].abs(), stored.abs()) > leak_amps =>
+        tolerance.amps_ratio(missed / henries, stored)
       else => 0.0
     }
 

@@ -193,3 +193,13 @@ test "at a jump, tied capacitors share a current by size, and tied inductors a v
   driven = start_of("source V a 0 sine=10 frequency=50; capacitor C1 a b 2m; capacitor C2 0 b 2m")
   expect driven.amps[1].is_near(1e-3 * 10.0 * tau * 50.0, 1e-12)
 }
+
+// The smaller capacitor is tied to the other, and in most pieces has no row of its own.
+test "the fastest sine is followed through a filter, in pieces of picoseconds" {
+  parts = "resistor R a b 10; capacitor C1 b 0 0.99p; capacitor C2 b 0 0.01p; resistor Load a 0 1"
+  each_step("source V a 0 sine=1 frequency=10G; {parts}; run 300p", (t, point) => {
+    (angle, lag) = (tau * 1e10 * t, tau * 0.1)
+    exact = (angle.sin() - lag * angle.cos() + lag * (-t / 1e-11).exp()) / (1.0 + lag * lag)
+    expect point.volts[2].is_near(exact, 2e-4)
+  })
+}
