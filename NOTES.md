@@ -6,6 +6,9 @@
   in series. To keep those solvable, an open switch and a diode each leak like 1 GΩ.
 - **Is a rating a limit on the peak or on the average?** Here it's on the peak, which never hides an
   overload, but flags a short surge that a real part might survive.
+- **Should a run fail if it's too fast to follow?** Ringing at several GHz would take hours to follow to
+  its end. Here its first crests are followed, the rest is damped, and a warning says that a later
+  overload may have been missed. That falls short of rule 5, and the exit code doesn't show it.
 - **What's the tolerance for cycles to agree?** Here it's a share of the ripple, and not of the level,
   since a supply that's still charging can move by very little of its level in one cycle.
 
@@ -24,7 +27,8 @@
 - Starting values that would take an infinite surge are refused, such as an empty capacitor straight
   across a DC source, or different currents in inductors in series.
 - Resistances, capacitances, inductances and ratings have to be above zero.
-- Times and periods are rounded to picoseconds, and go up to a million seconds. A sine goes up to 10 GHz.
+- Times and periods are read exactly, rounded to the nearest picosecond, and go up to a million seconds.
+  A sine goes up to 10 GHz.
 - The times in `at=` have to rise. A change at time 0 is made before the first step. One at or after
   the end of the run isn't made, and the report counts listed ones that are left.
 - A row on a switching instant shows the values just before the change. Peaks, ripple and ratings
@@ -34,7 +38,8 @@
 - Two cycles agree if the lowest, highest, mean and last value of every watched signal, capacitor
   voltage and inductor current differ by no more than the tolerance times its ripple, plus a
   ten-millionth of its mean, plus 1 nV or 1 nA. Ripple that isn't settled doesn't change the exit code.
-- A part is over its rating when it passes it by more than a millionth.
+- A part is over its rating when it passes it by more than a millionth. When it first went over, and
+  for how long, are only given to within a step.
 - There's a warning for a node that only one part touches, and for a switch or diode that sees a thousand
   times the largest source or initial voltage (or 1 kV, if that's more). There's another if the circuit
   goes on changing too fast for steps of 1 ps, after 3,000 shorter ones have been tried in a row.

@@ -26,12 +26,12 @@ It prints a table of the watched values, and then:
 
     Peaks
                   lowest         at   highest         at      final
-      v(out)         0 V  1.0000 ps  8.9880 V  215.37 us   5.1504 V
+      v(out)         0 V  1.0000 ps  8.9880 V  215.34 us   5.1504 V
       i(L1)   -10.006 uA  236.40 us  7.8047 A  104.50 us  704.66 mA
 
     Ripple over the last cycle of 10.000 us, settled since 6.4100 ms
               peak to peak      mean     lowest   highest
-      v(out)     8.1385 mV  5.1509 V   5.1467 V  5.1548 V
+      v(out)     8.1393 mV  5.1509 V   5.1467 V  5.1548 V
       i(L1)      651.12 mA  1.0302 A  704.66 mA  1.3558 A
 
     Switches
@@ -39,7 +39,7 @@ It prints a table of the watched values, and then:
 
     Ratings
       ok    L1 current reached 7.8047 A, rated 10.000 A
-      OVER  C1 voltage reached 8.9880 V at 215.37 us, rated 6.3000 V; over for 291.70 us in all, first at 129.77 us
+      OVER  C1 voltage reached 8.9880 V at 215.34 us, rated 6.3000 V; over for 291.70 us in all, first at 129.77 us
 
 The exit code is 0 if all is well, 1 if a part is over its rating, 2 if the list or its wiring is
 refused, and 3 if the equations couldn't be solved or output was lost.
@@ -75,23 +75,41 @@ It solves the modified nodal equations, by Newton's iteration for diodes, in imp
 whose length keeps each value's error near 0.01%. Time is counted in whole picoseconds. An open
 switch and a diode leak like 1 GΩ, and diodes have no capacitance, recovery time or breakdown.
 
-A converter takes about a second for each few thousand switching cycles. The time for a step grows
+Peaks, ripple and ratings are read from *samples*: the end of each step, the very instant of each
+switch change and of the start, and the pieces of any picosecond that's too long to take whole. A step
+in which a rated value would crest is cut short to end on that crest, if it's above 1% of the rating.
+
+A converter takes about a second for each few thousand switching cycles, and several times that if
+it rings or has a surge at each change. The time for a step grows
 as the square of the circuit's size if it's a chain that's listed in order, and at worst as the cube.
 Five cycles of an RC ladder take about 1 s with 200 parts, 5 s with 400 and 30 s with 1,000.
 
 ## What's proved, and what's tested
-These are proved for every input:
-- The wiring check refuses a circuit exactly when a node has no path to ground or voltage sources
-  form a loop, and only a circuit that passed it can be simulated. Turning parts into the links that
-  it searches, and the names in the messages, are only tested.
-- No step passes over a scheduled switch change, and at every step each switch has made exactly the
-  changes that were due by then. Reading a schedule from its line, and turning the count of changes
-  into open or closed, are only tested.
-- A run counts as settled exactly when its last four measured cycles agree, one after another.
-  Finding the cycle, measuring it and printing the ripple are only tested.
-- Once one step's value is over a rating, the overload is recorded and stays recorded. That every
-  step is looked at, and the size that's compared, are only tested.
+These are proved for every input, of runs that finish:
+- **Wiring.** The check refuses a circuit exactly when a node has no path to ground or voltage sources
+  form a loop, and only a circuit that passed it can be simulated. The groups that it makes of floating
+  nodes hold all of them and no others, each with exactly the parts that touch it. Each loop that it finds
+  really is one, with no source twice. That each group hangs together, and turning groups and loops
+  into messages, are only tested, against a plain model on generated wiring.
+- **Switches.** No step passes over a scheduled change, and at every step, and in the count at the end,
+  each switch has made exactly the changes of its own schedule that were due. Its resistance is that of
+  its normal state, flipped once for each change. Reading times and schedules is only tested.
+- **Ripple.** A run counts as settled exactly when its last four measured cycles agree, one after
+  another. A ripple that's reported is the one measured for the last of those, which is the run's last
+  whole cycle, and the tolerance is the list's. Finding the cycle, choosing and measuring its values,
+  and putting them on the right rows are only tested.
+- **Ratings.** Every rating is held against every sample up to the end of the run, and those include
+  each step's end and the instant of each change. A rating's peak is the largest of them, with its time.
+  Its line gives that peak, and says OVER exactly when that's more than a millionth past the rating.
+  The exit code is 1 if any sample is that far past a rating and 0 if none is, unless it's 3 for lost
+  output. That the samples catch every crest, that each line gets printed with its part's name, how
+  numbers are written, and that 3 isn't given without cause are only tested.
 
 The voltages and currents themselves are tested, not proved: against textbook solutions, against
-plain models of a rectifier and a buck converter, and on random circuits for conservation of current
-and charge. Each solve is checked for convergence as it runs.
+plain models of a rectifier and a buck converter, and on random circuits for each part's law and for
+conservation of current, charge and flux. Their error can decide a very close verdict. A sine's crest
+is judged to a millionth, but an overshoot can be 0.002% off, and a small signal beside far larger
+ones by much more than 0.01%.
+
+Two things are checked as it runs: that each solve converges, and that the circuit doesn't go on
+changing too fast to follow. The first stops the run, and the second gets a warning.
