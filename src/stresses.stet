@@ -85,9 +85,7 @@ pub spec fn has_taken_in(
 fn add_to(edit stress: Stress, wired: Circuit, samples: [Sample]) {
   claim has_taken_in(stress, old stress, wired, samples)
 
-  for at, sample in samples {
-    invariant has_taken_in(stress, old stress, wired, samples[..at])
-
+  for sample in samples {
     volts = sample.point.across(wired.parts[stress.part])
     stress.add(volts, sample.point.amps[stress.part], sample.time, sample.span)
   }

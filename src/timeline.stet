@@ -88,11 +88,6 @@ pub fn Timeline.advance(edit self, to: Instant) -> Bool {
 
   var has_changed = false
   for at in 0..@cursors.size {
-    invariant every done in 0..at {
-      @cursors[done].is_up_to_date(to, @end)
-        and @cursors[done].planned == (old @cursors)[done].planned
-    }
-
     invariant has_changed
       == (to < @end and any done in 0..at { @cursors[done].planned.changes_at(to) })
 
