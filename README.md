@@ -26,7 +26,7 @@ It prints a table of the watched values, and then:
 
     Peaks
                   lowest         at   highest         at      final
-      v(out)         0 V  1.0000 ps  8.9880 V  215.34 us   5.1504 V
+      v(out)         0 V        0 s  8.9880 V  215.34 us   5.1504 V
       i(L1)   -10.006 uA  236.40 us  7.8047 A  104.50 us  704.66 mA
 
     Ripple over the last cycle of 10.000 us, settled since 6.4100 ms
@@ -80,8 +80,8 @@ switch change and of the start, and the pieces of any picosecond that's too long
 in which a rated value would crest is cut short to end on that crest, if it's above 1% of the rating.
 
 A converter takes about a second for each few thousand switching cycles, and several times that if
-it rings or has a surge at each change. The time for a step grows
-as the square of the circuit's size if it's a chain that's listed in order, and at worst as the cube.
+it rings or has a surge at each change. The time for a step grows as the square of the circuit's size
+if it's a chain that's listed in order, and at worst as the cube.
 Five cycles of an RC ladder take about 1 s with 200 parts, 5 s with 400 and 30 s with 1,000.
 
 ## What's proved, and what's tested
@@ -93,7 +93,8 @@ These are proved for every input, of runs that finish:
   into messages, are only tested, against a plain model on generated wiring.
 - **Switches.** No step passes over a scheduled change, and at every step, and in the count at the end,
   each switch has made exactly the changes of its own schedule that were due. Its resistance is that of
-  its normal state, flipped once for each change. Reading times and schedules is only tested.
+  its normal state, flipped once for each change. Reading times and schedules, and putting that
+  resistance into the equations, are only tested.
 - **Ripple.** A run counts as settled exactly when its last four measured cycles agree, one after
   another. A ripple that's reported is the one measured for the last of those, which is the run's last
   whole cycle, and the tolerance is the list's. Finding the cycle, choosing and measuring its values,
