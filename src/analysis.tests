@@ -163,6 +163,16 @@ test "a very fast ringing has its first crest found, and a warning for the rest"
   expect findings.warnings is [warning] and warning.contains("too fast to follow")
 }
 
+// The tank rings to twice its source's 0.25 V. The other loop shares only ground with it.
+test "a small overload is found beside 60 kA" {
+  findings = findings_of(
+    "source V a 0 0.25; switch S a b at=1m; inductor L b c 1m; capacitor C c 0 1n max_voltage=0.49; "
+      + "resistor X c 0 1M; source W p 0 12; resistor Big p 0 0.2m; diode D 0 p; run 1.1m"
+  )
+
+  expect findings.has_overload()
+}
+
 fn random_device(edit rng: random.Rng, ends: Str) -> Text {
   size = rng.float()
   match rng.below(5) {
