@@ -173,6 +173,21 @@ test "a small overload is found beside 60 kA" {
   expect findings.has_overload()
 }
 
+// A series circuit whose damping ratio is z overshoots a step by exp(-pi z / sqrt(1 - z^2)).
+test "an overshoot is the textbook's, whatever current flows elsewhere" (seed: u32) {
+  var rng = random.new(seed)
+  (volts, ohms) = (10.0.pow(2.0 * rng.float() - 1.0), 10.0.pow(3.0 * rng.float()))
+  damping = 0.05 + 0.5 * rng.float()
+  findings = findings_of(
+    "source V a 0 {volts}; switch S a b at=1u resistance={2.0 * damping * ohms}; "
+      + "inductor L b c {ohms}u; capacitor C c 0 {1.0 / ohms}u max_voltage=100; run 1m; "
+      + "source W p 0 12; resistor Big p 0 {10.0.pow(-6.0 * rng.float())}; {random_device(edit rng, "P p q")}"
+  )
+
+  overshoot = (-tau / 2.0 * damping / (1.0 - damping * damping).sqrt()).exp()
+  expect is_close(findings.stresses[0].peak.value, volts * (1.0 + overshoot))
+}
+
 fn random_device(edit rng: random.Rng, ends: Str) -> Text {
   size = rng.float()
   match rng.below(5) {
