@@ -1,7 +1,7 @@
 // A square system of linear equations, solved by Gaussian elimination with partial pivoting.
 
-// Each row holds its coefficients and then its right side. One value serves a whole run, so that
-// solving doesn't allocate.
+// Each row holds its coefficients, its right side, and then how much rounding that side may hold,
+// which is solved for too. One value serves a whole run, so that solving doesn't allocate.
 pub type System { size: Size = 0, cells: List<F64> = [], nonzero_columns: List<Size> = [] }
 
 pub fn System.new() -> System { System {} }
@@ -10,10 +10,10 @@ pub fn System.new() -> System { System {} }
 pub fn System.reset(edit self, size: Size) {
   @size = size
   @cells.clear()
-  @cells.grow_by(size * (size + 1), 0.0)
+  @cells.grow_by(size * (size + 2), 0.0)
 }
 
-fn System.place(self, row: Size, column: Size) -> Size { row * (@size + 1) + column }
+fn System.place(self, row: Size, column: Size) -> Size { row * (@size + 2) + column }
 
 pub fn System.add(edit self, row: Size, column: Size, value: F64) {
   @cells[@place(row, column)] += value
@@ -21,8 +21,10 @@ pub fn System.add(edit self, row: Size, column: Size, value: F64) {
 
 pub fn System.add_right(edit self, row: Size, value: F64) { @add(row, @size, value) }
 
+pub fn System.add_noise(edit self, row: Size, value: F64) { @add(row, @size + 1, value) }
+
 pub fn System.clear_row(edit self, row: Size) {
-  for column in 0..=@size { @cells[@place(row, column)] = 0.0 }
+  for column in 0..@size + 2 { @cells[@place(row, column)] = 0.0 }
 }
 
 // Replaces an unknown's equation with one that says it's zero.
@@ -40,19 +42,28 @@ pub fn System.solve(edit self) -> Bool {
   }
 
   for row in reverse 0..@size {
-    var rest = @cells[@place(row, @size)]
-    for column in row + 1..@size { rest -= @cells[@place(row, column)] * @solution(column) }
+    var rest = @cells[@place(row, @size)], noise = @cells[@place(row, @size + 1)]
+    for column in row + 1..@size {
+      coefficient = @cells[@place(row, column)]
+      if coefficient == 0.0 { continue }
+      rest -= coefficient * @solution(column)
+      noise -= coefficient * @noise(column)
+    }
 
     // A pivot of zero shows up here too.
     value = rest / @cells[@place(row, row)]
     if not value.is_finite() { return false }
     @cells[@place(row, @size)] = value
+    @cells[@place(row, @size + 1)] = noise / @cells[@place(row, row)]
   }
 
   true
 }
 
 pub fn System.solution(self, unknown: Size) -> F64 { @cells[@place(unknown, @size)] }
+
+// How far the right sides' rounding would move an unknown.
+pub fn System.noise(self, unknown: Size) -> F64 { @cells[@place(unknown, @size + 1)] }
 
 fn System.raise_pivot(edit self, column: Size) {
   var best = column, largest = 0.0
@@ -62,13 +73,13 @@ fn System.raise_pivot(edit self, column: Size) {
   }
 
   if best == column { return }
-  for other in column..=@size { @cells.swap(@place(column, other), @place(best, other)) }
+  for other in column..@size + 2 { @cells.swap(@place(column, other), @place(best, other)) }
 }
 
 // A circuit's equations are mostly zeros, and skipping those saves nearly all of the work.
 fn System.eliminate_below(edit self, pivot: Size) {
   @nonzero_columns.clear()
-  for column in pivot + 1..=@size {
+  for column in pivot + 1..@size + 2 {
     if @cells[@place(pivot, column)] != 0.0 { @nonzero_columns.push(column) }
   }
 

@@ -60,21 +60,26 @@ pub fn Tolerance.amps_ratio(self, error: F64, value: F64) -> F64 {
   error.abs() / (relative_tolerance * value.abs() + @amps_floor)
 }
 
+// The share of a value that may be only rounding.
+const rounding = 16.0 * F64.epsilon()
+
 // The floors follow the circuit's largest values, and stay above the noise of rounding. That noise
 // grows as steps get shorter, so chasing it would shorten them for ever.
-fn tolerance_at(wired: Circuit, stage: Stage, point: Point, lines: [Line]) -> Tolerance {
-  var most_ohms = 0.0, least_ohms = F64.infinity()
-  for at, line in lines {
+fn Solver.tolerance_at(self, wired: Circuit, stage: Stage, point: Point) -> Tolerance {
+  var volts_noise = 0.0, least_ohms = F64.infinity()
+  for place in @places.of_node {
+    volts_noise = max(volts_noise, @equations.noise(place).abs())
+  }
+
+  for at, line in @lines {
     // The ties keep these parts from making any noise.
     if stage.is_brief() and wired.parts[at].device.initial_value() is not none { continue }
-    most_ohms = max(most_ohms, line.ohms)
     if line.ohms > 0.0 { least_ohms = min(least_ohms, line.ohms) }
   }
 
   (volts, amps) = (largest(point.volts), largest(point.amps))
-  rounding = 16.0 * F64.epsilon()
   Tolerance {
-    volts_floor: 1e-8 + 1e-6 * volts + rounding * amps * most_ohms,
+    volts_floor: 1e-8 + 1e-6 * volts + volts_noise,
     amps_floor: 1e-11 + 1e-6 * amps + rounding * volts / least_ohms,
   }
 }
@@ -135,7 +140,7 @@ pub fn Solver.solve(
     @equations.pin(@places.of_node[ground])
     if not @equations.solve() { return none }
 
-    tolerance = tolerance_at(wired, stage, point, @lines)
+    tolerance = @tolerance_at(wired, stage, point)
     is_close = @correct(wired, edit point, tolerance)
     diodes_agree = move_junctions(wired, edit point)
     if is_close and diodes_agree { return tolerance }
@@ -185,6 +190,10 @@ fn Solver.build_equations(edit self, wired: Circuit, guess: Point) {
     amps = if line.needs_own_row() { guess.amps[at] } else { line.amps_at(volts) }
     equations.add_right(from, -amps)
     equations.add_right(to, amps)
+
+    // A current into any node raises every voltage, so these can't cancel.
+    equations.add_noise(from, rounding * amps.abs())
+    equations.add_noise(to, rounding * amps.abs())
 
     if line.needs_own_row() {
       row = @places.of_part[at]
