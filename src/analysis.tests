@@ -163,6 +163,24 @@ test "a very fast ringing has its first crest found, and a warning for the rest"
   expect findings.warnings is [warning] and warning.contains("too fast to follow")
 }
 
+// The resonance builds up to 195 V in these hundred cycles.
+test "a resonance near 2 GHz isn't damped below its rating" {
+  findings = findings_of(
+    "source V a 0 sine=1 frequency=2.08333G; resistor R a b 0.25465; inductor L b c 5.83611n; "
+      + "capacitor C c 0 1p max_voltage=150; run 48n"
+  )
+
+  expect findings.has_overload() and findings.warnings.is_empty()
+}
+
+test "the crest of the fastest sine is found between two picoseconds" {
+  findings = findings_of(
+    "source V a 0 sine=10 frequency=10G phase=1.8; resistor R a 0 1 max_voltage=9.999; run 100n"
+  )
+
+  expect findings.has_overload() and findings.warnings.is_empty()
+}
+
 // The tank rings to twice its source's 0.25 V. The other loop shares only ground with it.
 test "a small overload is found beside 60 kA" {
   findings = findings_of(
