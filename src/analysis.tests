@@ -181,6 +181,33 @@ test "the crest of the fastest sine is found between two picoseconds" {
   expect findings.has_overload() and findings.warnings.is_empty()
 }
 
+// A lossless tank swings between 0 and twice its source's voltage for ever.
+test "a ringing of any speed keeps its height, or else there's a warning" (seed: u32) {
+  var rng = random.new(seed)
+  period = 200e-12 * 20.0.pow(rng.float())
+  job = job_of(
+    "source V a 0 10; inductor L a b {(period / tau).powi(2) / 1e-12}; capacitor C b 0 1p; "
+      + "run {20.0 * period}; watch v(b) i(L)"
+  )
+
+  var height = 0.0
+  findings = run(job, wiring.check(job.circuit), (_, values) => {
+    height = (values[0] - 10.0).hypot(values[1] * period / tau / 1e-12)
+  })
+
+  expect is_close(height, 10.0) or (period < 500e-12 and not findings.warnings.is_empty())
+}
+
+test "the crest of a sine of any speed is judged to a millionth" (seed: u32) {
+  var rng = random.new(seed)
+  hertz = 1e10 / 1000.0.pow(rng.float())
+  expect_peak(
+    "source V a 0 sine=10 frequency={hertz} phase={360.0 * rng.float()}; run {0.6 / hertz}; "
+      + "resistor R a 0 4 max_voltage=LIMIT",
+    10.0,
+  )
+}
+
 // The tank rings to twice its source's 0.25 V. The other loop shares only ground with it.
 test "a small overload is found beside 60 kA" {
   findings = findings_of(
