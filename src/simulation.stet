@@ -3,8 +3,8 @@
 // Steps use TR-BDF2, a trapezoidal stage and then a second-order backward difference, which keeps
 // ringing alive and still damps what's much faster than the step. Where a value jumps, the step
 // shrinks to one picosecond and uses backward Euler, which needs no starting slope and can't
-// overshoot. An overshoot would be reported as a peak. If even a picosecond is too long for that to
-// be accurate, the step is solved in pieces.
+// overshoot. An overshoot would be reported as a peak. If a picosecond is too long for that to be
+// accurate, or has no jump in it after all, it's solved by TR-BDF2 in one or more pieces.
 import ./circuit { Circuit, Part }
 import ./curve { Curve, inner_share }
 import ./nodal { Point, Stage, Tolerance }
@@ -155,8 +155,9 @@ fn Simulation.solve_step(edit self, room: Interval) -> Interval {
   }
 }
 
-// The pieces that may be tried in one burst of picosecond steps. That follows a surge, or the first
-// crests of a fast ringing. Following all of the ringing could take hours.
+// The pieces that may be tried in one burst of picoseconds that are too fast for backward Euler.
+// That follows a surge, or the first crests of a fast ringing. Following all of it could take
+// hours.
 const most_pieces = 3000
 
 // A piece may bend this many times more than a step, or a small capacitor on a converter's switch
@@ -168,7 +169,10 @@ fn Simulation.solve_picosecond(edit self) {
   claim keeps_first(@samples, old @samples)
 
   var rest = @backward_euler(0.0, 1.0), left = 1.0
-  if rest.error > 1.0 {
+  if rest.error <= 1.0 { @pieces_left = most_pieces }
+
+  // However slight its error, backward Euler always loses energy, and it can't find a crest.
+  if rest.error > 1.0 or @is_next_picosecond_smooth() {
     left = @solve_pieces()
     if left == 0.0 { return }
     @first_blur = @first_blur else @clock.now
@@ -176,6 +180,10 @@ fn Simulation.solve_picosecond(edit self) {
   }
 
   @reach(Sample { point: rest.point, time: @clock.now + 1, span: left, is_level: true })
+}
+
+fn Simulation.is_next_picosecond_smooth(edit self) -> Bool {
+  @tr_bdf2(0.0, 1.0) is some(trial) and trial.error <= piece_leeway
 }
 
 // Follows a picosecond for as long as the pieces last, and returns how much of it is left.
