@@ -137,6 +137,20 @@ test "a cycle's ripple takes in the surge at a change, and its mean the charge" 
   expect section(outcome, "Ripple")[2].starts_with("i(S1) 1.2000 kA 1.3200 mA")
 }
 
+// The resonance really takes C1 to 860 V, but it's only followed as far as 42 V.
+test "a run that was too fast to follow doesn't pass a part" with scenarios {
+  parts = "source V1 a 0 sine=1 frequency=5G; resistor R1 a b 0.1; inductor L1 b c 10.132n; "
+    + "run 64n; capacitor C1 c 0 0.1p"
+  unsure = transients("{parts} max_voltage=100")
+  expect unsure.exit_code == 3
+  expect section(unsure, "Ratings")[1].starts_with("? C1 voltage reached 42.1")
+  expect section(unsure, "Ratings")[1].ends_with("rated 100.00 V, but a peak may have been missed")
+
+  // Its peaks and ripple are as doubtful, but an overload that was seen still counts.
+  expect transients(parts).exit_code == 3
+  expect transients("{parts} max_voltage=30").exit_code == 1
+}
+
 test "a part that only reaches its rating is fine" with scenarios {
   parts = "source V1 a 0 12; resistor R1 a b 3 max_current=4; capacitor C1 b 0 1u max_voltage=12"
   expect transients("{parts}; run {each("1m", "1")}").exit_code == 0
