@@ -20,6 +20,8 @@ pub data Findings {
   stresses: List<Stress>,
   ripple: Ripple,
   warnings: List<Text>,
+  // When the circuit first changed too fast to follow. Nothing after that can be relied on.
+  first_blur: Instant?,
   // Every sample of the run.
   history: ProofOnly<List<Sample>>,
 }
@@ -100,6 +102,7 @@ pub fn run<E>(job: Job, solvable: Solvable, visit: fn(Instant, [F64]) fails E) -
     stresses: rated,
     ripple: verdict,
     warnings: noticed,
+    first_blur: simulated.first_blur,
     history: simulated.history,
   }
 }

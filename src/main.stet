@@ -76,7 +76,10 @@ fn complain(exit: Exit, messages: [Text]) -> Exit {
 }
 
 fn main() -> u8 {
-  // After a whole run, only lost output keeps the exit code from saying whether a part was over.
+  // A run that wasn't followed to its end never says that all is well.
+  claim every analysis.run returned findings { findings.first_blur is none or result != 0 }
+
+  // After a whole run, any code but 3 says whether a part was over.
   claim every analysis.run returned findings {
     result == 3 or result == if findings.has_overload() { 1 } else { 0 }
   }
