@@ -6,9 +6,9 @@
   in series. To keep those solvable, an open switch and a diode each leak like 1 GΩ.
 - **Is a rating a limit on the peak or on the average?** Here it's on the peak, which never hides an
   overload, but flags a short surge that a real part might survive.
-- **Should a run fail if it's too fast to follow?** Ringing at several GHz would take hours to follow to
-  its end. Here its first crests are followed, the rest is damped, and a warning says that a later
-  overload may have been missed. That falls short of rule 5, and the exit code doesn't show it.
+- **Should ringing above about 2 GHz be followed to its end?** That could take hours. Here its first
+  crests are followed and the rest is damped, so the run passes no part and doesn't exit with 0. Its
+  peaks and ripple are still printed, with a warning, and a resonance can be many times higher.
 - **What's the tolerance for cycles to agree?** Here it's a share of the ripple, and not of the level,
   since a supply that's still charging can move by very little of its level in one cycle.
 
@@ -17,7 +17,8 @@
 2. A loop made only of voltage sources is refused, with its sources named.
 3. No scheduled switch change is skipped or applied twice, and a step ends exactly on each one.
 4. Ripple is reported only after successive cycles agree within tolerance.
-5. A part that's pushed past its rating is reported, however briefly that lasts.
+5. A part that's pushed past its rating is reported, however briefly that lasts. If the circuit
+   couldn't be followed, no part is called ok.
 6. The numbers are the circuit's: currents add up at each node, and each part obeys its law. If the
    equations can't be solved, the command says so and doesn't guess.
 
@@ -43,5 +44,5 @@
 - There's a warning for a node that only one part touches, and for a switch or diode that sees a thousand
   times the largest source or initial voltage (or 1 kV, if that's more). There's another if the circuit
   goes on changing too fast for steps of 1 ps, after 3,000 shorter ones have been tried in a row.
-  Warnings don't change the exit code.
+  Only that last warning changes the exit code.
 - Values smaller than 1e-12 are shown as 0, except in the CSV.

@@ -42,7 +42,8 @@ It prints a table of the watched values, and then:
       OVER  C1 voltage reached 8.9880 V at 215.34 us, rated 6.3000 V; over for 291.70 us in all, first at 129.77 us
 
 The exit code is 0 if all is well, 1 if a part is over its rating, 2 if the list or its wiring is
-refused, and 3 if the equations couldn't be solved or output was lost.
+refused, and 3 if the equations couldn't be solved, output was lost, or the circuit changed too fast to
+follow and no overload was seen. A rating that may have been passed unseen says `?` and not `ok`.
 
 ## The parts list
 A part's line is its kind, its name, two nodes and its values. Ground is `0`, `gnd` or `ground`.
@@ -102,9 +103,10 @@ These are proved for every input, of runs that finish:
 - **Ratings.** Every rating is held against every sample up to the end of the run, and those include
   each step's end and the instant of each change. A rating's peak is the largest of them, with its time.
   Its line gives that peak, and says OVER exactly when that's more than a millionth past the rating.
-  The exit code is 1 if any sample is that far past a rating and 0 if none is, unless it's 3 for lost
-  output. That the samples catch every crest, that each line gets printed with its part's name, how
-  numbers are written, and that 3 isn't given without cause are only tested.
+  The exit code is 1 if any sample is that far past a rating and 0 if none is, unless it's 3. A run
+  that's marked as too fast to follow never exits with 0. Marking it so and showing that on each line,
+  that the samples catch every crest, that each line gets printed with its part's name, how numbers
+  are written, and that 3 isn't given without cause are only tested.
 
 The voltages and currents themselves are tested, not proved: against textbook solutions, against
 plain models of a rectifier and a buck converter, and on random circuits for each part's law and for
@@ -113,4 +115,5 @@ is judged to a millionth, but an overshoot can be 0.002% off, and a small signal
 ones by much more than 0.01%.
 
 Two things are checked as it runs: that each solve converges, and that the circuit doesn't go on
-changing too fast to follow. The first stops the run, and the second gets a warning.
+changing too fast to follow. The first stops the run, and the second gets a warning, and exit
+code 3 unless a part was seen to be over its rating.

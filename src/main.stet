@@ -60,11 +60,19 @@ fn run(options: Options) -> Exit {
     }
 
     summary = report.summary(job, findings)
-    if findings.has_overload() { exit = :overloaded }
+    exit = verdict(findings)
   })
 
   if options.csv { io.print_error(summary.trim_end()) } else { io.write_stdout("\n" + summary) }
   exit
+}
+
+fn verdict(findings: Findings) -> Exit {
+  claim (result is :overloaded) == findings.has_overload()
+  claim (result is :fine) == (findings.first_blur is none and not findings.has_overload())
+
+  if findings.has_overload() { return :overloaded }
+  if findings.first_blur is none { :fine } else { :unfinished }
 }
 
 fn complain(exit: Exit, messages: [Text]) -> Exit {

@@ -111,11 +111,15 @@ fn describe_changes(part: Part, made: Int) -> Text? {
 }
 
 fn ratings_section(job: Job, findings: Findings) -> Text {
-  lines = findings.stresses.map(stress => rating_line(job.circuit.parts[stress.part].name, stress))
+  lines = findings.stresses.map(stress => {
+    rating_line(job.circuit.parts[stress.part].name, stress, findings.first_blur is none)
+  })
+
   section("Ratings", lines)
 }
 
-fn rating_line(name: Str, stress: Stress) -> Text {
+fn rating_line(name: Str, stress: Stress, was_followed: Bool) -> Text {
+  claim if result.starts_with("ok") { was_followed }
   claim result.starts_with("OVER") == stress.rating.is_passed_by(stress.peak.value)
   claim result.bytes[6..].starts_with(
     "{name} {stress.rating.quantity.name} reached {show(stress.peak.value, stress.rating.quantity.unit)}"
@@ -124,7 +128,11 @@ fn rating_line(name: Str, stress: Stress) -> Text {
   quantity = stress.rating.quantity
   reached = "{name} {quantity.name} reached {show(stress.peak.value, quantity.unit)}"
   rated = "rated {show(stress.rating.limit, quantity.unit)}"
-  first = stress.first_over else return "ok    {reached}, {rated}"
+  first = stress.first_over else {
+    if was_followed { return "ok    {reached}, {rated}" }
+    return "?     {reached}, {rated}, but a peak may have been missed"
+  }
+
   "OVER  {reached} at {show_time(stress.peak.time)}, {rated}; "
     + "over for {show_span(stress.time_over)} in all, first at {show_time(first)}"
 }

@@ -48,7 +48,8 @@ pub fn kicks(wired: Circuit, watches: [Stress]) -> List<Text> {
 pub fn blur(first: Instant?) -> List<Text> {
   time = first else return []
   [
-    "At {show_time(time)} the circuit changed too fast to follow, so a peak or an overload from then "
-      + "on may have been missed. Look for a tiny capacitance or inductance, and damp it or leave it out.",
+    "At {show_time(time)} the circuit changed too fast to follow, so the values and ripple from "
+      + "then on may be wrong, and an overload may have been missed. Look for a tiny capacitance or "
+      + "inductance, and damp it or leave it out.",
   ]
 }
