@@ -34,6 +34,11 @@ if [ -w /dev/full ]; then
   "$PROGRAM" --csv "$examples/buck.txt" > /dev/full 2> err || code=$?
   [ "$code" = 3 ]
   has err 'the output is incomplete'
+
+  # With --csv, the summary goes to standard error.
+  code=0
+  "$PROGRAM" --csv "$examples/rectifier.txt" > out 2> /dev/full || code=$?
+  [ "$code" = 3 ] || { echo "a lost summary: exit code $code, not 3"; exit 1; }
 fi
 
 echo "Twenty thousand cycles at a frequency that isn't a whole number of picoseconds."
