@@ -4,6 +4,7 @@
 import cli
 import io
 import system
+import unix { Stderr }
 import ./analysis { Findings }
 import ./initial
 import ./parts_list { Job }
@@ -63,7 +64,12 @@ fn run(options: Options) -> Exit {
     exit = verdict(findings)
   })
 
-  if options.csv { io.print_error(summary.trim_end()) } else { io.write_stdout("\n" + summary) }
+  if not options.csv {
+    io.write_stdout("\n" + summary)
+  } else if Stderr.write(summary) is not :done {
+    return :unfinished
+  }
+
   exit
 }
 
