@@ -111,6 +111,10 @@ test "a sine's one crest is judged to a millionth, wherever it falls" (seed: u32
   expect_peak("{lines} max_power=LIMIT", volts * volts / 4.0)
 }
 
+test "a huge phase doesn't flatten a sine" {
+  expect_peak("source V a 0 sine=1 frequency=50 phase=3.6e18 max_voltage=LIMIT; run 20m", 1.0)
+}
+
 test "two crests in one step are both found" (phase: u8) {
   findings = findings_of(
     "source V a 0 sine=10 frequency=50 phase={phase}.2 max_voltage=11; "
