@@ -28,6 +28,15 @@ test "parts are joined by the names of their nodes" {
   ]
 }
 
+test "whole turns of phase don't change a source" (degrees: u8, turns: i32, time: u32) {
+  [plain, turned] = [Int(degrees), Int(degrees) + 360_000 * Int(turns)].map(phase => {
+    parse("source V a 0 sine=1 frequency=1k phase={phase}\nrun 1").circuit.parts[0].device
+  }) else panic("two phases")
+
+  (:source(first), :source(second)) = (plain, turned) else panic("two sources")
+  expect second.volts(time).is_near(first.volts(time), 1e-14)
+}
+
 test "each mistake is reported with its line" {
   expect mistakes("resistor R1 a 0 0\nrun 1\nresistor R2 a 0 1uF")
     == "line 1: '0' has to be more than zero\n"
