@@ -43,7 +43,9 @@ fn read_source(edit given: Fields) -> Source {
         fail Mistake { message: "a sine above 10GHz can't be followed in steps of 1ps" }
       }
 
-      Source { dc, sine: Sine { amplitude, period, phase_degrees: phase else 0.0 } }
+      // Whole turns are taken out, or they'd round away the time that's added to them.
+      phase_degrees = (phase else 0.0).floor_mod(360.0)
+      Source { dc, sine: Sine { amplitude, period, phase_degrees } }
     }
     (none, none) if level is not none and phase is none => Source { dc }
     else => fail Mistake { message: "a source needs a voltage, or both sine= and frequency=" }
