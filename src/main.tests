@@ -196,6 +196,17 @@ test "cycles that agreed before a late load step don't count" with scenarios {
   expect section(outcome, "No ripple")[1].ends_with("counted from 29.900 ms.")
 }
 
+// The two are a quarter turn apart for now, which gives 2.83 V. Over a second they give 0 to 4 V.
+test "two sines that slowly beat aren't taken to have settled" with scenarios {
+  outcome = transients(
+    "source V1 a 0 sine=1 frequency=1M; source V2 b a sine=1 frequency=1.000001M phase=90; "
+      + "resistor R1 b 0 1; run 20u"
+  )
+
+  expect section(outcome, "No ripple")[1]
+    == "The frequencies have no common cycle that fits in the run."
+}
+
 test "an unwatched capacitor that's still charging holds the ripple back" with scenarios {
   outcome = transients("{filtered_square}; resistor R2 a c 1k; capacitor C2 c 0 1m; run 30m")
   expect section(outcome, "No ripple")[1].starts_with("Not settled: the voltage on C2 changed")
