@@ -24,3 +24,11 @@ test "cycles start after the last thing that happens once in the run" {
   expect rhythm_of("{parts}; switch S2 a 0 period=7m duty=50% delay=1") == rhythm_of(parts)
   expect rhythm_of("source V1 a 0 5; switch S1 a 0 at=1m") fails NoRhythm.nothing_repeats
 }
+
+test "in a common cycle, the faster of two switches gains a whole period" (size: u16, gap: u8) {
+  fast = 100 + Int(size)
+  slow = fast + 1 + Int(gap) % 4
+  length =
+    rhythm_of("switch A a 0 period={fast}p width=1p; switch B a 0 period={slow}p width=1p").length
+  expect (F64(length) / F64(fast)).round() > (F64(length) / F64(slow)).round()
+}
