@@ -43,8 +43,9 @@ fn common_cycle(periods: [Interval], duration: Interval) -> Interval {
 
 fn nearest_multiple(time: Int, period: Interval) -> Int { (time + period / 2) / period * period }
 
-// Each period that's counted, on either side, may be off by half a picosecond.
+// Each period that's counted, on either side, may be off by half a picosecond. A half always rounds
+// up, so the two sides can't both be off by that much in opposite directions.
 fn fits(period: Interval, length: Int, shortest: Interval) -> Bool {
   whole = nearest_multiple(length, period)
-  2 * (whole - length).abs() <= whole / period + length / shortest
+  2 * (whole - length).abs() < whole / period + length / shortest
 }
