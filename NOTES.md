@@ -11,6 +11,10 @@
   peaks and ripple are still printed, with a warning, and a resonance can be many times higher.
 - **What's the tolerance for cycles to agree?** Here it's a share of the ripple, and not of the level,
   since a supply that's still charging can move by very little of its level in one cycle.
+- **Should a very slow drift hold the ripple back?** Here a change of under a ten-millionth of the
+  level in each cycle is forgiven, whatever the tolerance. So a 1 F capacitor at 5 V, charging toward
+  12 V through 100 ohms at 100 kHz, counts as "settled since 0 s". Forgiving less would catch that, but
+  a capacitor that only creeps through a leak would then keep a good supply from ever settling.
 
 ## Rules that must always hold
 1. A node with no path to ground is refused, with its parts named, and no other node is called floating.
@@ -34,8 +38,10 @@
   the end of the run isn't made, and the report counts listed ones that are left.
 - A row on a switching instant shows the values just before the change. Peaks, ripple and ratings
   also take in those just after it, and those at time 0, which have no row.
-- A cycle is the shortest time in which every sine and repeating switch repeats. Cycles are counted from
-  the last `at=` change or `delay=` in the run, and an unfinished last cycle is left out.
+- A cycle is the shortest time in which every sine and repeating switch repeats, allowing half a
+  picosecond of rounding for each period in it. So very close or very fast frequencies may get a cycle
+  that's too short. Cycles are counted from the last `at=` change or `delay=` in the run, and an
+  unfinished last cycle is left out.
 - Two cycles agree if the lowest, highest, mean and last value of every watched signal, capacitor
   voltage and inductor current differ by no more than the tolerance times its ripple, plus a
   ten-millionth of its mean, plus 1 nV or 1 nA. Ripple that isn't settled doesn't change the exit code.

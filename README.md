@@ -44,6 +44,7 @@ It prints a table of the watched values, and then:
 The exit code is 0 if all is well, 1 if a part is over its rating, 2 if the list or its wiring is
 refused, and 3 if the equations couldn't be solved, output was lost, or the circuit changed too fast to
 follow and no overload was seen. A rating that may have been passed unseen says `?` and not `ok`.
+A closed pipe, as after `| head`, may also end it quietly with 141.
 
 ## The parts list
 A part's line is its kind, its name, two nodes and its values. Ground is `0`, `gnd` or `ground`.
@@ -90,16 +91,16 @@ These are proved for every input, of runs that finish:
 - **Wiring.** The check refuses a circuit exactly when a node has no path to ground or voltage sources
   form a loop, and only a circuit that passed it can be simulated. The groups that it makes of floating
   nodes hold all of them and no others, each with exactly the parts that touch it. Each loop that it finds
-  really is one, with no source twice. That each group hangs together, and turning groups and loops
-  into messages, are only tested, against a plain model on generated wiring.
+  really is one, with no source twice. Picking out the sources, that each group hangs together, and
+  turning groups and loops into messages are only tested, against a plain model on generated wiring.
 - **Switches.** No step passes over a scheduled change, and at every step, and in the count at the end,
   each switch has made exactly the changes of its own schedule that were due. Its resistance is that of
   its normal state, flipped once for each change. Reading times and schedules, and putting that
   resistance into the equations, are only tested.
 - **Ripple.** A run counts as settled exactly when its last four measured cycles agree, one after
   another. A ripple that's reported is the one measured for the last of those, which is the run's last
-  whole cycle, and the tolerance is the list's. Finding the cycle, choosing and measuring its values,
-  and putting them on the right rows are only tested.
+  whole cycle, and the tolerance is the list's. Agreeing doesn't rule out a very slow drift (NOTES.md).
+  Finding the cycle, choosing and measuring its values, and putting them on the right rows are only tested.
 - **Ratings.** Every rating is held against every sample up to the end of the run, and those include
   each step's end and the instant of each change. A rating's peak is the largest of them, with its time.
   Its line gives that peak, and says OVER exactly when that's more than a millionth past the rating.
@@ -111,8 +112,9 @@ These are proved for every input, of runs that finish:
 The voltages and currents themselves are tested, not proved: against textbook solutions, against
 plain models of a rectifier and a buck converter, and on random circuits for each part's law and for
 conservation of current, charge and flux. Their error can decide a very close verdict. A sine's crest
-is judged to a millionth, but an overshoot can be 0.002% off, and a small signal beside far larger
-ones by much more than 0.01%.
+is judged to a millionth, but an overshoot can be 0.002% off. Errors add up over a long ringing, so
+what a switch does to one after hundreds of cycles can be several percent off. A value that's a tiny
+share of the circuit's largest voltage or current can be off by more than that.
 
 Two things are checked as it runs: that each solve converges, and that the circuit doesn't go on
 changing too fast to follow. The first stops the run, and the second gets a warning, and exit
