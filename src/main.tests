@@ -217,6 +217,106 @@ test "so does an unwatched inductor whose current is still rising" with scenario
   expect section(outcome, "No ripple")[1].starts_with("Not settled: the current in L1 changed")
 }
 
+// A switch from a to c, whose resistance is still to be given.
+const charger = "switch S1 a c frequency=100k duty=50% resistance"
+
+// The report on a run that only a capacitor's mean current holds back.
+fn still_charging(name: Str, current: Str) -> List<Text> {
+  [
+    "No ripple is reported",
+    "Not settled: {name} is still charging or draining, with a mean current of {current}.",
+    "Run for longer, or start it nearer its final voltage.",
+  ]
+}
+
+const settled_at_once = "Ripple over the last cycle of 10.000 us, settled since 0 s"
+
+test "a supercapacitor that's still charging holds back the ripple, and nothing else"
+    with scenarios {
+  outcome = transients(
+    "source V1 a 0 12; {charger}=100; capacitor C1 c 0 1 initial=5 max_voltage=5.5; "
+      + "run 102u; every 102u; watch v(c)"
+  )
+
+  expect outcome.exit_code == 0
+  expect outcome.stdout == """
+            time          v(c)
+            1 ps      5.0000 V
+          102 us      5.0000 V
+
+    Peaks
+              lowest   at   highest         at     final
+      v(c)  5.0000 V  0 s  5.0000 V  102.00 us  5.0000 V
+
+    No ripple is reported
+      Not settled: C1 is still charging or draining, with a mean current of 35.000 mA.
+      Run for longer, or start it nearer its final voltage.
+
+    Switches
+      S1 made 21 changes
+
+    Ratings
+      ok    C1 voltage reached 5.0000 V, rated 5.5000 V
+
+    """
+}
+
+test "so does an empty one that gains less than a nanovolt in a cycle" with scenarios {
+  outcome = transients("source V1 a 0 12; {charger}=100; capacitor C1 c 0 3000; run 102u")
+  expect section(outcome, "No ripple") == still_charging("C1", "60.000 mA")
+}
+
+// The inductor's current rises to 40.4 mA in 2 us, and falls to nothing in 6.2 us.
+test "so does one on a buck converter" with scenarios {
+  outcome = transients(
+    "source V1 in 0 12; switch S1 in sw frequency=100k duty=20%; diode D1 0 sw; "
+      + "inductor L1 sw out 470u; capacitor C1 out 0 1 initial=2.5; run 102u; watch v(out)"
+  )
+
+  expect section(outcome, "No ripple")[1]
+    .starts_with("Not settled: C1 is still charging or draining, with a mean current of 16.5")
+}
+
+test "of two draining capacitors the first is named, though it's slower and unwatched"
+    with scenarios {
+  outcome = transients(
+    "capacitor Cb b 0 10 initial=2.5; switch S1 b 0 frequency=500k duty=20% resistance=4; "
+      + "capacitor Ca a 0 10 initial=2.5; switch S2 a 0 frequency=500k duty=20% resistance=2; "
+      + "run 20.2u; watch v(a)"
+  )
+
+  expect section(outcome, "No ripple") == still_charging("Cb", "-125.00 mA")
+}
+
+test "a capacitor that takes 120 uA is charging, and one that takes 75 uA isn't" with scenarios {
+  parts = "source V1 a 0 11; capacitor C1 c 0 10m initial=5; run 102u; watch v(a); {charger}"
+  expect section(transients("{parts}=25k"), "No ripple") == still_charging("C1", "120.00 uA")
+  expect section(transients("{parts}=40k"), "Ripple")
+    == [settled_at_once, "peak to peak mean lowest highest", "v(a) 0 V 11.000 V 11.000 V 11.000 V"]
+}
+
+// About 1 A flows in for half of each cycle, and out for the other half.
+test "a drift that's within the tolerance of a capacitor's own ripple is settled" with scenarios {
+  parts = "source V1 a 0 12; {charger}=7; capacitor C1 c 0 20m initial=5; run 102u; watch v(a); "
+    + "switch S2 c 0 frequency=100k duty=50% resistance=5.002 normally=closed"
+  expect section(transients(parts), "Ripple")
+    == [settled_at_once, "peak to peak mean lowest highest", "v(a) 0 V 12.000 V 12.000 V 12.000 V"]
+  expect section(transients("{parts}; tolerance 0.01%"), "No ripple")
+    == still_charging("C1", "178.36 uA")
+}
+
+test "a value that changed too much is explained before a charging capacitor" with scenarios {
+  outcome = transients(
+    "source V1 a 0 12; {charger}=100; capacitor C1 c 0 100m initial=5; run 102u; watch v(c)"
+  )
+
+  expect section(outcome, "No ripple") == [
+    "No ripple is reported",
+    "Not settled: v(c) changed by 3.5000 uV from one cycle to the next, where 504.50 nV is allowed.",
+    "Run for longer, or raise the tolerance.",
+  ]
+}
+
 test "each signal and each rating gets a line, with its own values" with scenarios {
   outcome = transients(
     "source V1 a 0 2 sine=8 frequency=1k max_voltage=11 max_current=3 max_power=21; "
