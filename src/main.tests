@@ -1,4 +1,5 @@
 // These tests run the real main on a simulated machine.
+import random
 import server/scenarios { CommandResult, run_command }
 
 // Runs the command on a parts list whose lines are separated by semicolons.
@@ -315,6 +316,52 @@ test "a value that changed too much is explained before a charging capacitor" wi
     "Not settled: v(c) changed by 3.5000 uV from one cycle to the next, where 504.50 nV is allowed.",
     "Run for longer, or raise the tolerance.",
   ]
+}
+
+// A capacitor that's fed `amps` through a resistor, from a source a volt above or below it. It's so
+// large that in a cycle of `seconds` it moves by less than a ten-millionth of its level, or than a
+// nanovolt if it's empty. It stands on ground or on the node `rail`, and may be watched.
+fn slow_charger(edit rng: random.Rng, name: Str, amps: F64, seconds: F64) -> Text {
+  level = F64(rng.below(3) - 1) * 10.0.pow(2.0 * rng.float())
+  drift = max(5e-8 * level.abs(), 5e-10) / 10.0.pow(rng.float())
+  base = if rng.below(2) == 0 { "0" } else { "rail" }
+  "source V{name} s{name} {base} {level + amps / amps.abs()}; "
+    + "resistor R{name} s{name} c{name} {1.0 / amps.abs()}; "
+    + "capacitor {name} c{name} {base} {amps.abs() * seconds / drift} initial={level}"
+    + if rng.below(2) == 0 { "; watch v(c{name},{base})" } else { "" }
+}
+
+test "ripple is withheld just when some capacitor takes or gives over 100 uA" (seed: u32)
+    with scenarios {
+  var rng = random.new(seed)
+  seconds = 1e-6 * 10.0.pow(4.0 * rng.float())
+  var lines: List<Text> = [
+    "source V rail 0 5; switch S rail 0 period={seconds} duty=50% resistance=1k; watch v(rail)",
+    "inductor L rail y 1 initial=5m; resistor R y 0 1k; run {5.5 * seconds}",
+  ]
+
+  var charging = List<(Text, F64)>()
+  for at in 0..=rng.below(3) {
+    size = if rng.below(2) == 0 {
+      99e-6 / 100.0.pow(rng.float())
+    } else {
+      101e-6 * 1e4.pow(rng.float())
+    }
+
+    amps = if rng.below(2) == 0 { size } else { -size }
+    lines.push(slow_charger(edit rng, "C{at}", amps, seconds))
+    if size > 100e-6 { charging.push(("C{at}", amps)) }
+  }
+
+  outcome = transients(lines.join("; "))
+  expect section(outcome, "Ripple").is_empty() == not charging.is_empty()
+  if charging.first() is some((name, amps)) {
+    reason = section(outcome, "No ripple")[1]
+    shown = reason.cut_text("a mean current of ").1?.trim_suffix(".") else panic("{reason}")
+    expect section(outcome, "No ripple") == still_charging(name, shown)
+    expect units.parse(shown.replace(" ", ""), :ampere) is some(found)
+      and found.is_near(amps, 1e-3 * amps.abs())
+  }
 }
 
 test "each signal and each rating gets a line, with its own values" with scenarios {
