@@ -51,7 +51,7 @@ pub fn run<E>(job: Job, solvable: Solvable, visit: fn(Instant, [F64]) fails E) -
   claim if succeeds and result.ripple is :settled(settled) {
     settled.is_last_before(job.duration)
       and settled.shapes.size == job.watched.size
-      and identical(settled.tolerance, job.tolerance)
+      and identical(settled.criteria.tolerance, job.tolerance)
   }
 
   // Every rating is held against every sample, up to the end of the run.

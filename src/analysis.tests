@@ -96,6 +96,21 @@ test "the ripple is that of the last whole cycle's steps" {
   }
 }
 
+// A square wave into an RC filter swings evenly about half its height, by tanh(T / 4RC) of it.
+test "a capacitor of any size that starts in its steady state gets its ripple" (seed: u32) {
+  var rng = random.new(seed)
+  (volts, farads) = (50.0.pow(rng.float()), 1e-5 * 3e8.pow(rng.float()))
+  swing = volts * (10e-6 / (4.0 * farads)).tanh()
+  switch = "period=10u duty=50% resistance=1"
+  findings = findings_of(
+    "source V a 0 {volts}; switch S a c {switch}; switch T c 0 {switch} normally=closed; "
+      + "capacitor C c 0 {farads} initial={(volts - swing) / 2.0}; run 60u; watch v(c)"
+  )
+
+  :settled(settled) = findings.ripple else panic("not settled")
+  expect settled.since == 0 and is_close(settled.shapes[0].ripple(), swing)
+}
+
 // `lines` has a rating whose value is LIMIT. It has to hold at the true peak, and not just below.
 fn expect_peak(lines: Str, peak: F64) {
   expect not findings_of(lines.replace("LIMIT", "{peak}")).has_overload()

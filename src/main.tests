@@ -318,6 +318,16 @@ test "a value that changed too much is explained before a charging capacitor" wi
   ]
 }
 
+// C1's current falls from 1 mA by e in each millisecond, and so passes 100 uA at 2.3026 ms.
+test "a run has settled since the last cycle in which a capacitor was charging" with scenarios {
+  parts = "source V1 a 0 12; switch S1 a 0 frequency=100k duty=50% resistance=1k; "
+    + "resistor R1 a c 10m; capacitor C1 c 0 100m initial=11.99999"
+  expect section(transients("{parts}; run 2.33m"), "Ripple")[0].ends_with("since 2.2900 ms")
+
+  // A cycle sooner, the last two cycles agree, so the report goes back to the two that didn't.
+  expect section(transients("{parts}; run 2.32m"), "No ripple") == still_charging("C1", "100.76 uA")
+}
+
 // A capacitor that's fed `amps` through a resistor, from a source a volt above or below it. It's so
 // large that in a cycle of `seconds` it moves by less than a ten-millionth of its level, or than a
 // nanovolt if it's empty. It stands on ground or on the node `rail`, and may be watched.

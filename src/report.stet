@@ -58,6 +58,11 @@ fn ripple_section(job: Job, findings: Findings) -> Text {
         + "one cycle to the next, where {show(mismatch.allowed, signal.probe.unit())} is allowed.",
       "Run for longer, or raise the tolerance.",
     ]
+    :charging(capacitor) => [
+      "Not settled: {capacitor.name} is still charging or draining, with a mean current of "
+        + "{show(capacitor.amps, :ampere)}.",
+      "Run for longer, or start it nearer its final voltage.",
+    ]
     :too_few_cycles(rhythm) => [
       "The run is too short for {cycles_needed} whole cycles of {show_time(rhythm.length)}, "
         + "counted from {show_time(rhythm.start)}.",

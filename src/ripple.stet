@@ -1,7 +1,8 @@
 // Cuts a run into cycles, measures each one, and gives the ripple once they've settled.
+import ./circuit { Circuit }
 import ./parts_list { Job }
 import ./rhythm { NoRhythm, Rhythm }
-import ./settling { Cycle, Settling, Shape, cycles_agree }
+import ./settling { Capacitor, Criteria, Cycle, Settling, Shape, cycles_agree }
 import ./signal { Signal }
 import ./simulation { Sample }
 import ./units { Instant }
@@ -9,6 +10,7 @@ import ./units { Instant }
 pub type Ripple =
   | settled(Settled)
   | changing(signal: Signal, mismatch: settling.Mismatch)
+  | charging(settling.Charging)
   | too_few_cycles(Rhythm)
   | no_rhythm(NoRhythm)
 
@@ -17,14 +19,14 @@ pub type Settled {
   pub readonly rhythm: Rhythm,
   pub readonly since: Instant,
   pub readonly shapes: List<Shape>,
-  pub readonly tolerance: ProofOnly<F64>,
+  pub readonly criteria: ProofOnly<Criteria>,
   pub readonly cycles: ProofOnly<List<Cycle>>,
 }
   // Four cycles in a row agreed, and the shapes are those of the last.
   claim @cycles.size == 4
   claim every at in 1..4 {
     @cycles[at].start == @cycles[at - 1].start + @rhythm.length
-      and cycles_agree(@cycles[at - 1], @cycles[at], @tolerance)
+      and cycles_agree(@cycles[at - 1], @cycles[at], @criteria)
   }
 
   claim identical(@shapes, @cycles[3].shapes.first_items(@shapes.size))
@@ -56,7 +58,7 @@ pub type Meter {
 pub spec fn Meter.has_measured(self, job: Job, time: Int) -> Bool {
   @last_time == time
     and @watched_count == job.watched.size
-    and identical(@settling.tolerance, job.tolerance)
+    and identical(@settling.criteria.tolerance, job.tolerance)
 }
 
 // Fails if the circuit has no cycle.
@@ -65,6 +67,12 @@ pub fn Meter.new(job: Job) -> Meter {
 
   found = rhythm.find(job.circuit, job.duration)
   signals = job.watched + signal.stored_values(job.circuit)
+  criteria = Criteria {
+    tolerance: job.tolerance,
+    cycle_length: found.length,
+    capacitors: find_capacitors(job.circuit, signals),
+  }
+
   Meter {
     rhythm: found,
     signals,
@@ -72,8 +80,17 @@ pub fn Meter.new(job: Job) -> Meter {
     cycle: Cycle { start: found.start, shapes: signals.map(_ => empty_shape(0.0)) },
     last_time: 0,
     whole_cycles: 0,
-    settling: Settling(job.tolerance, found.start),
+    settling: Settling(criteria, found.start),
   }
+}
+
+fn find_capacitors(wired: Circuit, signals: [Signal]) -> List<Capacitor> {
+  wired.parts.filter_map(part => {
+    :capacitor(farads, _) = part.device else return none
+    at = signals.find_where(measured => measured.probe == :voltage(part.from, part.to))
+      else panic("every capacitor's voltage is measured")
+    Capacitor { name: part.name, farads, signal: at }
+  })
 }
 
 fn empty_shape(last: F64) -> Shape {
@@ -121,12 +138,15 @@ pub fn Meter.verdict(self) -> Ripple {
       rhythm: @rhythm,
       since: @settling.since,
       shapes,
-      tolerance: proof_only(@settling.tolerance),
+      criteria: proof_only(@settling.criteria),
       cycles: proof_only(@settling.latest()),
     })
   }
 
   if @whole_cycles < settling.cycles_needed { return :too_few_cycles(@rhythm) }
-  mismatch = @settling.last_mismatch else panic("enough cycles have settled unless two disagreed")
-  :changing(@signals[mismatch.signal], mismatch)
+  reason = @settling.last_disagreement else panic("enough cycles have settled unless two disagreed")
+  match reason {
+    :changed(mismatch) => :changing(@signals[mismatch.signal], mismatch)
+    :charging(capacitor) => :charging(capacitor)
+  }
 }
