@@ -54,6 +54,13 @@ pub fn run<E>(job: Job, solvable: Solvable, visit: fn(Instant, [F64]) fails E) -
       and identical(settled.criteria.tolerance, job.tolerance)
   }
 
+  // There's no ripple while any capacitor in the list is still charging or draining.
+  claim if succeeds and result.ripple is :settled(settled) {
+    every part in job.circuit.parts {
+      if part.device is :capacitor(farads, _) { settled.shows_steady(part, farads, job.tolerance) }
+    }
+  }
+
   // Every rating is held against every sample, up to the end of the run.
   claim if succeeds {
     result.history.last() is some(last) and last.time == job.duration

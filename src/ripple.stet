@@ -1,8 +1,8 @@
 // Cuts a run into cycles, measures each one, and gives the ripple once they've settled.
-import ./circuit { Circuit }
+import ./circuit { Circuit, Part }
 import ./parts_list { Job }
 import ./rhythm { NoRhythm, Rhythm }
-import ./settling { Capacitor, Criteria, Cycle, Settling, Shape, cycles_agree }
+import ./settling { Capacitor, Criteria, Cycle, Settling, Shape, cycles_agree, is_charging }
 import ./signal { Signal }
 import ./simulation { Sample }
 import ./units { Instant }
@@ -20,6 +20,7 @@ pub type Settled {
   pub readonly since: Instant,
   pub readonly shapes: List<Shape>,
   pub readonly criteria: ProofOnly<Criteria>,
+  pub readonly signals: ProofOnly<List<Signal>>,
   pub readonly cycles: ProofOnly<List<Cycle>>,
 }
   // Four cycles in a row agreed, and the shapes are those of the last.
@@ -34,6 +35,17 @@ pub type Settled {
 // The cycle was over by `time`, and the next one wasn't.
 pub spec fn Settled.is_last_before(self, time: Int) -> Bool {
   @cycles[3].start + @rhythm.length <= time < @cycles[3].start + 2 * @rhythm.length
+}
+
+// The voltage across `part` was measured, and shows that it was neither charging nor draining.
+pub spec fn Settled.shows_steady(self, part: Part, farads: F64, tolerance: F64) -> Bool {
+  any at, measured in @signals {
+    measured.probe == :voltage(part.from, part.to) and every next in 1..4 {
+      @cycles[next - 1].shapes.get(at) is some(earlier)
+        and @cycles[next].shapes.get(at) is some(later)
+        and not is_charging(earlier, later, farads, @rhythm.length, tolerance)
+    }
+  }
 }
 
 pub type Meter {
@@ -59,6 +71,19 @@ pub spec fn Meter.has_measured(self, job: Job, time: Int) -> Bool {
   @last_time == time
     and @watched_count == job.watched.size
     and identical(@settling.criteria.tolerance, job.tolerance)
+    and @settling.criteria.cycle_length == @rhythm.length
+    and has_every_capacitor(@settling.criteria.capacitors, job.circuit, @signals)
+}
+
+spec fn has_every_capacitor(capacitors: [Capacitor], wired: Circuit, signals: [Signal]) -> Bool {
+  every part in wired.parts {
+    if part.device is :capacitor(farads, _) {
+      any capacitor in capacitors {
+        identical(capacitor.farads, farads)
+          and signals.get(capacitor.signal)?.probe == :voltage(part.from, part.to)
+      }
+    }
+  }
 }
 
 // Fails if the circuit has no cycle.
@@ -85,6 +110,8 @@ pub fn Meter.new(job: Job) -> Meter {
 }
 
 fn find_capacitors(wired: Circuit, signals: [Signal]) -> List<Capacitor> {
+  claim has_every_capacitor(result, wired, signals)
+
   wired.parts.filter_map(part => {
     :capacitor(farads, _) = part.device else return none
     at = signals.find_where(measured => measured.probe == :voltage(part.from, part.to))
@@ -139,6 +166,7 @@ pub fn Meter.verdict(self) -> Ripple {
       since: @settling.since,
       shapes,
       criteria: proof_only(@settling.criteria),
+      signals: proof_only(@signals),
       cycles: proof_only(@settling.latest()),
     })
   }
