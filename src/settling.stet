@@ -102,6 +102,11 @@ const creep_amps = 100e-6
 fn first_charging(earlier: Cycle, later: Cycle, criteria: Criteria) -> Charging? {
   claim (result is none) == none_is_charging(earlier, later, criteria)
 
+  // However large they are, capacitors that come back to the same voltage never hold a ripple back.
+  claim if result is not none {
+    any at, shape in later.shapes { earlier.shapes.get(at)?.last != shape.last }
+  }
+
   for capacitor in criteria.capacitors {
     shape = later.shapes[capacitor.signal]
     change = shape.last - earlier.shapes[capacitor.signal].last
