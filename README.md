@@ -46,6 +46,12 @@ refused, and 3 if the equations couldn't be solved, output was lost, or the circ
 follow and no overload was seen. A rating that may have been passed unseen says `?` and not `ok`.
 A closed pipe, as after `| head`, may also end it quietly with 141.
 
+There's no ripple while any capacitor, watched or not, is still charging or draining: while its mean
+current is over 100 uA, and its voltage moves in a cycle by more than the tolerance times its own ripple.
+A short run can't show every slow drift, though. One of up to 100 uA, one within the tolerance, and a
+very slow one in an inductor can still count as settled, and `ok` speaks only of the time that was
+simulated.
+
 ## The parts list
 A part's line is its kind, its name, two nodes and its values. Ground is `0`, `gnd` or `ground`.
 A part's voltage is its first node's less its second's, and its current is positive from the first
@@ -99,8 +105,10 @@ These are proved for every input, of runs that finish:
   resistance into the equations, are only tested.
 - **Ripple.** A run counts as settled exactly when its last four measured cycles agree, one after
   another. A ripple that's reported is the one measured for the last of those, which is the run's last
-  whole cycle, and the tolerance is the list's. Agreeing doesn't rule out a very slow drift (NOTES.md).
-  Finding the cycle, choosing and measuring its values, and putting them on the right rows are only tested.
+  whole cycle, and the tolerance is the list's. From each of those cycles to the next, no capacitor in the
+  list was charging or draining, going by its measured voltage. Finding the cycle, measuring its values,
+  choosing the others to compare, putting them on the right rows, the time since it settled, and which
+  capacitor and current an unsettled run names are only tested.
 - **Ratings.** Every rating is held against every sample up to the end of the run, and those include
   each step's end and the instant of each change. A rating's peak is the largest of them, with its time.
   Its line gives that peak, and says OVER exactly when that's more than a millionth past the rating.
@@ -114,7 +122,9 @@ plain models of a rectifier and a buck converter, and on random circuits for eac
 conservation of current, charge and flux. Their error can decide a very close verdict. A sine's crest
 is judged to a millionth, but an overshoot can be 0.002% off. Errors add up over a long ringing, so
 what a switch does to one after hundreds of cycles can be several percent off. A value that's a tiny
-share of the circuit's largest voltage or current can be off by more than that.
+share of the circuit's largest voltage or current can be off by more than that. A capacitor's mean current
+comes from its change in voltage, so rounding can put it off by about 1e-14 of its farads times its volts
+times the cycle's hertz. That's 75 uA for 3,000 F at 2.5 V and 1 MHz, and can decide whether it's settled.
 
 Two things are checked as it runs: that each solve converges, and that the circuit doesn't go on
 changing too fast to follow. The first stops the run, and the second gets a warning, and exit
