@@ -1,10 +1,7 @@
 # Notes
 
 ## Open questions
-- **Should rounding be forgiven in a capacitor's mean current?** Here it isn't, since the rule forgives
-  no share of the level. But voltages have only 16 digits, which can decide the rule for a huge capacitor
-  in a very short cycle. 3,000 F at 2.5 V is called charging at 90 uA and 2 MHz, and settled at 200 uA
-  and 10 MHz. A steady 2,200 F at 85 V, on a 3.7 MHz sine, can be called draining and get no ripple.
+None.
 
 ## Rules that must always hold
 1. A node with no path to ground is refused, with its parts named, and no other node is called floating.
@@ -16,6 +13,11 @@
    couldn't be followed, no part is called ok.
 6. The numbers are the circuit's: currents add up at each node, and each part obeys its law. If the
    equations can't be solved, the command says so and doesn't guess.
+7. Energy is accounted for: over the cycle, what the sources give is what the other parts take or store,
+   within 0.1%. No resistor, switch or diode shows a negative mean power.
+8. No mean current, RMS current or mean power is printed for a part, and no rating on one is called ok,
+   without a settled cycle.
+9. Such a rating's verdict, and the exit code, agree with the figure in the power section.
 
 ## Other rules
 - Names of parts and nodes are case-sensitive, apart from ground's. `#` starts a comment.
@@ -41,10 +43,18 @@
   over 100 uA either way, and its voltage's change is over the tolerance times its own peak to peak, with
   nothing forgiven. The change is from the end of one cycle to the end of the next, and the mean current
   is the capacitance times that, over the cycle's length. No other rule looks for a very slow drift.
+  Rounding in that current isn't forgiven either.
 - "Settled since" counts from the last disagreement of either kind, and a run that isn't settled explains
   that one. If only the second rule failed, it names the first such capacitor in the list, with a mean
   current that has the sign of its `i()`. Ripple that isn't settled doesn't change the exit code.
-- `max_voltage`, `max_current` and `max_power` limit the peak, and not the average.
+- `max_voltage`, `max_current` and `max_power` limit the peak. `max_mean_current`, `max_rms_current` and
+  `max_mean_power` limit the size of a figure over the ripple's cycle, with or without a `power` line.
+  They're listed in that order, after their own part's peak ratings. With no ripple they say `?`, and the
+  exit code is 3 unless some rating is OVER.
+- A capacitor has no mean current or mean power, and an inductor no mean power. A rating on one is refused.
+  So are a second `power` line, and a load that's unknown, named twice, or a capacitor or inductor.
+- Efficiency is what the loads take, over what all the sources with a negative mean power give. A load
+  that's supplying takes nothing. There's no efficiency if under 1 nW is supplied.
 - A part is over its rating when it passes it by more than a millionth. When it first went over, and
   for how long, are only given to within a step.
 - There's a warning for a node that only one part touches, and for a switch or diode that sees a thousand
