@@ -8,6 +8,15 @@ pub data Curve { start: F64, inner: F64, end: F64 }
 // How far the inner point is from the straight line between the ends.
 pub fn Curve.bend(self) -> F64 { @inner - @start - inner_share * (@end - @start) }
 
+// All three weights are positive, so a value that's never negative can't have a negative mean.
+const inner_weight = 1.0 / (6.0 * inner_share * (1.0 - inner_share))
+const end_weight = 0.5 - inner_share * inner_weight
+const start_weight = 1.0 - inner_weight - end_weight
+
+pub fn Curve.mean(self) -> F64 {
+  start_weight * @start + inner_weight * @inner + end_weight * @end
+}
+
 pub data Turn { share: F64, value: F64 }
 
 // Returns where the value turns back, if it does so inside the step.

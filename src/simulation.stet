@@ -16,8 +16,15 @@ import ./wiring { Solvable }
 pub data Stuck { time: Instant }
 
 // A solution that a step passed through, `span` picoseconds after the one before it. If it
-// `is_level`, its values stand for that whole span, and otherwise they were reached along a line.
-pub data Sample { point: Point, time: Instant, span: F64, is_level: Bool = false }
+// `is_level`, its values stand for that whole span. Otherwise, if any time passed, they were
+// reached along a curve through `inner`.
+pub data Sample {
+  point: Point,
+  time: Instant,
+  span: F64,
+  is_level: Bool = false,
+  inner: Point? = none,
+}
 
 pub type Simulation {
   pub readonly circuit: Circuit,
@@ -150,7 +157,7 @@ fn Simulation.solve_step(edit self, room: Interval) -> Interval {
       continue
     }
 
-    @reach(Sample { point: trial.point, time: @clock.now + length, span: F64(length) })
+    @reach(trial.into_sample(@clock.now + length, F64(length)))
     return length
   }
 }
@@ -210,7 +217,7 @@ fn Simulation.solve_pieces(edit self) -> F64 {
     }
 
     left -= span
-    @reach(Sample { point: trial.point, time: @clock.now + if left > 0.5 { 0 } else { 1 }, span })
+    @reach(trial.into_sample(@clock.now + if left > 0.5 { 0 } else { 1 }, span))
   }
 
   left
@@ -262,7 +269,11 @@ fn euler_error(
 }
 
 // An error of 1 is just tolerable. Even then, a rating may need just a share of the step taken.
-data Trial { point: Point, error: F64, shorter_share: F64? = none }
+data Trial { point: Point, error: F64, shorter_share: F64? = none, inner: Point? = none }
+
+fn Trial.into_sample(take self, time: Instant, span: F64) -> Sample {
+  Sample { point: @point, time, span, inner: @inner }
+}
 
 // How many times longer the next try should be. The error grows as the square of the length.
 fn growth(error: F64) -> F64 { (0.9 / error.sqrt()).clamp(0.1, 8.0) }
@@ -296,6 +307,7 @@ fn Simulation.tr_bdf2(edit self, from: F64, length: F64) -> Trial? {
     error: bend(@point, inner, point, tolerance),
     shorter_share: shorter_share(@circuit, @point, inner, point),
     point,
+    inner,
   }
 }
 

@@ -1,0 +1,69 @@
+// Measures each part's mean current, RMS current and mean power over one cycle.
+import ./circuit { Part }
+import ./curve { Curve }
+import ./nodal { Point }
+import ./simulation { Sample, Simulation, Stuck }
+import ./units { Instant }
+
+// One part's current, the square of its current and its power, each averaged over the same time.
+pub data Means { amps: F64 = 0.0, squared_amps: F64 = 0.0, watts: F64 = 0.0 }
+
+// Runs a simulation on to `end`, and returns each part's means from `start` until then.
+pub fn measure(edit simulated: Simulation, start: Instant, end: Instant) -> List<Means> {
+  require simulated.clock.now <= start < end <= simulated.clock.end
+
+  while simulated.clock.now < start { simulated.step(start) }
+
+  var totals = simulated.circuit.parts.map(_ => Means {}), before = copy simulated.point
+  while simulated.clock.now < end {
+    simulated.step(end)
+    for sample in simulated.samples {
+      share = sample.span / F64(end - start)
+      for at, part in simulated.circuit.parts {
+        totals[at].add(means_over(part, at, before, sample), share)
+      }
+
+      before = sample.point
+    }
+  }
+
+  // A product that overflows can leave a NaN, which would pass any rating.
+  if not totals.all(means => means.is_finite()) { fail Stuck { time: start } }
+  totals
+}
+
+fn Means.add(edit self, other: Means, share: F64) {
+  @amps += share * other.amps
+  @squared_amps += share * other.squared_amps
+  @watts += share * other.watts
+}
+
+fn Means.is_finite(self) -> Bool { @squared_amps.is_finite() and @watts.is_finite() }
+
+// Returns the means over a sample's span. Straight lines would overstate every spike that decays.
+fn means_over(part: Part, at: Size, before: Point, sample: Sample) -> Means {
+  end = means_at(part, at, sample.point)
+  inner_point = sample.inner else return end
+  (start, inner) = (means_at(part, at, before), means_at(part, at, inner_point))
+  Means {
+    amps: Curve { start: start.amps, inner: inner.amps, end: end.amps }.mean(),
+    squared_amps: Curve {
+      start: start.squared_amps,
+      inner: inner.squared_amps,
+      end: end.squared_amps,
+    }.mean(),
+    watts: Curve { start: start.watts, inner: inner.watts, end: end.watts }.mean(),
+  }
+}
+
+fn means_at(part: Part, at: Size, point: Point) -> Means {
+  (volts, amps) = (point.across(part), point.amps[at])
+  watts = match part.device {
+    // These parts' laws give the voltage the sign of the current. The nodes may not, when they
+    // differ by no more than their rounding.
+    :resistor(_) | :switch(_) | :diode(_) => (volts * amps).abs()
+    :source(_) | :capacitor(_, _) | :inductor(_, _) => volts * amps
+  }
+
+  Means { amps, squared_amps: amps * amps, watts }
+}
