@@ -1,4 +1,5 @@
 // Runs a job from start to end, and measures every step of it.
+import ./heat { Means }
 import ./parts_list { Job }
 import ./peaks { Peaks, Reading }
 import ./ratings { Stress }
@@ -19,6 +20,8 @@ pub data Findings {
   // One for each rating.
   stresses: List<Stress>,
   ripple: Ripple,
+  // One for each part, over the ripple's cycle, if there is one and the job asks for them.
+  means: List<Means>?,
   warnings: List<Text>,
   // When the circuit first changed too fast to follow. Nothing after that can be relied on.
   first_blur: Instant?,
@@ -78,10 +81,16 @@ pub fn run<E>(job: Job, solvable: Solvable, visit: fn(Instant, [F64]) fails E) -
   var simulated = Simulation(solvable, job.duration), seen = List<Peaks>()
   var rated = stresses.of_ratings(job.circuit), kick_watches = warnings.kick_watches(job.circuit)
   var metering = Metering.metered(Meter(job)) catch reason { Metering.unmetered(reason) }
+
+  // The means come from a second run of the last cycle, so asking for them changes nothing else.
+  rerun_start = find_rerun_start(job, metering)
+  var rerun: Simulation? = none
   while simulated.clock.now < job.duration {
     invariant if metering is :metered(meter) { meter.has_measured(job, simulated.clock.now) }
     invariant stresses.are_ratings_of(rated, job.circuit)
     invariant every stress in rated { stresses.has_peak_of(stress, job.circuit, simulated.history) }
+
+    if simulated.clock.now == rerun_start { rerun = copy simulated }
 
     edge = if metering is :metered(meter) { meter.next_edge() } else { job.duration }
     simulated.step(min(edge, job.duration))
@@ -100,6 +109,12 @@ pub fn run<E>(job: Job, solvable: Solvable, visit: fn(Instant, [F64]) fails E) -
     :unmetered(reason) => Ripple.no_rhythm(reason)
   }
 
+  var means: List<Means>? = none
+  if verdict is :settled(settled) and edit rerun is some(again) {
+    start = settled.rhythm.last_start(job.duration)
+    means = heat.measure(edit again, start, start + settled.rhythm.length)
+  }
+
   noticed = warnings.loose_ends(job.circuit)
     + warnings.kicks(job.circuit, kick_watches)
     + warnings.blur(simulated.first_blur)
@@ -108,10 +123,17 @@ pub fn run<E>(job: Job, solvable: Solvable, visit: fn(Instant, [F64]) fails E) -
     changes,
     stresses: rated,
     ripple: verdict,
+    means,
     warnings: noticed,
     first_blur: simulated.first_blur,
     history: simulated.history,
   }
+}
+
+fn find_rerun_start(job: Job, metering: Metering) -> Int? {
+  :metered(meter) = metering else return none
+  if not job.shows_power { return none }
+  meter.rhythm.last_start(job.duration)
 }
 
 fn add_to_peaks(edit seen: List<Peaks>, job: Job, sample: Sample) {

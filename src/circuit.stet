@@ -1,7 +1,7 @@
 // What a parts list describes. All values are in volts, amperes, ohms, farads and henries.
 import math { tau }
 import ./diode { Diode }
-import ./ratings { Rating }
+import ./ratings { Figure, Rating }
 import ./schedule { Schedule }
 import ./units { Interval }
 
@@ -27,6 +27,15 @@ pub fn Device.initial_value(self) -> F64? {
   match self {
     :capacitor(_, value) | :inductor(_, value) => value
     else => none
+  }
+}
+
+// In a steady state, what these parts store comes back, so those figures would show only error.
+pub fn Device.has(self, figure: Figure) -> Bool {
+  match self {
+    :capacitor(_, _) => figure is :rms_current
+    :inductor(_, _) => figure is not :mean_power
+    :resistor(_) | :source(_) | :diode(_) | :switch(_) => true
   }
 }
 

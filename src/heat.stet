@@ -2,11 +2,20 @@
 import ./circuit { Part }
 import ./curve { Curve }
 import ./nodal { Point }
+import ./ratings { Figure }
 import ./simulation { Sample, Simulation, Stuck }
 import ./units { Instant }
 
 // One part's current, the square of its current and its power, each averaged over the same time.
 pub data Means { amps: F64 = 0.0, squared_amps: F64 = 0.0, watts: F64 = 0.0 }
+
+pub fn Means.value(self, figure: Figure) -> F64 {
+  match figure {
+    :mean_current => @amps
+    :rms_current => @squared_amps.sqrt()
+    :mean_power => @watts
+  }
+}
 
 // Runs a simulation on to `end`, and returns each part's means from `start` until then.
 pub fn measure(edit simulated: Simulation, start: Instant, end: Instant) -> List<Means> {

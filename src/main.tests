@@ -435,3 +435,88 @@ test "the CSV has a row on each switching instant, and another just after it" wi
   expect rows.last() == "1.000000000000,1"
   expect outcome.stderr.starts_with("Peaks\n")
 }
+
+// 2 A flows for 36% of each cycle. The load comes last, so that a rating can be added to it.
+const chopper = "run 102u; every 102u; watch v(a); source V1 a 0 12; "
+  + "switch S1 a b frequency=100k duty=36% resistance=1; resistor RL b 0 5"
+
+test "a power line adds a section after the ripple's" with scenarios {
+  outcome = transients("{chopper}; power")
+  expect outcome.exit_code == 0
+  expect outcome.stdout == """
+            time          v(a)
+            1 ps      12.000 V
+          102 us      12.000 V
+
+    Peaks
+              lowest   at   highest   at     final
+      v(a)  12.000 V  0 s  12.000 V  0 s  12.000 V
+
+    Ripple over the last cycle of 10.000 us, settled since 0 s
+            peak to peak      mean    lowest   highest
+      v(a)           0 V  12.000 V  12.000 V  12.000 V
+
+    Power over the last cycle
+          mean current  RMS current  mean power
+      V1    -720.00 mA     1.2000 A   -8.6400 W
+      S1     720.00 mA     1.2000 A    1.4400 W
+      RL     720.00 mA     1.2000 A    7.2000 W
+
+    Switches
+      S1 made 21 changes
+
+    """
+}
+
+// 2 A flows into C1 for half of each cycle, and out of it for the other half.
+const stores = "run 102u; source V1 a 0 12; {charger}=3.5; capacitor C1 c 0 10 initial=5; "
+  + "switch S2 c 0 frequency=100k duty=50% resistance=2.5 normally=closed; "
+  + "inductor L1 a d 1m initial=1.5; resistor R1 d 0 8; power"
+
+test "a capacitor shows only its RMS current, and an inductor no power" with scenarios {
+  expect section(transients(stores), "Power")[2..] == [
+    "V1 -2.5000 A 2.6926 A -30.000 W",
+    "S1 1.0000 A 1.4142 A 7.0000 W",
+    "C1 - 2.0000 A -",
+    "S2 1.0000 A 1.4142 A 5.0000 W",
+    "L1 1.5000 A 1.5000 A -",
+    "R1 1.5000 A 1.5000 A 18.000 W",
+  ]
+}
+
+// A run for each reason that there can be no ripple.
+fn each_unsettled() -> Text {
+  each(
+    "source V1 a 0 12; {charger}=100; capacitor C1 c 0 1 initial=5; run 102u",
+    "{filtered_square}; run 8m",
+    "{filtered_square}; run {each("0.5m", "1.5m", "2m", "3.9m")}",
+    "source V1 a 0 1; run 1",
+    "source V1 a 0 sine=1 frequency=1M; source V2 b a sine=1 frequency=1.000001M; run 20u",
+  )
+}
+
+test "there's no power without a ripple, and that's no failure" with scenarios {
+  outcome = transients("{each_unsettled()}; power")
+  expect outcome.exit_code == 0
+  expect section(outcome, "Power").is_empty()
+  expect section(outcome, "No power")
+    == ["No power is reported", "There's no settled cycle to measure."]
+}
+
+// Reads the number that's written in two of a line's words, such as "720.00 mA".
+fn number_in(line: Str, first_word: Size, unit: units.Unit) -> F64 {
+  units.parse(line.words().list()[first_word..first_word + 2].join(""), unit) else panic("{line}")
+}
+
+// The tolerance is loose, so cycles that agree still differ, and any other cycle would show.
+test "the power is that of the ripple's cycle" with scenarios {
+  (delay, cycles) = (each(0, 300), each(5, 6))
+  end = (delay + 1000 * cycles) * 1_000_000 + each(0, 1, 999_999_999)
+  outcome = transients(
+    "source V a 0 1; switch S a b period=1m duty=50% delay={delay}u resistance=2k; "
+      + "capacitor C b 0 2u; resistor R b 0 1k; tolerance 90%; watch i(R); run {end}p; power"
+  )
+
+  mean = number_in(section(outcome, "Ripple")[2], 3, :ampere)
+  expect number_in(section(outcome, "Power")[5], 1, :ampere).is_near(mean, 1e-4 * mean)
+}

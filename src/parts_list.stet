@@ -12,6 +12,7 @@ pub data Job {
   watched: List<Signal>,
   row_spacing: Interval,
   tolerance: F64,
+  shows_power: Bool,
 }
 
 // Everything that's wrong with a parts list.
@@ -23,6 +24,7 @@ type Draft {
   duration: Interval? = none,
   row_spacing: Interval? = none,
   tolerance: F64? = none,
+  shows_power: Bool = false,
   // A watch may come before the part that it names, so it's kept with its line number till the end.
   watches: List<(Int, Text)> = [],
 }
@@ -47,10 +49,16 @@ fn Draft.add_line(edit self, line_number: Int, words: [Str]) {
     ["tolerance", ..] => @tolerance = fields.share(only_value(words, @tolerance is not none))
     ["watch"] => fail Mistake { message: "say what to watch, as in 'watch v(out) i(R1)'" }
     ["watch", ..] => for label in words[1..] { @watches.push((line_number, label)) }
+    ["power"] => {
+      if @shows_power { fail Mistake { message: "power is given twice" } }
+      @shows_power = true
+    }
     [first, ..] => {
       kind = Kind.from_name(first) else {
         known = Kind.all.map(each_kind => each_kind.name).join(", ")
-        fail Mistake { message: "'{first}' isn't one of {known}, run, watch, every, tolerance" }
+        fail Mistake {
+          message: "'{first}' isn't one of {known}, run, watch, every, tolerance, power",
+        }
       }
 
       @add_part(kind, words[1..])
@@ -110,6 +118,7 @@ fn Draft.finish(self) -> Job {
     watched: @watched(),
     row_spacing: @row_spacing else duration.ceil_div(20),
     tolerance: @tolerance else 0.001,
+    shows_power: @shows_power,
   }
 }
 

@@ -9,6 +9,13 @@ pub table Quantity | unit: Unit {
   power            | :watt
 }
 
+// What's measured of a part over a settled cycle.
+pub table Figure | title: Str     | unit: Unit {
+  mean_current   | "mean current" | :ampere
+  rms_current    | "RMS current"  | :ampere
+  mean_power     | "mean power"   | :watt
+}
+
 // The limit is on the instantaneous size, in either direction.
 pub data Rating { quantity: Quantity, limit: F64 } where limit > 0.0
 

@@ -2,8 +2,9 @@
 import unicode
 import ./analysis { Findings }
 import ./circuit { Part }
+import ./heat { Means }
 import ./parts_list { Job }
-import ./ratings { Stress }
+import ./ratings { Figure, Stress }
 import ./ripple { Settled }
 import ./settling { Shape, cycles_needed }
 import ./signal { Signal }
@@ -13,6 +14,7 @@ pub fn summary(job: Job, findings: Findings) -> Text {
   sections = [
     peaks_section(job, findings),
     ripple_section(job, findings),
+    power_section(job, findings),
     switches_section(job, findings),
     ratings_section(job, findings),
     section("Warnings", findings.warnings),
@@ -94,6 +96,24 @@ fn ripple_row(signal: Signal, shape: Shape) -> List<Text> {
     show(shape.low, unit),
     show(shape.high, unit),
   ]
+}
+
+fn power_section(job: Job, findings: Findings) -> Text {
+  if not job.shows_power { return "" }
+  means = findings.means
+    else return section("No power is reported", ["There's no settled cycle to measure."])
+
+  var rows: List<List<Text>> = [[""] + Figure.all.map(figure => "{figure.title}")]
+  for at, part in job.circuit.parts { rows.push(power_row(part, means[at])) }
+  section("Power over the last cycle", aligned(rows))
+}
+
+fn power_row(part: Part, means: Means) -> List<Text> {
+  [part.name] + Figure.all.map(figure => power_cell(part, means, figure))
+}
+
+fn power_cell(part: Part, means: Means, figure: Figure) -> Text {
+  if part.device.has(figure) { show(means.value(figure), figure.unit) } else { "-" }
 }
 
 fn switches_section(job: Job, findings: Findings) -> Text {

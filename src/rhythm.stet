@@ -5,6 +5,11 @@ import ./units { Instant, Interval }
 // Cycles are counted from `start`, after which nothing happens just once.
 pub data Rhythm { start: Instant, length: Interval }
 
+// Returns the start of the last cycle that's over by `time`. It's before `start` if none is.
+pub fn Rhythm.last_start(self, time: Instant) -> Int {
+  time - (time - @start).floor_mod(@length) - @length
+}
+
 pub type NoRhythm = nothing_repeats | no_common_cycle
 
 pub fn find(wired: Circuit, duration: Interval) -> Rhythm {

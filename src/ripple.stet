@@ -49,7 +49,7 @@ pub spec fn Settled.shows_steady(self, part: Part, farads: F64, tolerance: F64) 
 }
 
 pub type Meter {
-  rhythm: Rhythm,
+  pub readonly rhythm: Rhythm,
   // The watched signals, and then every stored value. Those have to agree too, since a watched one
   // can look steady while a capacitor behind it is still charging.
   signals: List<Signal>,
