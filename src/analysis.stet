@@ -82,7 +82,7 @@ pub fn run<E>(job: Job, solvable: Solvable, visit: fn(Instant, [F64]) fails E) -
   var rated = stresses.of_ratings(job.circuit), kick_watches = warnings.kick_watches(job.circuit)
   var metering = Metering.metered(Meter(job)) catch reason { Metering.unmetered(reason) }
 
-  // The means come from a second run of the last cycle, so asking for them changes nothing else.
+  // The means come from a second run of the last cycles, so asking for them changes no other value.
   rerun_start = find_rerun_start(job, metering)
   var rerun: Simulation? = none
   while simulated.clock.now < job.duration {
@@ -109,15 +109,16 @@ pub fn run<E>(job: Job, solvable: Solvable, visit: fn(Instant, [F64]) fails E) -
     :unmetered(reason) => Ripple.no_rhythm(reason)
   }
 
-  var means: List<Means>? = none
+  var means: List<Means>? = none, first_blur = simulated.first_blur
   if verdict is :settled(settled) and edit rerun is some(again) {
-    start = settled.rhythm.last_start(job.duration)
+    start = settled.rhythm.start_of_last(1, job.duration)
     means = heat.measure(edit again, start, start + settled.rhythm.length)
+    first_blur = first_blur else again.first_blur
   }
 
   noticed = warnings.loose_ends(job.circuit)
     + warnings.kicks(job.circuit, kick_watches)
-    + warnings.blur(simulated.first_blur)
+    + warnings.blur(first_blur)
   Findings {
     peaks: seen,
     changes,
@@ -125,7 +126,7 @@ pub fn run<E>(job: Job, solvable: Solvable, visit: fn(Instant, [F64]) fails E) -
     ripple: verdict,
     means,
     warnings: noticed,
-    first_blur: simulated.first_blur,
+    first_blur,
     history: simulated.history,
   }
 }
@@ -133,7 +134,7 @@ pub fn run<E>(job: Job, solvable: Solvable, visit: fn(Instant, [F64]) fails E) -
 fn find_rerun_start(job: Job, metering: Metering) -> Int? {
   :metered(meter) = metering else return none
   if not job.shows_power { return none }
-  meter.rhythm.last_start(job.duration)
+  meter.rhythm.start_of_last(heat.lead_in_cycles + 1, job.duration)
 }
 
 fn add_to_peaks(edit seen: List<Peaks>, job: Job, sample: Sample) {

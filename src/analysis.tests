@@ -2,7 +2,7 @@
 import math { tau }
 import random
 import ./circuit { Device }
-import ./helpers { job_of }
+import ./helpers { job_of, random_circuit, random_device }
 import ./wiring
 
 fn findings_of(lines: Str) -> Findings {
@@ -252,30 +252,6 @@ test "an overshoot is the textbook's, whatever current flows elsewhere" (seed: u
   expect is_close(findings.stresses[0].peak.value, volts * (1.0 + overshoot))
 }
 
-fn random_device(edit rng: random.Rng, ends: Str) -> Text {
-  size = rng.float()
-  match rng.below(5) {
-    0 => "resistor {ends} {10.0.pow(10.0 * size - 3.0)}"
-    1 => "capacitor {ends} {10.0.pow(8.0 * size - 8.0)}"
-    2 => "inductor {ends} {10.0.pow(6.0 * size - 5.0)}"
-    3 => "diode {ends} drop={0.2 + 3.0 * size}"
-    else => "switch {ends} period=500u duty={5.0 + 90.0 * size}% delay={rng.below(2) * 100}u"
-  }
-}
-
-// A tree of parts joins every node to the source, and then others close loops.
-fn random_circuit(edit rng: random.Rng) -> Text {
-  nodes = 3 + rng.below(4)
-  var lines: List<Text> = ["source V 1 0 sine={1 + rng.below(300)} frequency=1k", "run 1m"]
-  for at in 2..nodes + 1 + rng.below(5) {
-    (from, to) = (if at < nodes { at } else { rng.below(nodes) }, rng.below(min(at, nodes)))
-    ends = if rng.below(2) == 0 { "P{at} {from} {to}" } else { "P{at} {to} {from}" }
-    lines.push(random_device(edit rng, ends))
-  }
-
-  lines.join("; ")
-}
-
 test "in any circuit, currents add up at each node and capacitors keep their charge" (seed: u32) {
   var rng = random.new(seed)
   job = job_of(random_circuit(edit rng))
@@ -368,4 +344,14 @@ test "in any circuit, each part obeys its law and inductors keep their flux" (se
     :inductor(henries, _) = part.device else continue
     expect fluxes[at].is_near(henries * simulated.point.amps[at], 1e-4 * traffic)
   }
+}
+
+// The reactances differ by the resistor's 1 ohm, which is where the current is most sensitive.
+test "the power on the flank of a resonance with a Q of 60 is the textbook's" {
+  findings = findings_of(
+    "source V a 0 sine=1 frequency=1k; resistor R a b 1; inductor L b c {60.0 / tau}m; "
+      + "capacitor C c 0 {1.0 / 59.0 / tau}m; run 250m; power"
+  )
+
+  expect findings.means is some(means) and is_close(means[1].watts, 0.25)
 }

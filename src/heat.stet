@@ -17,10 +17,15 @@ pub fn Means.value(self, figure: Figure) -> F64 {
   }
 }
 
+// How many cycles before the measured one its simulation should begin. A resonance remembers the
+// errors of ordinary steps for about as many cycles as its Q.
+pub const lead_in_cycles = 100
+
 // Runs a simulation on to `end`, and returns each part's means from `start` until then.
 pub fn measure(edit simulated: Simulation, start: Instant, end: Instant) -> List<Means> {
   require simulated.clock.now <= start < end <= simulated.clock.end
 
+  simulated.follow_strictly()
   while simulated.clock.now < start { simulated.step(start) }
 
   var totals = simulated.circuit.parts.map(_ => Means {}), before = copy simulated.point

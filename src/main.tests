@@ -520,3 +520,23 @@ test "the power is that of the ripple's cycle" with scenarios {
   mean = number_in(section(outcome, "Ripple")[2], 3, :ampere)
   expect number_in(section(outcome, "Power")[5], 1, :ampere).is_near(mean, 1e-4 * mean)
 }
+
+test "asking for power changes no other value" with scenarios {
+  parts = "source V1 a 0 12; switch S1 a b period=10u width=1u max_current=2k; "
+    + "capacitor C1 b 0 100p; resistor R1 b 0 1k; run 65u; watch i(S1) v(b)"
+  (plain, asked) = (transients(parts, "--csv"), transients("{parts}; power", "--csv"))
+  expect asked.stdout == plain.stdout
+  expect asked.stderr.split_text("\n\n").filter(text => not text.starts_with("Power")).join("\n\n")
+    == plain.stderr
+}
+
+// The tank rings at 160 GHz by 0.01% of its voltage. Following all of that would take minutes.
+test "a faint ringing that's very fast doesn't hold up the power" with scenarios {
+  outcome = transients(
+    "source V1 a 0 10k; inductor L1 a c 1u; capacitor C1 c 0 1e-18 initial=9999.1; "
+      + "source V2 b 0 sine=1 frequency=1k; resistor R2 b 0 1G; run 6m; watch v(b); power"
+  )
+
+  expect outcome.exit_code == 0
+  expect section(outcome, "Power").last() == "R2 0 A 707.11 pA 500.00 pW"
+}

@@ -47,17 +47,18 @@ fn Line.missing_volts(self, volts: F64, amps: F64) -> F64 {
 }
 
 // The error that's allowed in a value: a share of its size, plus a floor for values near zero.
-pub data Tolerance { volts_floor: F64, amps_floor: F64 }
+pub data Tolerance { share: F64 = 1e-4, volts_floor: F64, amps_floor: F64 }
 
-const relative_tolerance = 1e-4
+// The floors stay, since what's below them may be only noise.
+pub fn Tolerance.tightened(self) -> Tolerance { Tolerance { ..self, share: @share / 10.0 } }
 
 // These return 1 for an error that's just tolerable.
 pub fn Tolerance.volts_ratio(self, error: F64, value: F64) -> F64 {
-  error.abs() / (relative_tolerance * value.abs() + @volts_floor)
+  error.abs() / (@share * value.abs() + @volts_floor)
 }
 
 pub fn Tolerance.amps_ratio(self, error: F64, value: F64) -> F64 {
-  error.abs() / (relative_tolerance * value.abs() + @amps_floor)
+  error.abs() / (@share * value.abs() + @amps_floor)
 }
 
 // The share of a value that may be only rounding.

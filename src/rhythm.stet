@@ -5,9 +5,10 @@ import ./units { Instant, Interval }
 // Cycles are counted from `start`, after which nothing happens just once.
 pub data Rhythm { start: Instant, length: Interval }
 
-// Returns the start of the last cycle that's over by `time`. It's before `start` if none is.
-pub fn Rhythm.last_start(self, time: Instant) -> Int {
-  time - (time - @start).floor_mod(@length) - @length
+// Returns the start of the last `count` cycles that are over by `time`, or of all if there are
+// fewer.
+pub fn Rhythm.start_of_last(self, count: Size, time: Instant) -> Int {
+  @start + max((time - @start) / @length - count, 0) * @length
 }
 
 pub type NoRhythm = nothing_repeats | no_common_cycle

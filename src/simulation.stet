@@ -37,12 +37,14 @@ pub type Simulation {
   pub readonly history: ProofOnly<List<Sample>> = proof_only([]),
   // True at the start and after a switch's change, when the values may have jumped from `point`.
   has_jumped: Bool = true,
+  last_jump: Instant = 0,
   // Each capacitor's voltage and inductor's current, and 0 for other parts.
   stored: List<F64>,
   wanted_step: Interval,
   longest_step: Interval,
   solver: nodal.Solver,
   pieces_left: Size = most_pieces,
+  is_strict: Bool = false,
   // When the pieces first ran out, so that something went by too fast to follow.
   pub readonly first_blur: Instant? = none,
 }
@@ -68,6 +70,12 @@ pub fn Simulation.new(solvable: Solvable, duration: Interval) -> Simulation {
     longest_step: max(min(shortest_period, duration) / 100, 1),
     solver: nodal.Solver(wired),
   }
+}
+
+// From now on, takes steps about a third as long, and follows even the slightest spike in pieces.
+pub fn Simulation.follow_strictly(edit self) {
+  @is_strict = true
+  @restore_pieces()
 }
 
 // Takes one step, which ends at `limit` or before it. If it ends on a switching instant, `point` is
@@ -100,8 +108,8 @@ pub fn Simulation.step(edit self, limit: Instant) {
 
   // The slopes from before a change say nothing about what follows it.
   @has_jumped = @clock.advance(@clock.now + length)
-  if @has_jumped { @wanted_step = 1 }
-  if @has_jumped or length > 1 { @pieces_left = most_pieces }
+  if @has_jumped { (@wanted_step, @last_jump) = (1, @clock.now) }
+  if @has_jumped or length > 1 { @restore_pieces() }
 }
 
 spec fn Simulation.has_reached(self, time: Int) -> Bool {
@@ -139,7 +147,7 @@ fn Simulation.solve_step(edit self, room: Interval) -> Interval {
       return 1
     }
 
-    trial = @tr_bdf2(0.0, F64(length)) else {
+    trial = @tr_bdf2(0.0, F64(length), @is_strict) else {
       @wanted_step = max(length / 8, 1)
       continue
     }
@@ -167,6 +175,11 @@ fn Simulation.solve_step(edit self, room: Interval) -> Interval {
 // hours.
 const most_pieces = 3000
 
+// Strict pieces are shorter, so the same surge takes more of them.
+fn Simulation.restore_pieces(edit self) {
+  @pieces_left = if @is_strict { 4 * most_pieces } else { most_pieces }
+}
+
 // A piece may bend this many times more than a step, or a small capacitor on a converter's switch
 // would take most of the run's time.
 const piece_leeway = 10.0
@@ -176,10 +189,10 @@ fn Simulation.solve_picosecond(edit self) {
   claim keeps_first(@samples, old @samples)
 
   var rest = @backward_euler(0.0, 1.0), left = 1.0
-  if rest.error <= 1.0 { @pieces_left = most_pieces }
+  if rest.error <= 1.0 { @restore_pieces() }
 
   // However slight its error, backward Euler always loses energy, and it can't find a crest.
-  if rest.error > 1.0 or @is_next_picosecond_smooth() {
+  if rest.error > 1.0 or @is_watching_for_spike() or @is_next_picosecond_smooth() {
     left = @solve_pieces()
     if left == 0.0 { return }
     @first_blur = @first_blur else @clock.now
@@ -189,8 +202,17 @@ fn Simulation.solve_picosecond(edit self) {
   @reach(Sample { point: rest.point, time: @clock.now + 1, span: left, is_level: true })
 }
 
+// Backward Euler spreads a spike over the picosecond, which keeps its charge but not its RMS
+// current. One that's too sharp to count as smooth has died away this many picoseconds after its
+// jump.
+const spike_length = 100
+
+fn Simulation.is_watching_for_spike(self) -> Bool {
+  @is_strict and @clock.now - @last_jump < spike_length
+}
+
 fn Simulation.is_next_picosecond_smooth(edit self) -> Bool {
-  @tr_bdf2(0.0, 1.0) is some(trial) and trial.error <= piece_leeway
+  @tr_bdf2(0.0, 1.0, is_strict: false) is some(trial) and trial.error <= piece_leeway
 }
 
 // Follows a picosecond for as long as the pieces last, and returns how much of it is left.
@@ -204,7 +226,7 @@ fn Simulation.solve_pieces(edit self) -> F64 {
   while left > 0.0 and @pieces_left > 0 {
     @pieces_left -= 1
     span = min(wanted, left)
-    trial = @tr_bdf2(1.0 - left, span) else {
+    trial = @tr_bdf2(1.0 - left, span, @is_strict) else {
       wanted = span / 8.0
       continue
     }
@@ -281,7 +303,7 @@ fn growth(error: F64) -> F64 { (0.9 / error.sqrt()).clamp(0.1, 8.0) }
 // The weight that the second stage gives to the two earlier slopes, against 1 for its own.
 const earlier_weight = (2.0.sqrt() + 1.0) / 2.0
 
-fn Simulation.tr_bdf2(edit self, from: F64, length: F64) -> Trial? {
+fn Simulation.tr_bdf2(edit self, from: F64, length: F64, is_strict: Bool) -> Trial? {
   seconds = length / 1e12 * inner_share / 2.0
 
   var carried = copy @stored, inner = copy @point
@@ -304,7 +326,7 @@ fn Simulation.tr_bdf2(edit self, from: F64, length: F64) -> Trial? {
   second = Stage { clock: @clock, later: from + length, seconds, stored: @stored, carried }
   tolerance = try @solver.solve(@circuit, second, edit point, ordinary_rounds)
   Trial {
-    error: bend(@point, inner, point, tolerance),
+    error: bend(@point, inner, point, if is_strict { tolerance.tightened() } else { tolerance }),
     shorter_share: shorter_share(@circuit, @point, inner, point),
     point,
     inner,
