@@ -1,5 +1,5 @@
 // Measures each part's mean current, RMS current and mean power over one cycle.
-import ./circuit { Part }
+import ./circuit { Circuit, Part }
 import ./curve { Curve }
 import ./nodal { Point }
 import ./ratings { Figure }
@@ -15,6 +15,25 @@ pub fn Means.value(self, figure: Figure) -> F64 {
     :rms_current => @squared_amps.sqrt()
     :mean_power => @watts
   }
+}
+
+// The watts that the loads take, and that the sources supply.
+pub data Efficiency { taken: F64, supplied: F64 }
+
+// Returns none if next to nothing is supplied.
+pub fn efficiency(wired: Circuit, loads: [Size], means: [Means]) -> Efficiency? {
+  var taken = 0.0, supplied = 0.0
+  for at, part in wired.parts {
+    watts = means[at].watts
+    if part.device is :source(_) and watts < 0.0 {
+      supplied -= watts
+    } else if loads.has(at) {
+      taken += watts
+    }
+  }
+
+  if supplied < 1e-9 { return none }
+  Efficiency { taken, supplied }
 }
 
 // How many cycles before the measured one its simulation should begin. A resonance remembers the

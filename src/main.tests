@@ -441,7 +441,7 @@ const chopper = "run 102u; every 102u; watch v(a); source V1 a 0 12; "
   + "switch S1 a b frequency=100k duty=36% resistance=1; resistor RL b 0 5"
 
 test "a power line adds a section after the ripple's" with scenarios {
-  outcome = transients("{chopper}; power")
+  outcome = transients("{chopper}; power RL")
   expect outcome.exit_code == 0
   expect outcome.stdout == """
             time          v(a)
@@ -461,6 +461,7 @@ test "a power line adds a section after the ripple's" with scenarios {
       V1    -720.00 mA     1.2000 A   -8.6400 W
       S1     720.00 mA     1.2000 A    1.4400 W
       RL     720.00 mA     1.2000 A    7.2000 W
+      Efficiency 83.33%: 7.2000 W out of 8.6400 W
 
     Switches
       S1 made 21 changes
@@ -539,4 +540,43 @@ test "a faint ringing that's very fast doesn't hold up the power" with scenarios
 
   expect outcome.exit_code == 0
   expect section(outcome, "Power").last() == "R2 0 A 707.11 pA 500.00 pW"
+}
+
+// A battery that's charged at 3 A for the duty that's still to be given, and always gives RL 0.5 A.
+const battery = "source V1 a 0 12; source Vbat b 0 9; resistor RL b 0 18; run 102u; "
+  + "switch S1 a b frequency=100k resistance=1 duty"
+
+test "a battery that's charging is a load" with scenarios {
+  expect section(transients("power RL Vbat; {battery}=25%"), "Power")[2..] == [
+    "V1 -750.00 mA 1.5000 A -9.0000 W",
+    "Vbat 250.00 mA 1.3229 A 2.2500 W",
+    "RL 500.00 mA 500.00 mA 4.5000 W",
+    "S1 750.00 mA 1.5000 A 2.2500 W",
+    "Efficiency 75.00%: 6.7500 W out of 9.0000 W",
+  ]
+
+  // If it isn't named, what it takes is lost, and doesn't lessen the supply.
+  expect section(transients("power RL; {battery}=25%"), "Power").last()
+    == "Efficiency 50.00%: 4.5000 W out of 9.0000 W"
+}
+
+// V1 gives 3.6 W, and the battery 1.8 W.
+test "a battery that's draining supplies power, and takes none" with scenarios {
+  expect section(transients("power RL {each("", "Vbat")}; {battery}=10%"), "Power").last()
+    == "Efficiency 83.33%: 4.5000 W out of 5.4000 W"
+  expect section(transients("power Vbat; {battery}=10%"), "Power").last()
+    == "Efficiency 0.00%: 0 W out of 5.4000 W"
+}
+
+// The source supplies 0.06 W for each square volt, which is 1 nW at 129.1 uV.
+test "there's no efficiency if under a nanowatt is supplied" with scenarios {
+  (volts, line) = each(
+    ("0", "No efficiency: the sources supply no power."),
+    ("129u", "No efficiency: the sources supply no power."),
+    ("130u", "Efficiency 83.33%: 845.00 pW out of 1.0140 nW"),
+  )
+
+  outcome = transients("{chopper.replace("a 0 12", "a 0 {volts}")}; power RL")
+  expect outcome.exit_code == 0 and section(outcome, "Power").last() == line
+  if volts == "0" { expect section(outcome, "Power")[2] == "V1 0 A 0 A 0 W" }
 }

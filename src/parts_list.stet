@@ -13,6 +13,8 @@ pub data Job {
   row_spacing: Interval,
   tolerance: F64,
   shows_power: Bool,
+  // The parts whose power counts as output.
+  loads: List<Size>,
 }
 
 // Everything that's wrong with a parts list.
@@ -24,9 +26,10 @@ type Draft {
   duration: Interval? = none,
   row_spacing: Interval? = none,
   tolerance: F64? = none,
-  shows_power: Bool = false,
   // A watch may come before the part that it names, so it's kept with its line number till the end.
   watches: List<(Int, Text)> = [],
+  // So are the names on the power line.
+  power_line: (Int, List<Text>)? = none,
 }
 
 pub fn parse(text: Str) -> Job {
@@ -49,9 +52,9 @@ fn Draft.add_line(edit self, line_number: Int, words: [Str]) {
     ["tolerance", ..] => @tolerance = fields.share(only_value(words, @tolerance is not none))
     ["watch"] => fail Mistake { message: "say what to watch, as in 'watch v(out) i(R1)'" }
     ["watch", ..] => for label in words[1..] { @watches.push((line_number, label)) }
-    ["power"] => {
-      if @shows_power { fail Mistake { message: "power is given twice" } }
-      @shows_power = true
+    ["power", ..] => {
+      if @power_line is not none { fail Mistake { message: "power is given twice" } }
+      @power_line = (line_number, words[1..].map(name => "{name}"))
     }
     [first, ..] => {
       kind = Kind.from_name(first) else {
@@ -118,7 +121,8 @@ fn Draft.finish(self) -> Job {
     watched: @watched(),
     row_spacing: @row_spacing else duration.ceil_div(20),
     tolerance: @tolerance else 0.001,
-    shows_power: @shows_power,
+    shows_power: @power_line is not none,
+    loads: @loads(),
   }
 }
 
@@ -137,6 +141,30 @@ fn Draft.watched(self) -> List<Signal> {
 
     Signal { label, probe }
   })
+}
+
+fn Draft.loads(self) -> List<Size> {
+  (line_number, names) = @power_line else return []
+  var loads = List<Size>()
+  for name in names {
+    load = @next_load(name, loads) catch mistake {
+      fail Mistake { message: "line {line_number}: {mistake.message}" }
+    }
+
+    loads.push(load)
+  }
+
+  loads
+}
+
+fn Draft.next_load(self, name: Str, earlier: [Size]) -> Size {
+  load = @known_part(name)
+  if earlier.has(load) { fail Mistake { message: "{name} is named twice as a load" } }
+  if not @parts[load].device.has(:mean_power) {
+    fail Mistake { message: "{name} can't be a load, since it only stores energy" }
+  }
+
+  load
 }
 
 fn Draft.probe_for(self, label: Str) -> Probe {

@@ -71,6 +71,19 @@ test "a watch names nodes or a part, before or after they're listed" {
   expect mistakes("{parts}watch {each("a", "v(a", "v(a,b,a)", "p(R1)")}").contains("isn't v(NODE)")
 }
 
+test "there's one power line, whose loads are different parts that can take power" {
+  parts = "source V1 a 0 1\nresistor R1 a b 1\ncapacitor C1 b 0 1\ninductor L1 b 0 1\nrun 1\n"
+  expect parse("power R1 V1\n{parts}").loads == [1, 0]
+  expect mistakes("power {each("", "R1")}\n{parts}power") == "line 7: power is given twice"
+  expect mistakes("power R1 R2\n{parts}") == "line 1: there's no part named R2"
+  expect mistakes("{parts}power R1 V1 R1") == "line 6: R1 is named twice as a load"
+
+  store = each("C1", "L1")
+  expect mistakes("{parts}power R1 {store}")
+    == "line 6: {store} can't be a load, since it only stores energy"
+  expect mistakes("powers").ends_with("run, watch, every, tolerance, power")
+}
+
 test "a switch's timing has to be clear, and leave no change to be lost" {
   expect mistakes("switch S1 a 0 at={each("2,1", "1,1", "1p,1.2p")}").contains("has to be later")
   expect mistakes("switch S1 a 0 {each("", "at=1 period=1")}").contains("just one of")
@@ -95,6 +108,7 @@ test "a damaged list is read or refused, and never panics" (position: u16, new_b
     watch v(a,b) i(R1)
     every 1m
     tolerance 1%
+    power R1 V1
     run 1
     """.bytes
 

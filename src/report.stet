@@ -105,7 +105,16 @@ fn power_section(job: Job, findings: Findings) -> Text {
 
   var rows: List<List<Text>> = [[""] + Figure.all.map(figure => "{figure.title}")]
   for at, part in job.circuit.parts { rows.push(power_row(part, means[at])) }
-  section("Power over the last cycle", aligned(rows))
+  var lines = aligned(rows)
+  if not job.loads.is_empty() { lines.push(efficiency_line(job, means)) }
+  section("Power over the last cycle", lines)
+}
+
+fn efficiency_line(job: Job, means: [Means]) -> Text {
+  found = heat.efficiency(job.circuit, job.loads, means)
+    else return "No efficiency: the sources supply no power."
+  "Efficiency {(100.0 * found.taken / found.supplied).to_fixed(2)}%: "
+    + "{show(found.taken, :watt)} out of {show(found.supplied, :watt)}"
 }
 
 fn power_row(part: Part, means: Means) -> List<Text> {
