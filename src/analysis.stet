@@ -2,7 +2,7 @@
 import ./heat { Means }
 import ./parts_list { Job }
 import ./peaks { Peaks, Reading }
-import ./ratings { Stress }
+import ./ratings { CycleStress, Stress }
 import ./rhythm { NoRhythm }
 import ./ripple { Meter, Ripple }
 import ./simulation { Sample, Simulation }
@@ -17,8 +17,9 @@ pub data Findings {
   peaks: List<Peaks>,
   // How many times each part changed, which is 0 unless it's a switch.
   changes: List<Int>,
-  // One for each rating.
+  // One for each rating on a peak, and one for each on the settled cycle.
   stresses: List<Stress>,
+  cycle_stresses: List<CycleStress>,
   ripple: Ripple,
   // One for each part, over the ripple's cycle, if there is one and the job asks for them.
   means: List<Means>?,
@@ -31,10 +32,19 @@ pub data Findings {
 
 type Metering = metered(Meter) | unmetered(NoRhythm)
 
-pub fn Findings.has_overload(self) -> Bool {
+pub fn Findings.has_overload(self) -> Bool { @has_peak_overload() or @has_cycle_overload() }
+
+pub fn Findings.has_peak_overload(self) -> Bool {
   claim result == any stress in @stresses { stress.rating.is_passed_by(stress.peak.value) }
 
   @stresses.any(stress => stress.first_over is not none)
+}
+
+pub fn Findings.has_cycle_overload(self) -> Bool { @cycle_stresses.any(stress => stress.is_over()) }
+
+// Returns true if a rating needed a settled cycle, and there was none.
+pub fn Findings.has_unjudged_rating(self) -> Bool {
+  @cycle_stresses.any(stress => stress.size is none)
 }
 
 // Calls `visit` with the time and the watched values after each step.
@@ -70,7 +80,7 @@ pub fn run<E>(job: Job, solvable: Solvable, visit: fn(Instant, [F64]) fails E) -
   }
 
   claim if succeeds {
-    result.has_overload() == stresses.is_overloaded(job.circuit, result.history)
+    result.has_peak_overload() == stresses.is_overloaded(job.circuit, result.history)
   }
 
   claim if succeeds { stresses.are_ratings_of(result.stresses, job.circuit) }
@@ -123,6 +133,7 @@ pub fn run<E>(job: Job, solvable: Solvable, visit: fn(Instant, [F64]) fails E) -
     peaks: seen,
     changes,
     stresses: rated,
+    cycle_stresses: heat.stresses(job.circuit, means),
     ripple: verdict,
     means,
     warnings: noticed,
@@ -133,7 +144,7 @@ pub fn run<E>(job: Job, solvable: Solvable, visit: fn(Instant, [F64]) fails E) -
 
 fn find_rerun_start(job: Job, metering: Metering) -> Int? {
   :metered(meter) = metering else return none
-  if not job.shows_power { return none }
+  if not job.needs_means() { return none }
   meter.rhythm.start_of_last(heat.lead_in_cycles + 1, job.duration)
 }
 

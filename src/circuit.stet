@@ -1,7 +1,7 @@
 // What a parts list describes. All values are in volts, amperes, ohms, farads and henries.
 import math { tau }
 import ./diode { Diode }
-import ./ratings { Figure, Rating }
+import ./ratings { CycleRating, Figure, Rating }
 import ./schedule { Schedule }
 import ./units { Interval }
 
@@ -13,7 +13,14 @@ pub data Circuit { nodes: List<Text>, parts: List<Part> }
 
 // A part's voltage is that of `from` less that of `to`. Its current is positive when it flows
 // through the part from `from` to `to`.
-pub data Part { name: Text, from: Size, to: Size, device: Device, ratings: List<Rating> = [] }
+pub data Part {
+  name: Text,
+  from: Size,
+  to: Size,
+  device: Device,
+  ratings: List<Rating> = [],
+  cycle_ratings: List<CycleRating> = [],
+}
 
 pub type Device =
   | resistor(ohms: F64)

@@ -2,7 +2,7 @@
 import ./circuit { Device, Sine, Source, Switch }
 import ./diode { Diode }
 import ./fields { Fields, Mistake }
-import ./ratings { Quantity, Rating }
+import ./ratings { CycleRating, Figure, Quantity, Rating }
 import ./schedule { Pulse, Schedule }
 import ./units { Interval, Unit }
 
@@ -24,6 +24,21 @@ pub fn read(kind: Kind, edit given: Fields) -> Device {
 pub fn read_ratings(edit given: Fields) -> List<Rating> {
   Quantity.all.filter_map(quantity => {
     Rating { quantity, limit: try given.positive("max_{quantity.name}", quantity.unit) }
+  })
+}
+
+pub fn read_cycle_ratings(name: Str, device: Device, edit given: Fields) -> List<CycleRating> {
+  Figure.all.filter_map(figure => {
+    key = "max_{figure.name}"
+    if device.has(figure) {
+      return CycleRating { figure, limit: try given.positive(key, figure.unit) }
+    }
+
+    if given.has(key) {
+      fail Mistake { message: "{name} can't have {key}=, since its {figure.title} isn't reported" }
+    }
+
+    none
   })
 }
 

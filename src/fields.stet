@@ -76,6 +76,9 @@ pub fn Fields.new(words: [Str]) -> Fields {
 // Returns the value that has no name.
 pub fn Fields.value(edit self) -> Text? { @bare.take() }
 
+// Unlike reading a field, this doesn't add it to the settings that a refusal offers.
+pub fn Fields.has(self, key: Str) -> Bool { @named.has(key) }
+
 pub fn Fields.text(edit self, key: Str) -> Text? {
   @allowed.push(key)
   @named.swap_remove(key)

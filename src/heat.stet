@@ -2,7 +2,7 @@
 import ./circuit { Circuit, Part }
 import ./curve { Curve }
 import ./nodal { Point }
-import ./ratings { Figure }
+import ./ratings { CycleStress, Figure }
 import ./simulation { Sample, Simulation, Stuck }
 import ./units { Instant }
 
@@ -15,6 +15,18 @@ pub fn Means.value(self, figure: Figure) -> F64 {
     :rms_current => @squared_amps.sqrt()
     :mean_power => @watts
   }
+}
+
+pub fn stresses(wired: Circuit, means: List<Means>?) -> List<CycleStress> {
+  var all = List<CycleStress>()
+  for at, part in wired.parts {
+    for rating in part.cycle_ratings {
+      size = means.map(measured => measured[at].value(rating.figure).abs())
+      all.push(CycleStress { part: at, rating, size })
+    }
+  }
+
+  all
 }
 
 // The watts that the loads take, and that the sources supply.

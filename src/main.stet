@@ -75,9 +75,13 @@ fn run(options: Options) -> Exit {
 
 fn verdict(findings: Findings) -> Exit {
   claim (result is :overloaded) == findings.has_overload()
-  claim (result is :fine) == (findings.first_blur is none and not findings.has_overload())
+  claim (result is :fine)
+    == (findings.first_blur is none
+      and not findings.has_overload()
+      and not findings.has_unjudged_rating())
 
   if findings.has_overload() { return :overloaded }
+  if findings.has_unjudged_rating() { return :unfinished }
   if findings.first_blur is none { :fine } else { :unfinished }
 }
 

@@ -17,6 +17,10 @@ pub data Job {
   loads: List<Size>,
 }
 
+pub fn Job.needs_means(self) -> Bool {
+  @shows_power or @circuit.parts.any(part => not part.cycle_ratings.is_empty())
+}
+
 // Everything that's wrong with a parts list.
 pub data Invalid { messages: List<Text> }
 
@@ -86,8 +90,9 @@ fn Draft.add_part(edit self, kind: Kind, words: [Str]) {
   var given = Fields(words[3..])
   device = devices.read(kind, edit given)
   ratings = devices.read_ratings(edit given)
+  cycle_ratings = devices.read_cycle_ratings(name, device, edit given)
   given.finish()
-  added = Part { name, from: @add_node(from), to: @add_node(to), device, ratings }
+  added = Part { name, from: @add_node(from), to: @add_node(to), device, ratings, cycle_ratings }
   @parts.push(added)
 }
 

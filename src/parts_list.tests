@@ -84,6 +84,22 @@ test "there's one power line, whose loads are different parts that can take powe
   expect mistakes("powers").ends_with("run, watch, every, tolerance, power")
 }
 
+test "a figure can be rated above zero, on a part that shows it" {
+  expect mistakes("diode D1 a 0 max_{each("mean_current", "rms_current", "mean_power")}=0")
+    == "line 1: '0' has to be more than zero"
+  expect mistakes("capacitor C1 a 0 1 max_mean_current=1")
+    == "line 1: C1 can't have max_mean_current=, since its mean current isn't reported"
+  expect mistakes("{each("capacitor", "inductor")} P a 0 1 max_mean_power=1")
+    == "line 1: P can't have max_mean_power=, since its mean power isn't reported"
+  expect mistakes("inductor L1 a 0 1 max_mean_current=1A max_rms_current=5mA\nrun 1") == ""
+}
+
+test "a misspelled setting is offered the ratings that its part can have" {
+  expect mistakes("resistor R1 a 0 1 max=1")
+    .ends_with("max_power, max_mean_current, max_rms_current, max_mean_power")
+  expect mistakes("capacitor C1 a 0 1 max=1").ends_with("max_power, max_rms_current")
+}
+
 test "a switch's timing has to be clear, and leave no change to be lost" {
   expect mistakes("switch S1 a 0 at={each("2,1", "1,1", "1p,1.2p")}").contains("has to be later")
   expect mistakes("switch S1 a 0 {each("", "at=1 period=1")}").contains("just one of")
@@ -101,7 +117,7 @@ test "a damaged list is read or refused, and never panics" (position: u16, new_b
     source V1 a 0 1 sine=2 frequency=50 phase=9
     switch S1 a b at=1m,2m normally=closed max_power=1
     switch S2 a b period=1m duty=5% delay=1u
-    diode D1 b c drop=0.4
+    diode D1 b c drop=0.4 max_mean_current=1
     inductor L1 c d 1µH initial=1
     capacitor C1 d 0 1e-6
     resistor R1 d gnd 4.7kΩ

@@ -103,3 +103,13 @@ pub fn Stress.add(edit self, volts: F64, amps: F64, time: Instant, span: F64) {
     @time_over += span
   }
 }
+
+// The limit is on the size of a figure over the settled cycle, so startup doesn't count.
+pub data CycleRating { figure: Figure, limit: F64 } where limit > 0.0
+
+// `size` is none if there was no settled cycle.
+pub data CycleStress { part: Size, rating: CycleRating, size: F64? }
+
+pub fn CycleStress.is_over(self) -> Bool {
+  @size is some(size) and size > @rating.limit * allowance
+}

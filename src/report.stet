@@ -4,7 +4,7 @@ import ./analysis { Findings }
 import ./circuit { Part }
 import ./heat { Means }
 import ./parts_list { Job }
-import ./ratings { Figure, Stress }
+import ./ratings { CycleStress, Figure, Stress }
 import ./ripple { Settled }
 import ./settling { Shape, cycles_needed }
 import ./signal { Signal }
@@ -145,9 +145,19 @@ fn describe_changes(part: Part, made: Int) -> Text? {
 }
 
 fn ratings_section(job: Job, findings: Findings) -> Text {
-  lines = findings.stresses.map(stress => {
-    rating_line(job.circuit.parts[stress.part].name, stress, findings.first_blur is none)
-  })
+  was_followed = findings.first_blur is none
+  var lines = List<Text>()
+  for at, part in job.circuit.parts {
+    for stress in findings.stresses {
+      if stress.part == at { lines.push(rating_line(part.name, stress, was_followed)) }
+    }
+
+    for stress in findings.cycle_stresses {
+      if stress.part == at {
+        lines.push(cycle_rating_line(part.name, stress, was_followed))
+      }
+    }
+  }
 
   section("Ratings", lines)
 }
@@ -162,13 +172,23 @@ fn rating_line(name: Str, stress: Stress, was_followed: Bool) -> Text {
   quantity = stress.rating.quantity
   reached = "{name} {quantity.name} reached {show(stress.peak.value, quantity.unit)}"
   rated = "rated {show(stress.rating.limit, quantity.unit)}"
-  first = stress.first_over else {
-    if was_followed { return "ok    {reached}, {rated}" }
-    return "?     {reached}, {rated}, but a peak may have been missed"
-  }
-
+  first = stress.first_over else return within_rating(reached, rated, was_followed)
   "OVER  {reached} at {show_time(stress.peak.time)}, {rated}; "
     + "over for {show_span(stress.time_over)} in all, first at {show_time(first)}"
+}
+
+fn cycle_rating_line(name: Str, stress: CycleStress, was_followed: Bool) -> Text {
+  figure = stress.rating.figure
+  rated = "rated {show(stress.rating.limit, figure.unit)}"
+  size = stress.size else return "?     {name} {figure.title} needs a settled cycle, {rated}"
+  found = "{name} {figure.title} is {show(size, figure.unit)}"
+  if stress.is_over() { return "OVER  {found}, {rated}" }
+  within_rating(found, rated, was_followed)
+}
+
+fn within_rating(found: Str, rated: Str, was_followed: Bool) -> Text {
+  if was_followed { return "ok    {found}, {rated}" }
+  "?     {found}, {rated}, but a peak may have been missed"
 }
 
 fn show_span(picoseconds: F64) -> Text {
