@@ -88,6 +88,15 @@ pub fn run<E>(job: Job, solvable: Solvable, visit: fn(Instant, [F64]) fails E) -
     every stress in result.stresses { stresses.has_peak_of(stress, job.circuit, result.history) }
   }
 
+  // There are no means without a settled cycle, and every rating on one is held against those.
+  claim if succeeds {
+    (result.means is not none) == (job.needs_means() and result.ripple is :settled(_))
+  }
+
+  claim if succeeds {
+    heat.are_stresses_of(result.cycle_stresses, job.circuit, result.means)
+  }
+
   var simulated = Simulation(solvable, job.duration), seen = List<Peaks>()
   var rated = stresses.of_ratings(job.circuit), kick_watches = warnings.kick_watches(job.circuit)
   var metering = Metering.metered(Meter(job)) catch reason { Metering.unmetered(reason) }
@@ -120,7 +129,8 @@ pub fn run<E>(job: Job, solvable: Solvable, visit: fn(Instant, [F64]) fails E) -
   }
 
   var means: List<Means>? = none, first_blur = simulated.first_blur
-  if verdict is :settled(settled) and edit rerun is some(again) {
+  if verdict is :settled(settled) and job.needs_means() {
+    edit again = rerun else panic("a step starts on the edge of every cycle")
     start = settled.rhythm.start_of_last(1, job.duration)
     means = heat.measure(edit again, start, start + settled.rhythm.length)
     first_blur = first_blur else again.first_blur

@@ -97,6 +97,11 @@ fn main() -> u8 {
   // A run that wasn't followed to its end never says that all is well.
   claim every analysis.run returned findings { findings.first_blur is none or result != 0 }
 
+  // Nor does one that left a rating with no cycle to judge it by.
+  claim every analysis.run returned findings {
+    result != 0 or every stress in findings.cycle_stresses { stress.size is not none }
+  }
+
   // After a whole run, any code but 3 says whether a part was over.
   claim every analysis.run returned findings {
     result == 3 or result == if findings.has_overload() { 1 } else { 0 }

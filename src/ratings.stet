@@ -107,9 +107,13 @@ pub fn Stress.add(edit self, volts: F64, amps: F64, time: Instant, span: F64) {
 // The limit is on the size of a figure over the settled cycle, so startup doesn't count.
 pub data CycleRating { figure: Figure, limit: F64 } where limit > 0.0
 
+pub spec fn CycleRating.is_passed_by(self, size: F64) -> Bool { size > @limit * 1.000001 }
+
 // `size` is none if there was no settled cycle.
 pub data CycleStress { part: Size, rating: CycleRating, size: F64? }
 
 pub fn CycleStress.is_over(self) -> Bool {
+  claim result == (@size is some(found) and @rating.is_passed_by(found))
+
   @size is some(size) and size > @rating.limit * allowance
 }

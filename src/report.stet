@@ -122,6 +122,8 @@ fn power_row(part: Part, means: Means) -> List<Text> {
 }
 
 fn power_cell(part: Part, means: Means, figure: Figure) -> Text {
+  claim if part.device.has(figure) { result == show(means.figure(figure), figure.unit) }
+
   if part.device.has(figure) { show(means.value(figure), figure.unit) } else { "-" }
 }
 
@@ -178,6 +180,15 @@ fn rating_line(name: Str, stress: Stress, was_followed: Bool) -> Text {
 }
 
 fn cycle_rating_line(name: Str, stress: CycleStress, was_followed: Bool) -> Text {
+  claim if result.starts_with("ok") { was_followed and stress.size is not none }
+  claim result.starts_with("OVER")
+    == (stress.size is some(value) and stress.rating.is_passed_by(value))
+  claim if stress.size is some(value) {
+    result.bytes[6..].starts_with(
+      "{name} {stress.rating.figure.title} is {show(value, stress.rating.figure.unit)}"
+    )
+  }
+
   figure = stress.rating.figure
   rated = "rated {show(stress.rating.limit, figure.unit)}"
   size = stress.size else return "?     {name} {figure.title} needs a settled cycle, {rated}"
