@@ -97,6 +97,11 @@ pub fn run<E>(job: Job, solvable: Solvable, visit: fn(Instant, [F64]) fails E) -
     heat.are_stresses_of(result.cycle_stresses, job.circuit, result.means)
   }
 
+  // No resistor, switch or diode is found to give power.
+  claim if succeeds and result.means is some(measured) {
+    heat.is_heat_never_negative(job.circuit, measured)
+  }
+
   var simulated = Simulation(solvable, job.duration), seen = List<Peaks>()
   var rated = stresses.of_ratings(job.circuit), kick_watches = warnings.kick_watches(job.circuit)
   var metering = Metering.metered(Meter(job)) catch reason { Metering.unmetered(reason) }
@@ -106,6 +111,7 @@ pub fn run<E>(job: Job, solvable: Solvable, visit: fn(Instant, [F64]) fails E) -
   var rerun: Simulation? = none
   while simulated.clock.now < job.duration {
     invariant if metering is :metered(meter) { meter.has_measured(job, simulated.clock.now) }
+    invariant if rerun is some(saved) { identical(saved.circuit, job.circuit) }
     invariant stresses.are_ratings_of(rated, job.circuit)
     invariant every stress in rated { stresses.has_peak_of(stress, job.circuit, simulated.history) }
 

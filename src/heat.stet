@@ -4,7 +4,7 @@ import ./curve { Curve }
 import ./nodal { Point }
 import ./ratings { CycleRating, CycleStress, Figure }
 import ./simulation { Sample, Simulation, Stuck }
-import ./units { Instant }
+import ./units { Instant, Interval }
 
 // One part's current, the square of its current and its power, each averaged over the same time.
 pub data Means { amps: F64 = 0.0, squared_amps: F64 = 0.0, watts: F64 = 0.0 }
@@ -83,22 +83,27 @@ pub fn efficiency(wired: Circuit, loads: [Size], means: [Means]) -> Efficiency? 
 // errors of ordinary steps for about as many cycles as its Q.
 pub const lead_in_cycles = 100
 
+pub spec fn is_heat_never_negative(wired: Circuit, means: [Means]) -> Bool {
+  means.size == wired.parts.size and every at, part in wired.parts {
+    if part.device is :resistor(_) | :switch(_) | :diode(_) { not (means[at].watts < 0.0) }
+  }
+}
+
 // Runs a simulation on to `end`, and returns each part's means from `start` until then.
 pub fn measure(edit simulated: Simulation, start: Instant, end: Instant) -> List<Means> {
   require simulated.clock.now <= start < end <= simulated.clock.end
+  claim if succeeds { is_heat_never_negative((old simulated).circuit, result) }
 
   simulated.follow_strictly()
   while simulated.clock.now < start { simulated.step(start) }
 
   var totals = simulated.circuit.parts.map(_ => Means {}), before = copy simulated.point
   while simulated.clock.now < end {
+    invariant is_heat_never_negative(simulated.circuit, totals)
+
     simulated.step(end)
     for sample in simulated.samples {
-      share = sample.span / F64(end - start)
-      for at, part in simulated.circuit.parts {
-        totals[at].add(means_over(part, at, before, sample), share)
-      }
-
+      add_sample(edit totals, simulated.circuit, before, sample, end - start)
       before = sample.point
     }
   }
@@ -108,7 +113,27 @@ pub fn measure(edit simulated: Simulation, start: Instant, end: Instant) -> List
   totals
 }
 
+fn add_sample(
+  edit totals: [Means],
+  wired: Circuit,
+  before: Point,
+  sample: Sample,
+  cycle: Interval,
+) {
+  claim if is_heat_never_negative(wired, old totals) { is_heat_never_negative(wired, totals) }
+
+  share = sample.span / F64(cycle)
+  prove not (share < 0.0)
+  for at, part in wired.parts {
+    invariant if is_heat_never_negative(wired, old totals) { is_heat_never_negative(wired, totals) }
+
+    totals[at].add(means_over(part, at, before, sample), share)
+  }
+}
+
 fn Means.add(edit self, other: Means, share: F64) {
+  claim if @watts < 0.0 { old @watts < 0.0 or share < 0.0 or other.watts < 0.0 }
+
   @amps += share * other.amps
   @squared_amps += share * other.squared_amps
   @watts += share * other.watts
@@ -118,6 +143,8 @@ fn Means.is_finite(self) -> Bool { @squared_amps.is_finite() and @watts.is_finit
 
 // Returns the means over a sample's span. Straight lines would overstate every spike that decays.
 fn means_over(part: Part, at: Size, before: Point, sample: Sample) -> Means {
+  claim if part.device is :resistor(_) | :switch(_) | :diode(_) { not (result.watts < 0.0) }
+
   end = means_at(part, at, sample.point)
   inner_point = sample.inner else return end
   (start, inner) = (means_at(part, at, before), means_at(part, at, inner_point))

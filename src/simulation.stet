@@ -24,7 +24,7 @@ pub data Sample {
   span: F64,
   is_level: Bool = false,
   inner: Point? = none,
-}
+} where not (span < 0.0)
 
 pub type Simulation {
   pub readonly circuit: Circuit,
