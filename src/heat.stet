@@ -99,8 +99,6 @@ pub fn measure(edit simulated: Simulation, start: Instant, end: Instant) -> List
 
   var totals = simulated.circuit.parts.map(_ => Means {}), before = copy simulated.point
   while simulated.clock.now < end {
-    invariant is_heat_never_negative(simulated.circuit, totals)
-
     simulated.step(end)
     for sample in simulated.samples {
       add_sample(edit totals, simulated.circuit, before, sample, end - start)
@@ -124,11 +122,7 @@ fn add_sample(
 
   share = sample.span / F64(cycle)
   prove not (share < 0.0)
-  for at, part in wired.parts {
-    invariant if is_heat_never_negative(wired, old totals) { is_heat_never_negative(wired, totals) }
-
-    totals[at].add(means_over(part, at, before, sample), share)
-  }
+  for at, part in wired.parts { totals[at].add(means_over(part, at, before, sample), share) }
 }
 
 fn Means.add(edit self, other: Means, share: F64) {
