@@ -24,6 +24,12 @@ run 1 "$examples/buck.txt"
 has out 'v(out)  *8.13.. mV  *5.150. V'
 has out 'OVER  C1 voltage reached 8.98.. V'
 
+echo "The buck converter's heat."
+{ cat "$examples/buck.txt"; echo 'power RL'; } > heated
+run 1 heated
+has out 'C1  *-  *\(187\.9[5-9]\|188\.0[0-4]\) mA  *-'
+has out 'Efficiency 95.36%: 5.306. W out of 5.564. W'
+
 echo "Every one of 2,000 switching instants has its own row."
 run 1 --csv "$examples/buck.txt"
 [ "$(grep -c '^0\.....[0-9]\(0000000\|4500000\),' out)" = 2000 ]
@@ -59,3 +65,8 @@ echo "The same ladder on a sine, for which a plain model with tiny steps gives -
 sed 's/n0 0 1$/n0 0 sine=1 frequency=1k/; s/^run 1$/run 5m/; s/v(n100)/v(n10)/' ladder > driven
 run 0 driven
 has out '  5 ms  *-301.[01]. mV'
+
+echo "Its power with capacitors that settle sooner, for which phasors give 862.47 uA and 124.04 uW."
+{ sed 's/ 1u$/ 10n/; s/^run 5m$/run 6m/' driven; echo power; } > powered
+run 0 powered
+has out 'V1 .* 862.[45]. uA  *-124.0. uW'
