@@ -14,7 +14,7 @@ None.
 6. The numbers are the circuit's: currents add up at each node, and each part obeys its law. If the
    equations can't be solved, the command says so and doesn't guess.
 7. Energy is accounted for: over the cycle, what the sources give is what the other parts take or store,
-   within 0.1%. No resistor, switch or diode shows a negative mean power.
+   within the accuracy that README.md gives. No resistor, switch or diode shows a negative mean power.
 8. No mean current, RMS current or mean power is printed for a part, and no rating on one is called ok,
    without a settled cycle.
 9. Such a rating's verdict, and the exit code, agree with the figure in the power section.
@@ -64,4 +64,6 @@ None.
 - Ringing that's too fast to follow, above about 2 GHz, needn't be followed. After its first crests it's
   damped. Peaks and ripple are still printed, with that warning, a rating that wasn't seen to be passed
   says `?`, and the exit code is 3 unless one was.
+- The second run that measures the figures is held to the same rules. If it can't be followed or solved,
+  or a figure is too large for a float, the whole run is treated that way.
 - Values smaller than 1e-12 are shown as 0, except in the CSV.

@@ -1,8 +1,8 @@
 # transients
 
 Simulates resistors, capacitors, inductors, diodes, timed switches and voltage sources from a parts
-list. It shows a small power supply's startup surge, its settled ripple and any part that's pushed
-past its rating, and it explains wiring that has no solution.
+list. It shows a small power supply's startup surge, its settled ripple, its heat and any part that's
+pushed past its rating, and it explains wiring that has no solution.
 
     stet build                                      # writes tmp/main
     tmp/main examples/rectifier.txt
@@ -42,8 +42,9 @@ It prints a table of the watched values, and then:
       OVER  C1 voltage reached 8.9880 V at 215.34 us, rated 6.3000 V; over for 291.70 us in all, first at 129.77 us
 
 The exit code is 0 if all is well, 1 if a part is over its rating, 2 if the list or its wiring is
-refused, and 3 if the equations couldn't be solved, output was lost, or the circuit changed too fast to
-follow and no overload was seen. A rating that may have been passed unseen says `?` and not `ok`.
+refused, and 3 if the equations couldn't be solved or output was lost. It's also 3 if no overload was seen,
+but the circuit changed too fast to follow or a rating needed a settled cycle and had none.
+A rating that may have been passed unseen says `?` and not `ok`.
 A closed pipe, as after `| head`, may also end it quietly with 141.
 
 There's no ripple while any capacitor, watched or not, is still charging or draining: while its mean
@@ -51,6 +52,35 @@ current is over 100 uA, and its voltage moves in a cycle by more than the tolera
 A short run can't show every slow drift, though. One of up to 100 uA, one within the tolerance, and a
 very slow one in an inductor can still count as settled, and `ok` speaks only of the time that was
 simulated.
+
+## Heat and efficiency
+Adding the line `power RL` to that list gives one more section, for the same cycle as the ripple:
+
+    Power over the last cycle
+          mean current  RMS current  mean power
+      V1    -463.72 mA    702.68 mA   -5.5647 W
+      S1     463.72 mA    702.68 mA   24.688 mW
+      D1     566.46 mA    776.44 mA   233.58 mW
+      L1      1.0302 A     1.0472 A           -
+      C1             -    187.98 mA           -
+      RL      1.0302 A     1.0302 A    5.3064 W
+      Efficiency 95.36%: 5.3064 W out of 5.5647 W
+
+Mean power is the mean of a part's voltage times its current, and RMS includes the DC. Efficiency is what
+the named loads take, over what all the supplying sources give. A battery can be a load, but takes nothing
+if it's supplying.
+
+These figures need a settled cycle, so they cover neither startup nor a circuit in which nothing repeats.
+They're within 0.1%, even for a spike that's far shorter than a picosecond, with these limits:
+- A tiny loss beside a large circulating power. A source's mean power can be off by a millionth of its
+  peak volts times its RMS current, and the efficiency with it. Likewise a mean current that's really 0
+  can show as a millionth or so of the RMS.
+- A faint spike beside a large current. One that's under a thousandth of the circuit's largest current,
+  and hardly moves any voltage, can be several percent off, or more as it gets fainter.
+- A resonance with a Q above about 150, and a switch that acts on a ringing after hundreds of its cycles.
+- Ringing above about 2 GHz is damped, and no part is given its energy. That gets a warning unless it's faint.
+- The figures are those of the last cycle. If that still drifts, as a settled one may, energy that goes
+  into store counts as lost, and what comes out can take the efficiency over 100%.
 
 ## The parts list
 A part's line is its kind, its name, two nodes and its values. Ground is `0`, `gnd` or `ground`.
@@ -68,8 +98,9 @@ to the second, so a source that supplies power shows a negative one.
 | `switch` | `period=` or `frequency=`, and `duty=45%` or `width=`, for which it leaves its normal state | the same, and `delay=0` |
 
 Any part may have `max_voltage=`, `max_current=` and `max_power=`. Each limits the instantaneous
-value, in either direction. A number may have a prefix (p, n, u, m, k, M or G, where M is mega) and
-its unit, as in `4.7k` or `100uF`.
+value, in either direction. `max_mean_current=`, `max_rms_current=` and `max_mean_power=` limit the size of
+the power section's figures, with or without a `power` line, and are refused on a figure that shows as `-`.
+A number may have a prefix (p, n, u, m, k, M or G, where M is mega) and its unit, as in `4.7k` or `100uF`.
 
 | Line | Meaning |
 |-|-|
@@ -77,6 +108,7 @@ its unit, as in `4.7k` or `100uF`.
 | `watch v(out) v(a,b) i(L1)` | What to print. By default it's every node's voltage. |
 | `every 1ms` | The time between the table's rows. By default there are twenty. |
 | `tolerance 0.1%` | How closely cycles have to agree, as a share of the ripple. This is the default. |
+| `power RL Vbat` | Print the power section, with the efficiency if any loads are named. |
 
 ## How it works
 It solves the modified nodal equations, by Newton's iteration for diodes, in implicit steps (TR-BDF2)
@@ -86,6 +118,10 @@ switch and a diode leak like 1 GΩ, and diodes have no capacitance, recovery tim
 Peaks, ripple and ratings are read from *samples*: the end of each step, the very instant of each
 switch change and of the start, and the pieces of any picosecond that's too long to take whole. A step
 in which a rated value would crest is cut short to end on that crest, if it's above 1% of the rating.
+
+Power figures come from a second run of the last 101 cycles, or of all if there are fewer. It allows a
+tenth of the error, and takes every jump in pieces. Those cycles then take about four times as long in
+all, and no other value changes.
 
 A converter takes about a second for each few thousand switching cycles, and several times that if
 it rings or has a surge at each change. The time for a step grows as the square of the circuit's size
@@ -109,13 +145,19 @@ These are proved for every input, of runs that finish:
   list was charging or draining, going by its measured voltage. Finding the cycle, measuring its values,
   choosing the others to compare, putting them on the right rows, the time since it settled, and which
   capacitor and current an unsettled run names are only tested.
-- **Ratings.** Every rating is held against every sample up to the end of the run, and those include
+- **Peak ratings.** Each one is held against every sample up to the end of the run, and those include
   each step's end and the instant of each change. A rating's peak is the largest of them, with its time.
   Its line gives that peak, and says OVER exactly when that's more than a millionth past the rating.
-  The exit code is 1 if any sample is that far past a rating and 0 if none is, unless it's 3. A run
+  The exit code is 1 if any sample or figure is that far past a rating and 0 if none is, unless it's 3. A run
   that's marked as too fast to follow never exits with 0. Marking it so and showing that on each line,
   that the samples catch every crest, that each line gets printed with its part's name, how numbers
   are written, and that 3 isn't given without cause are only tested.
+- **Power.** There are figures only if the run settled, and no resistor, switch or diode has a negative
+  mean power. Every rating on a figure is held against the size of its own part's, which is the number that
+  its cell in the power section shows. Its line gives that size, and says OVER exactly when that's more than
+  a millionth past the rating. With no settled cycle it never says `ok`, and the exit code isn't 0. That the
+  figures are those of the ripple's cycle, their accuracy, that energy is accounted for, the efficiency, the
+  refusals, and putting cells and lines in their places are only tested.
 
 The voltages and currents themselves are tested, not proved: against textbook solutions, against
 plain models of a rectifier and a buck converter, and on random circuits for each part's law and for
