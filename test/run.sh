@@ -66,7 +66,7 @@ sed 's/n0 0 1$/n0 0 sine=1 frequency=1k/; s/^run 1$/run 5m/; s/v(n100)/v(n10)/' 
 run 0 driven
 has out '  5 ms  *-301.[01]. mV'
 
-echo "Its power with capacitors that settle sooner, for which phasors give 862.47 uA and 124.04 uW."
+echo "Its power with capacitors that settle sooner, for which phasors give 4.3102 mA and 627.03 uW."
 { sed 's/ 1u$/ 10n/; s/^run 5m$/run 6m/' driven; echo power; } > powered
 run 0 powered
-has out 'V1 .* 862.[45]. uA  *-124.0. uW'
+has out 'V1 .* 4.310. mA  *-627.0. uW'
