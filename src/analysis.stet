@@ -32,15 +32,20 @@ pub data Findings {
 
 type Metering = metered(Meter) | unmetered(NoRhythm)
 
-pub fn Findings.has_overload(self) -> Bool { @has_peak_overload() or @has_cycle_overload() }
+pub fn Findings.has_overload(self) -> Bool {
+  claim result
+    == (@has_peak_overload() or any stress in @cycle_stresses {
+      stress.size is some(size) and stress.rating.is_passed_by(size)
+    })
+
+  @has_peak_overload() or @cycle_stresses.any(stress => stress.is_over())
+}
 
 pub fn Findings.has_peak_overload(self) -> Bool {
   claim result == any stress in @stresses { stress.rating.is_passed_by(stress.peak.value) }
 
   @stresses.any(stress => stress.first_over is not none)
 }
-
-pub fn Findings.has_cycle_overload(self) -> Bool { @cycle_stresses.any(stress => stress.is_over()) }
 
 // Returns true if a rating needed a settled cycle, and there was none.
 pub fn Findings.has_unjudged_rating(self) -> Bool {
