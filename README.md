@@ -77,7 +77,8 @@ They're within 0.1%, even for a spike that's far shorter than a picosecond, with
   can show as a millionth or so of the RMS.
 - A faint spike beside a large current. One that's under a thousandth of the circuit's largest current,
   and hardly moves any voltage, can be several percent off, or more as it gets fainter.
-- A resonance with a Q above about 150, and a switch that acts on a ringing after hundreds of its cycles.
+- A resonance with a Q above about 120. At 300, the power on its flank is 1% off.
+- A switch that acts on a ringing after hundreds of its cycles.
 - Ringing above about 2 GHz is damped, and no part is given its energy. That gets a warning unless it's faint.
 - The figures are those of the last cycle. If that still drifts, as a settled one may, energy that goes
   into store counts as lost, and what comes out can take the efficiency over 100%.
