@@ -1,7 +1,10 @@
 # Notes
 
 ## Open questions
-None.
+- Should `from` hide an overload that came before its time? Its ticket asks for a peak rating's line to
+  give the largest value from then on, but rule 5 says that every overload is reported, and the ticket
+  doesn't lift that. So for now an OVER line and the exit code cover the whole run. The cost is that a part
+  whose worst overload is at startup shows that one, and not its value in normal running.
 
 ## Rules that must always hold
 1. A node with no path to ground is refused, with its parts named, and no other node is called floating.
@@ -9,8 +12,8 @@ None.
 3. No scheduled switch change is skipped or applied twice, and a step ends exactly on each one.
 4. Ripple is reported only after successive cycles agree within tolerance, and never while a capacitor
    is still charging or draining. A supply that has really reached its steady state gets its ripple.
-5. A part that's pushed past its rating is reported, however briefly that lasts. If the circuit
-   couldn't be followed, no part is called ok.
+5. A part that's pushed past its rating is reported, however briefly that lasts, and even before the
+   `from` time. If the circuit couldn't be followed, no part is called ok.
 6. The numbers are the circuit's: currents add up at each node, and each part obeys its law. If the
    equations can't be solved, the command says so and doesn't guess.
 7. Energy is accounted for: over the cycle, what the sources give is what the other parts take or store,
@@ -18,11 +21,15 @@ None.
 8. No mean current, RMS current or mean power is printed for a part, and no rating on one is called ok,
    without a settled cycle.
 9. Such a rating's verdict, and the exit code, agree with the figure in the power section.
+10. No row, and nothing in the peaks section, comes from before the `from` time.
+11. `from` doesn't change what the circuit does: its values are the same, within the accuracy that
+    README.md gives.
 
 ## Other rules
 - Names of parts and nodes are case-sensitive, apart from ground's. `#` starts a comment.
 - Every part is a path to ground, even an open switch, a blocking diode or a capacitor.
-- The circuit starts from its `initial=` values, and not from a steady state. The first row is at 1 ps.
+- The circuit starts from its `initial=` values, and not from a steady state. The first row is at 1 ps,
+  or at the `from` time.
 - Starting values that would take an infinite surge are refused, such as an empty capacitor straight
   across a DC source, or different currents in inductors in series.
 - Resistances, capacitances, inductances and ratings have to be above zero.
@@ -32,6 +39,12 @@ None.
   the end of the run isn't made, and the report counts listed ones that are left.
 - A row on a switching instant shows the values just before the change. Peaks, ripple and ratings
   also take in those just after it, and those at time 0, which have no row.
+- With `from`, rows are `every` apart counting from that time, and by default a twentieth of what's left.
+  If a switch changes at that very time, the peaks and ratings take in both sides. A peak rating that
+  says `ok` or `?` gives its largest value since then. Ripple, power, ratings on figures, the counts of
+  changes and warnings are as they'd be without the line.
+- A `from` time that rounds to 0 is the same as no line. A second `from`, one without exactly one time,
+  a negative time, and one at or after the end of the run are refused, with the line's number.
 - A cycle is the shortest time in which every sine and repeating switch repeats, allowing half a
   picosecond of rounding for each period in it. So very close or very fast frequencies may get a cycle
   that's too short. Cycles are counted from the last `at=` change or `delay=` in the run, and an
