@@ -13,7 +13,7 @@ import ./warnings
 import ./wiring { Solvable }
 
 pub data Findings {
-  // One for each watched signal.
+  // One for each watched signal, from the time that the job is shown from.
   peaks: List<Peaks>,
   // How many times each part changed, which is 0 unless it's a switch.
   changes: List<Int>,
@@ -52,7 +52,8 @@ pub fn Findings.has_unjudged_rating(self) -> Bool {
   @cycle_stresses.any(stress => stress.size is none)
 }
 
-// Calls `visit` with the time and the watched values after each step.
+// Calls `visit` with the time and the watched values at the time that the job is shown from, unless
+// that's 0, and after each later step.
 pub fn run<E>(job: Job, solvable: Solvable, visit: fn(Instant, [F64]) fails E) -> Findings {
   proved require identical(solvable.circuit, job.circuit)
 
@@ -113,7 +114,7 @@ pub fn run<E>(job: Job, solvable: Solvable, visit: fn(Instant, [F64]) fails E) -
 
   // The means come from a second run of the last cycles, so asking for them changes no other value.
   rerun_start = find_rerun_start(job, metering)
-  var rerun: Simulation? = none
+  var rerun: Simulation? = none, first_blur: Instant? = none
   while simulated.clock.now < job.duration {
     invariant if metering is :metered(meter) { meter.has_measured(job, simulated.clock.now) }
     invariant if rerun is some(saved) { identical(saved.circuit, job.circuit) }
@@ -122,15 +123,34 @@ pub fn run<E>(job: Job, solvable: Solvable, visit: fn(Instant, [F64]) fails E) -
 
     if simulated.clock.now == rerun_start { rerun = copy simulated }
 
+    // Cutting a step short would move all the later ones, which can unsettle the ripple. So a copy
+    // goes to the first time that's shown, from the start of the step that passes it.
+    var branch: Simulation? = none
+    if job.shown_from > 0
+        and simulated.clock.now <= job.shown_from
+        and simulated.may_pass(job.shown_from) {
+      branch = copy simulated
+    }
+
     edge = if metering is :metered(meter) { meter.next_edge() } else { job.duration }
     simulated.step(min(edge, job.duration))
-    for sample in simulated.samples { add_to_peaks(edit seen, job, sample) }
+    time = simulated.clock.now
+    if time > job.shown_from and edit branch is some(branched) {
+      first = branched.run_to(job.shown_from)
+      first_blur = branched.first_blur
+      add_to_peaks(edit seen, job, first)
+      visit(first.time, job.watched.map(signal => signal.probe.read(first.point)))
+    }
+
     stresses.add(edit rated, job.circuit, simulated.samples)
     stresses.add(edit kick_watches, job.circuit, simulated.samples)
-
-    time = simulated.clock.now
     if edit metering is :metered(meter) { meter.add(time, simulated.samples) }
-    visit(time, job.watched.map(signal => signal.probe.read(simulated.point)))
+
+    // This goes by steps, since a sample inside a picosecond has its time rounded.
+    if time > job.shown_from {
+      for sample in simulated.samples { add_to_peaks(edit seen, job, sample) }
+      visit(time, job.watched.map(signal => signal.probe.read(simulated.point)))
+    }
   }
 
   changes = List.filled_by(job.circuit.parts.size, at => simulated.clock.changes(at))
@@ -139,7 +159,8 @@ pub fn run<E>(job: Job, solvable: Solvable, visit: fn(Instant, [F64]) fails E) -
     :unmetered(reason) => Ripple.no_rhythm(reason)
   }
 
-  var means: List<Means>? = none, first_blur = simulated.first_blur
+  first_blur = first_blur else simulated.first_blur
+  var means: List<Means>? = none
   if verdict is :settled(settled) and job.needs_means() {
     edit again = rerun else panic("a step starts on the edge of every cycle")
     start = settled.rhythm.start_of_last(1, job.duration)

@@ -355,3 +355,64 @@ test "the power on the flank of a resonance with a Q of 60 is the textbook's" {
 
   expect findings.means is some(means) and is_close(means[1].watts, 0.25)
 }
+
+type Visit = (Instant, List<F64>)
+
+fn visits_of(lines: Str) -> (List<Visit>, Findings) {
+  job = job_of(lines)
+  var visits = List<Visit>()
+  findings = run(job, wiring.check(job.circuit), (time, values) => visits.push((time, values)))
+  (visits, findings)
+}
+
+test "the values at the from time are the textbook's, and count as peaks" (seed: u32) {
+  var rng = random.new(seed)
+  from = 1 + rng.below(3_999_999_999)
+  (visits, findings) = visits_of(
+    "source V a 0 10; resistor R a b 1k; capacitor C b 0 1u; run 4m; from {from}p; watch v(b)"
+  )
+
+  (time, values) = visits[0]
+  expect time == from and values[0].is_near(10.0 - 10.0 * (-F64(from) / 1e9).exp(), 2e-4)
+  expect findings.peaks[0].low == Reading { value: values[0], time }
+}
+
+// Returns a time that's on the end of a step before the last, just after it, or anywhere in the
+// next.
+fn random_time(edit rng: random.Rng, visits: [Visit]) -> Int {
+  at = rng.below(visits.size - 1)
+  (start, end) = (visits[at].0, visits[at + 1].0)
+  start + rng.below(if rng.below(2) == 0 { min(3, end - start) } else { end - start })
+}
+
+test "in any circuit, a from line changes no later step, and hides the earlier ones" (seed: u32) {
+  var rng = random.new(seed)
+  lines = random_circuit(edit rng)
+  (all, whole) = visits_of(lines)
+  from = random_time(edit rng, all)
+  (shown, findings) = visits_of("{lines}; from {from}p")
+
+  expect shown[0].0 == from
+  expect shown[1..] == all.filter(((time, _)) => time > from)
+  expect findings.changes == whole.changes and findings.warnings == whole.warnings
+  for at, seen in findings.peaks {
+    expect seen.low.time >= from and seen.high.time >= from and seen.last == whole.peaks[at].last
+    for (_, values) in shown {
+      noise = 2e-12 * values[at].abs()
+      expect seen.low.value - noise <= values[at] <= seen.high.value + noise
+    }
+  }
+}
+
+// The tolerance is so tight that cycles only agree if their steps fall alike.
+test "a from line in the last cycles changes neither the ripple nor the power" (seed: u32) {
+  var rng = random.new(seed)
+  lines = "source V a 0 sine=10 frequency=1k phase=7; diode D a b; capacitor C b 0 1u; "
+    + "resistor R b 0 1k; run 8m; tolerance 0.0001%; watch v(b) i(D); power"
+  (whole, shown) =
+    (findings_of(lines), findings_of("{lines}; from {4_000_000_000 + rng.below(4_000_000_000)}p"))
+
+  (:settled(expected), :settled(found)) = (whole.ripple, shown.ripple) else panic("not settled")
+  expect found.since == expected.since and found.shapes == expected.shapes
+  expect shown.means == whole.means
+}

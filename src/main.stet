@@ -37,7 +37,7 @@ fn read_text(file: cli.FileOrDash) -> Text {
 
 fn print_table(job: Job, solvable: Solvable, print: fn(Str) fails io.Error) -> Findings {
   print(waveform.heading(job))
-  var rows = waveform.Table()
+  var rows = waveform.Table(job)
   analysis.run(job, solvable, (time, values) => rows.add(job, time, values, print))
 }
 

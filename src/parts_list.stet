@@ -3,19 +3,21 @@ import ./circuit { Circuit, Part, ground }
 import ./devices { Kind }
 import ./fields { Fields, Mistake }
 import ./signal { Probe, Signal }
-import ./units { Interval }
+import ./units { Instant, Interval }
 
 // A circuit, and what to do with it.
 pub data Job {
   circuit: Circuit,
   duration: Interval,
+  // The rows and peaks leave out what comes before this.
+  shown_from: Instant,
   watched: List<Signal>,
   row_spacing: Interval,
   tolerance: F64,
   shows_power: Bool,
   // The parts whose power counts as output.
   loads: List<Size>,
-}
+} where shown_from < duration
 
 pub fn Job.needs_means(self) -> Bool {
   @shows_power or @circuit.parts.any(part => not part.cycle_ratings.is_empty())
@@ -34,6 +36,8 @@ type Draft {
   watches: List<(Int, Text)> = [],
   // So are the names on the power line.
   power_line: (Int, List<Text>)? = none,
+  // And the from line's time, which may come before the length of the run.
+  from_line: (Int, Instant)? = none,
 }
 
 pub fn parse(text: Str) -> Job {
@@ -54,6 +58,8 @@ fn Draft.add_line(edit self, line_number: Int, words: [Str]) {
     ["run", ..] => @duration = fields.interval(only_value(words, @duration is not none))
     ["every", ..] => @row_spacing = fields.interval(only_value(words, @row_spacing is not none))
     ["tolerance", ..] => @tolerance = fields.share(only_value(words, @tolerance is not none))
+    ["from", ..] =>
+      @from_line = (line_number, fields.instant(only_value(words, @from_line is not none)))
     ["watch"] => fail Mistake { message: "say what to watch, as in 'watch v(out) i(R1)'" }
     ["watch", ..] => for label in words[1..] { @watches.push((line_number, label)) }
     ["power", ..] => {
@@ -64,7 +70,7 @@ fn Draft.add_line(edit self, line_number: Int, words: [Str]) {
       kind = Kind.from_name(first) else {
         known = Kind.all.map(each_kind => each_kind.name).join(", ")
         fail Mistake {
-          message: "'{first}' isn't one of {known}, run, watch, every, tolerance, power",
+          message: "'{first}' isn't one of {known}, run, watch, every, tolerance, power, from",
         }
       }
 
@@ -120,15 +126,29 @@ fn Draft.finish(self) -> Job {
   duration = @duration
     else fail Mistake { message: "say how long to simulate, with a line such as 'run 100ms'" }
 
+  shown_from = @shown_from(duration)
   Job {
     circuit: Circuit { nodes: @nodes, parts: @parts },
     duration,
+    shown_from,
     watched: @watched(),
-    row_spacing: @row_spacing else duration.ceil_div(20),
+    row_spacing: @row_spacing else (duration - shown_from).ceil_div(20),
     tolerance: @tolerance else 0.001,
     shows_power: @power_line is not none,
     loads: @loads(),
   }
+}
+
+fn Draft.shown_from(self, duration: Interval) -> Instant {
+  (line_number, time) = @from_line else return 0
+  if time >= duration {
+    end = units.show_exact_time(duration)
+    fail Mistake {
+      message: "line {line_number}: from has to be before the end of the run, at {end}",
+    }
+  }
+
+  time
 }
 
 // With no watch line, every node's voltage is watched.

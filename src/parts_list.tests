@@ -81,7 +81,21 @@ test "there's one power line, whose loads are different parts that can take powe
   store = each("C1", "L1")
   expect mistakes("{parts}power R1 {store}")
     == "line 6: {store} can't be a load, since it only stores energy"
-  expect mistakes("powers").ends_with("run, watch, every, tolerance, power")
+  expect mistakes("powers").ends_with("run, watch, every, tolerance, power, from")
+}
+
+test "there's one from line, with one time that's before the end of the run" {
+  parts = "resistor R1 a 0 1\nrun 1000us\n"
+  expect parse("from 0.2ms\n{parts}").shown_from == 200_000_000
+  expect parse("{parts}from 999.999999u").row_spacing == 1
+  expect parse("{parts}from {each("0", "0.4p")}") == parse(parts)
+  expect mistakes("from {each("0", "1u")}\n{parts}from 1u") == "line 4: from is given twice"
+  expect mistakes("{parts}from {each("", "1u 2u", "1 us")}") == "line 3: from takes one value"
+
+  wrong = each("-1u", "-0.1p", "1V")
+  expect mistakes("{parts}from {wrong}").starts_with("line 3: '{wrong}' isn't a time from 0")
+  expect mistakes("from {each("1ms", "999.9999996u", "1M")}\n{parts}")
+    == "line 1: from has to be before the end of the run, at 1 ms"
 }
 
 test "a figure can be rated above zero, on a part that shows it" {
@@ -123,6 +137,7 @@ test "a damaged list is read or refused, and never panics" (position: u16, new_b
     resistor R1 d gnd 4.7kΩ
     watch v(a,b) i(R1)
     every 1m
+    from 0.5
     tolerance 1%
     power R1 V1
     run 1

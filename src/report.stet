@@ -49,7 +49,8 @@ fn peaks_section(job: Job, findings: Findings) -> Text {
     ])
   }
 
-  section("Peaks", aligned(rows))
+  title = if job.shown_from == 0 { "Peaks" } else { "Peaks from {show_time(job.shown_from)}" }
+  section(title, aligned(rows))
 }
 
 fn ripple_section(job: Job, findings: Findings) -> Text {

@@ -78,6 +78,17 @@ pub fn Simulation.follow_strictly(edit self) {
   @restore_pieces()
 }
 
+// Returns false if the next step is sure to end at `time` or before it.
+pub fn Simulation.may_pass(self, time: Instant) -> Bool { time < @clock.now + @wanted_step }
+
+// Steps on to `time`, and returns the solution there, from just before any change that's due then.
+pub fn Simulation.run_to(edit self, time: Instant) -> Sample {
+  require @clock.now <= time <= @clock.end and time > 0
+
+  while @clock.now < time { @step(time) }
+  Sample { point: @point, time, span: 0.0 }
+}
+
 // Takes one step, which ends at `limit` or before it. If it ends on a switching instant, `point` is
 // the solution just before that change.
 pub fn Simulation.step(edit self, limit: Instant) {

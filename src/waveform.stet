@@ -2,10 +2,11 @@
 import ./parts_list { Job }
 import ./units { Instant }
 
-// Rows at evenly spaced times. The first is the first step, and the last is the end of the run.
-pub type Table { last_time: Instant = 0, last_values: List<F64> = [], next_row: Instant = 1 }
+// Rows at evenly spaced times. The first is at the time that the job is shown from, or the first
+// step if that's 0, and the last is the end of the run.
+pub type Table { last_time: Instant = 0, last_values: List<F64> = [], next_row: Instant }
 
-pub fn Table.new() -> Table { Table {} }
+pub fn Table.new(job: Job) -> Table { Table { next_row: max(job.shown_from, 1) } }
 
 const time_width = 12
 const value_width = 12
@@ -24,7 +25,8 @@ pub fn Table.add<E>(edit self, job: Job, time: Instant, values: [F64], print: fn
   while @last_time < @next_row <= time {
     print(@row(job, time, values))
     if @next_row == job.duration { break }
-    @next_row = min((@next_row + 1).round_up(job.row_spacing), job.duration)
+    offset = (@next_row + 1 - job.shown_from).round_up(job.row_spacing)
+    @next_row = min(job.shown_from + offset, job.duration)
   }
 
   @last_time = time
