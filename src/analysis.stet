@@ -17,8 +17,10 @@ pub data Findings {
   peaks: List<Peaks>,
   // How many times each part changed, which is 0 unless it's a switch.
   changes: List<Int>,
-  // One for each rating on a peak, and one for each on the settled cycle.
+  // One for each rating on a peak. It covers the same time as the peaks, or the whole run if it's
+  // over.
   stresses: List<Stress>,
+  // One for each rating on the settled cycle.
   cycle_stresses: List<CycleStress>,
   ripple: Ripple,
   // One for each part, over the ripple's cycle, if there is one and the job asks for them.
@@ -138,6 +140,8 @@ pub fn run<E>(job: Job, solvable: Solvable, visit: fn(Instant, [F64]) fails E) -
     if time > job.shown_from and edit branch is some(branched) {
       first = branched.run_to(job.shown_from)
       first_blur = branched.first_blur
+      stresses.forget_safe_peaks(edit rated)
+      stresses.add(edit rated, job.circuit, [first])
       add_to_peaks(edit seen, job, first)
       visit(first.time, job.watched.map(signal => signal.probe.read(first.point)))
     }

@@ -416,3 +416,32 @@ test "a from line in the last cycles changes neither the ripple nor the power" (
   expect found.since == expected.since and found.shapes == expected.shapes
   expect shown.means == whole.means
 }
+
+test "a falling current's peak is the one at the from time" (seed: u32) {
+  var rng = random.new(seed)
+  from = 1 + rng.below(3_999_999_999)
+  findings =
+    findings_of("inductor L a 0 1m initial=2 max_current=3; resistor R a 0 1; run 4m; from {from}p")
+
+  peak = findings.stresses[0].peak
+  expect peak.time == from and is_close(peak.value, 2.0 * (-F64(from) / 1e9).exp())
+}
+
+test "wherever the from time falls, a crest is still judged to a millionth" (seed: u32) {
+  var rng = random.new(seed)
+  expect_peak(
+    "source V a 0 sine=10 frequency=50 phase={360.0 * rng.float()}; run 10m; "
+      + "resistor R a 0 4 max_power=LIMIT; from {rng.below(10_000_000_000)}p",
+    25.0,
+  )
+}
+
+// The steps are long here, and a part of one has a different error from the whole.
+test "nor does it carry a capacitor that levels off at its rating over it" (seed: u32) {
+  var rng = random.new(seed)
+  expect_peak(
+    "source V a 0 12; resistor R a b {77.0 * 13.0.pow(rng.float())}k; resistor Load a 0 0.1; "
+      + "capacitor C b 0 1u max_voltage=LIMIT; run 100; from {99.0.pow(rng.float())}",
+    12.0,
+  )
+}

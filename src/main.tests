@@ -756,3 +756,58 @@ test "a warning from before the from time is still given" with scenarios {
   parts = "source V1 a 0 12; switch S1 a b at=0,1m; inductor L1 b c 1m; resistor R1 c 0 10; run 2m"
   expect section(transients("{parts}; from 1.5m"), "Warnings")[1].starts_with("S1 had 1.1987 GV")
 }
+
+// R1 carries 4.8462 A until 1 ms, and then 1 A, but 3 A during the dip.
+fn dip_rated(amps: Str) -> Text { dip.replace("a b 2", "a b 2 max_current={amps}") }
+
+test "a peak that's within its rating is the largest since the from time" with scenarios {
+  (time, reached) = each(
+    ("2m", "3.0000 A since 2.0000 ms"),
+    ("1m", "4.8462 A since 1.0000 ms"),
+    ("4m", "3.0000 A since 4.0000 ms"),
+    ("4.5m", "1.0000 A since 4.5000 ms"),
+  )
+
+  outcome = transients("{dip_rated("5")}; from {time}")
+  expect outcome.exit_code == 0
+  expect outcome.stdout.ends_with("Ratings\n  ok    R1 current reached {reached}, rated 5.0000 A\n")
+}
+
+test "from 0 is the same as no line" with scenarios {
+  options = each("", "--csv")
+  expect transients("{dip_rated("5")}; from 0", options) == transients(dip_rated("5"), options)
+  expect section(transients("{dip_rated("5")}; from 0"), "Ratings")[1]
+    == "ok R1 current reached 4.8462 A, rated 5.0000 A"
+}
+
+test "an overload after the from time has its usual line" with scenarios {
+  outcome = transients("{dip.replace("=2.5", "=2.5 max_current=2")}; from 2m")
+  expect outcome.exit_code == 1
+  expect section(outcome, "Ratings")[1]
+    == "OVER S1 current reached 2.4000 A at 3.0000 ms, rated 2.0000 A; "
+      + "over for 1.0000 ms in all, first at 3.0000 ms"
+}
+
+test "an overload before the from time is reported, whether or not there's a later one"
+    with scenarios {
+  (amps, span) = each(("4", "1"), ("2", "2"))
+  outcome = transients("{dip_rated(amps)}; from 2m")
+  expect outcome.exit_code == 1
+  expect section(outcome, "Ratings")[1]
+    == "OVER R1 current reached 4.8462 A at 0 s, rated {amps}.0000 A; "
+      + "over for {span}.0000 ms in all, first at 0 s"
+}
+
+test "a run that was too fast to follow before the from time still passes no part" with scenarios {
+  outcome = transients("{dip_rated("5")}; inductor L1 a c 1p; capacitor C1 c 0 0.1p; from 2m")
+  expect outcome.exit_code == 3
+  expect section(outcome, "Ratings")[1]
+    == "? R1 current reached 3.0000 A since 2.0000 ms, rated 5.0000 A, but a peak may have been missed"
+}
+
+test "a from line at the end of the run is refused before anything is printed" with scenarios {
+  expect transients("source V1 a 0 12; resistor R1 a 0 5; from 1ms; run 1000us") == CommandResult {
+    exit_code: 2,
+    stderr: "transients: line 3: from has to be before the end of the run, at 1 ms\n",
+  }
+}

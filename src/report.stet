@@ -8,7 +8,7 @@ import ./ratings { CycleStress, Figure, Stress }
 import ./ripple { Settled }
 import ./settling { Shape, cycles_needed }
 import ./signal { Signal }
-import ./units { show, show_time }
+import ./units { Instant, show, show_time }
 
 pub fn summary(job: Job, findings: Findings) -> Text {
   sections = [
@@ -152,7 +152,9 @@ fn ratings_section(job: Job, findings: Findings) -> Text {
   var lines = List<Text>()
   for at, part in job.circuit.parts {
     for stress in findings.stresses {
-      if stress.part == at { lines.push(rating_line(part.name, stress, was_followed)) }
+      if stress.part == at {
+        lines.push(rating_line(part.name, stress, job.shown_from, was_followed))
+      }
     }
 
     for stress in findings.cycle_stresses {
@@ -165,7 +167,7 @@ fn ratings_section(job: Job, findings: Findings) -> Text {
   section("Ratings", lines)
 }
 
-fn rating_line(name: Str, stress: Stress, was_followed: Bool) -> Text {
+fn rating_line(name: Str, stress: Stress, shown_from: Instant, was_followed: Bool) -> Text {
   claim if result.starts_with("ok") { was_followed }
   claim result.starts_with("OVER") == stress.rating.is_passed_by(stress.peak.value)
   claim result.bytes[6..].starts_with(
@@ -175,7 +177,8 @@ fn rating_line(name: Str, stress: Stress, was_followed: Bool) -> Text {
   quantity = stress.rating.quantity
   reached = "{name} {quantity.name} reached {show(stress.peak.value, quantity.unit)}"
   rated = "rated {show(stress.rating.limit, quantity.unit)}"
-  first = stress.first_over else return within_rating(reached, rated, was_followed)
+  since = if shown_from == 0 { "" } else { " since {show_time(shown_from)}" }
+  first = stress.first_over else return within_rating(reached + since, rated, was_followed)
   "OVER  {reached} at {show_time(stress.peak.time)}, {rated}; "
     + "over for {show_span(stress.time_over)} in all, first at {show_time(first)}"
 }

@@ -58,6 +58,13 @@ pub fn of_ratings(wired: Circuit) -> List<Stress> {
   all
 }
 
+// Forgets the peaks so far, apart from those that were past their ratings, which are never hidden.
+pub fn forget_safe_peaks(edit all: [Stress]) {
+  for edit stress in all {
+    if stress.first_over is none { stress = Stress(stress.part, stress.rating) }
+  }
+}
+
 pub fn add(edit all: [Stress], wired: Circuit, samples: [Sample]) {
   claim every at, stress in all { has_taken_in(stress, (old all)[at], wired, samples) }
 
