@@ -1,5 +1,6 @@
 // Runs a job from start to end, and measures every step of it.
 import ./heat { Means }
+import ./nodal { Point }
 import ./parts_list { Job }
 import ./peaks { Peaks, Reading }
 import ./ratings { CycleStress, Stress }
@@ -28,8 +29,10 @@ pub data Findings {
   warnings: List<Text>,
   // When the circuit first changed too fast to follow. Nothing after that can be relied on.
   first_blur: Instant?,
-  // Every sample of the run.
+  // Every sample of the run, and the same split at the time that it's shown from.
   history: ProofOnly<List<Sample>>,
+  hidden: ProofOnly<List<Sample>>,
+  shown: ProofOnly<List<Sample>>,
 }
 
 type Metering = metered(Meter) | unmetered(NoRhythm)
@@ -82,18 +85,34 @@ pub fn run<E>(job: Job, solvable: Solvable, visit: fn(Instant, [F64]) fails E) -
     }
   }
 
-  // Every rating is held against every sample, up to the end of the run.
+  // What's shown starts at the job's time. No peak is earlier, and nothing later is hidden.
   claim if succeeds {
-    result.history.last() is some(last) and last.time == job.duration
+    every found in result.peaks { found.is_since(job.shown_from) }
   }
 
   claim if succeeds {
-    result.has_peak_overload() == stresses.is_overloaded(job.circuit, result.history)
+    is_split_at(job.shown_from, result.history, result.hidden, result.shown)
+  }
+
+  // Every rating is held against every sample, shown or not, up to the end of the run.
+  claim if succeeds {
+    result.shown.last() is some(last) and last.time == job.duration
+  }
+
+  claim if succeeds {
+    result.has_peak_overload() == stresses.is_overloaded(job.circuit, result.hidden + result.shown)
+  }
+
+  // Looking past the startup never hides an overload.
+  claim if succeeds and stresses.is_overloaded(job.circuit, result.history) {
+    result.has_peak_overload()
   }
 
   claim if succeeds { stresses.are_ratings_of(result.stresses, job.circuit) }
   claim if succeeds {
-    every stress in result.stresses { stresses.has_peak_of(stress, job.circuit, result.history) }
+    every stress in result.stresses {
+      stresses.has_due_peak(stress, job.circuit, result.hidden, result.shown)
+    }
   }
 
   // There are no means without a settled cycle, and every rating on one is held against those.
@@ -117,11 +136,24 @@ pub fn run<E>(job: Job, solvable: Solvable, visit: fn(Instant, [F64]) fails E) -
   // The means come from a second run of the last cycles, so asking for them changes no other value.
   rerun_start = find_rerun_start(job, metering)
   var rerun: Simulation? = none, first_blur: Instant? = none
+  spec var hidden: [Sample] = []
+  spec var shown: [Sample] = []
   while simulated.clock.now < job.duration {
     invariant if metering is :metered(meter) { meter.has_measured(job, simulated.clock.now) }
     invariant if rerun is some(saved) { identical(saved.circuit, job.circuit) }
     invariant stresses.are_ratings_of(rated, job.circuit)
-    invariant every stress in rated { stresses.has_peak_of(stress, job.circuit, simulated.history) }
+    invariant every found in seen { found.is_since(job.shown_from) }
+    invariant if simulated.clock.now > job.shown_from {
+      is_split_at(job.shown_from, simulated.history, hidden, shown)
+        and shown.last()?.time == simulated.clock.now
+        and every stress in rated { stresses.has_due_peak(stress, job.circuit, hidden, shown) }
+    } else {
+      shown.is_empty()
+        and identical(hidden, simulated.history)
+        and (simulated.clock.now > 0 or hidden.is_empty())
+        and (every sample in hidden { sample.time <= job.shown_from })
+        and every stress in rated { stresses.has_peak_of(stress, job.circuit, hidden) }
+    }
 
     if simulated.clock.now == rerun_start { rerun = copy simulated }
 
@@ -142,8 +174,9 @@ pub fn run<E>(job: Job, solvable: Solvable, visit: fn(Instant, [F64]) fails E) -
       first_blur = branched.first_blur
       stresses.forget_safe_peaks(edit rated)
       stresses.add(edit rated, job.circuit, [first])
+      spec shown = [first]
       add_to_peaks(edit seen, job, first)
-      visit(first.time, job.watched.map(signal => signal.probe.read(first.point)))
+      report_values(job, first.time, first.point, visit)
     }
 
     stresses.add(edit rated, job.circuit, simulated.samples)
@@ -153,7 +186,10 @@ pub fn run<E>(job: Job, solvable: Solvable, visit: fn(Instant, [F64]) fails E) -
     // This goes by steps, since a sample inside a picosecond has its time rounded.
     if time > job.shown_from {
       for sample in simulated.samples { add_to_peaks(edit seen, job, sample) }
-      visit(time, job.watched.map(signal => signal.probe.read(simulated.point)))
+      report_values(job, time, simulated.point, visit)
+      spec shown = shown + simulated.samples
+    } else {
+      spec hidden = hidden + simulated.samples
     }
   }
 
@@ -185,7 +221,21 @@ pub fn run<E>(job: Job, solvable: Solvable, visit: fn(Instant, [F64]) fails E) -
     warnings: noticed,
     first_blur,
     history: simulated.history,
+    hidden: proof_only(hidden),
+    shown: proof_only(shown),
   }
+}
+
+// After time 0, the shown samples begin with an extra one that's solved at that very time.
+spec fn is_split_at(time: Int, all: [Sample], hidden: [Sample], shown: [Sample]) -> Bool {
+  shown.first()?.time == time
+    and (if time == 0 {
+      hidden.is_empty() and identical(all, shown)
+    } else {
+      identical(all, hidden + shown[1..])
+    })
+    and (every sample in hidden { sample.time <= time })
+    and every sample in shown { sample.time >= time }
 }
 
 fn find_rerun_start(job: Job, metering: Metering) -> Int? {
@@ -194,7 +244,18 @@ fn find_rerun_start(job: Job, metering: Metering) -> Int? {
   meter.rhythm.start_of_last(heat.lead_in_cycles + 1, job.duration)
 }
 
+fn report_values<E>(job: Job, time: Instant, point: Point, visit: fn(Instant, [F64]) fails E) {
+  proved require time >= job.shown_from
+
+  visit(time, job.watched.map(signal => signal.probe.read(point)))
+}
+
 fn add_to_peaks(edit seen: List<Peaks>, job: Job, sample: Sample) {
+  claim if sample.time >= job.shown_from
+      and every found in old seen { found.is_since(job.shown_from) } {
+    every found in seen { found.is_since(job.shown_from) }
+  }
+
   for at, signal in job.watched {
     reading = Reading { value: signal.probe.read(sample.point), time: sample.time }
     if at < seen.size { seen[at].add(reading) } else { seen.push(Peaks(reading)) }

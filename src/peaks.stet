@@ -5,6 +5,10 @@ pub data Reading { value: F64, time: Instant }
 
 pub data Peaks { low: Reading, high: Reading, last: Reading }
 
+pub spec fn Peaks.is_since(self, time: Int) -> Bool {
+  @low.time >= time and @high.time >= time and @last.time >= time
+}
+
 pub fn Peaks.new(first: Reading) -> Peaks { Peaks { low: first, high: first, last: first } }
 
 pub fn Peaks.add(edit self, reading: Reading) {

@@ -104,6 +104,11 @@ pub fn Simulation.step(edit self, limit: Instant) {
   }
 
   claim if succeeds { identical(@history, old @history + @samples) }
+  claim if succeeds {
+    every sample in @samples { @clock.now - 1 <= sample.time <= @clock.now }
+  }
+
+  claim if succeeds { (old self).may_pass(@clock.now - 1) }
 
   // No step passes over a change.
   claim every planned in @clock.schedules() {
@@ -112,14 +117,17 @@ pub fn Simulation.step(edit self, limit: Instant) {
 
   // A surge can be mostly over within a picosecond, so the instant of the jump is solved too.
   @samples.clear()
-  if @has_jumped { @solve_instant() }
+  if @has_jumped {
+    @solve_instant()
+    @wanted_step = 1
+  }
 
   length = @solve_step(min(limit, @clock.next_stop()) - @clock.now)
   @history = proof_only(@history + @samples)
 
   // The slopes from before a change say nothing about what follows it.
   @has_jumped = @clock.advance(@clock.now + length)
-  if @has_jumped { (@wanted_step, @last_jump) = (1, @clock.now) }
+  if @has_jumped { @last_jump = @clock.now }
   if @has_jumped or length > 1 { @restore_pieces() }
 }
 
@@ -127,8 +135,11 @@ spec fn Simulation.has_reached(self, time: Int) -> Bool {
   @samples.last() is some(last) and last.time == time and identical(last.point, @point)
 }
 
-spec fn keeps_first(samples: [Sample], earlier: [Sample]) -> Bool {
-  if earlier.size > 0 { samples.size > 0 and identical(samples[0], earlier[0]) }
+// The samples are the earlier ones, and then others from the picosecond that ends at `time`.
+spec fn are_added_by(samples: [Sample], earlier: [Sample], time: Int) -> Bool {
+  samples.size >= earlier.size
+    and (every at, sample in earlier { identical(samples[at], sample) })
+    and every at in earlier.size..samples.size { time - 1 <= samples[at].time <= time }
 }
 
 fn Simulation.reach(edit self, take sample: Sample) {
@@ -145,8 +156,11 @@ fn Simulation.solve_instant(edit self) {
 
 // Moves `point` on by the longest step that's accurate and fits in `room`, and returns its length.
 fn Simulation.solve_step(edit self, room: Interval) -> Interval {
-  claim if succeeds { result <= room and @has_reached(@clock.now + result) }
-  claim keeps_first(@samples, old @samples)
+  claim if succeeds {
+    result <= min(room, old @wanted_step) and @has_reached(@clock.now + result)
+  }
+
+  claim if succeeds { are_added_by(@samples, old @samples, @clock.now + result) }
   claim @clock == old @clock
 
   var longest = room
@@ -197,7 +211,7 @@ const piece_leeway = 10.0
 
 fn Simulation.solve_picosecond(edit self) {
   claim if succeeds { @has_reached(@clock.now + 1) }
-  claim keeps_first(@samples, old @samples)
+  claim are_added_by(@samples, old @samples, @clock.now + 1)
 
   var rest = @backward_euler(0.0, 1.0), left = 1.0
   if rest.error <= 1.0 { @restore_pieces() }
@@ -228,7 +242,7 @@ fn Simulation.is_next_picosecond_smooth(edit self) -> Bool {
 
 // Follows a picosecond for as long as the pieces last, and returns how much of it is left.
 fn Simulation.solve_pieces(edit self) -> F64 {
-  claim keeps_first(@samples, old @samples)
+  claim are_added_by(@samples, old @samples, @clock.now + 1)
 
   // Pieces need to start from slopes that keep the ties exactly.
   if @pieces_left > 0 { @solve_instant() }

@@ -31,6 +31,23 @@ pub spec fn has_peak_of(stress: Stress, wired: Circuit, samples: [Sample]) -> Bo
     })
 }
 
+// If the part was ever over, its peak is that of all the samples. Otherwise it's that of the shown
+// ones.
+pub spec fn has_due_peak(
+  stress: Stress,
+  wired: Circuit,
+  hidden: [Sample],
+  shown: [Sample],
+) -> Bool {
+  if stress.rating.is_passed_by(stress.peak.value) {
+    has_peak_of(stress, wired, hidden + shown)
+  } else {
+    has_peak_of(stress, wired, shown) and every sample in hidden {
+      not stress.rating.is_passed_by(load_in(sample, wired, stress.part, stress.rating))
+    }
+  }
+}
+
 pub spec fn follows(all: [Stress], part: Int, rating: Rating) -> Bool {
   any stress in all { stress.part == part and identical(stress.rating, rating) }
 }
@@ -60,6 +77,17 @@ pub fn of_ratings(wired: Circuit) -> List<Stress> {
 
 // Forgets the peaks so far, apart from those that were past their ratings, which are never hidden.
 pub fn forget_safe_peaks(edit all: [Stress]) {
+  claim every at, stress in all {
+    before = (old all)[at]
+    stress.part == before.part
+      and identical(stress.rating, before.rating)
+      and if before.first_over is none {
+        stress.peak.value == 0.0
+      } else {
+        identical(stress, before)
+      }
+  }
+
   for edit stress in all {
     if stress.first_over is none { stress = Stress(stress.part, stress.rating) }
   }
