@@ -170,7 +170,7 @@ pub fn run<E>(job: Job, solvable: Solvable, visit: fn(Instant, [F64]) fails E) -
     simulated.step(min(edge, job.duration))
     time = simulated.clock.now
     if time > job.shown_from and edit branch is some(branched) {
-      first = branched.run_to(job.shown_from)
+      first = branched.sample_at(job.shown_from, simulated)
       first_blur = branched.first_blur
       stresses.forget_safe_peaks(edit rated)
       stresses.add(edit rated, job.circuit, [first])

@@ -445,3 +445,20 @@ test "nor does it carry a capacitor that levels off at its rating over it" (seed
     12.0,
   )
 }
+
+test "a ramp has its own value at a from time on a step's end, or just after it" {
+  lines = "source V a 0 1; inductor L a 0 1; run 1; watch i(L)"
+  from = visits_of(lines).0[50].0 + each(0, 1, 1000, 100_000, 10_000_000)
+  expect visits_of("{lines}; from {from}p").0[0].1[0].is_near(F64(from) / 1e12, 1e-14)
+}
+
+// The period is rounded down, so the ninth cycle, and with it a step, ends 3 ps before 300 ms.
+test "a from time just after a step's end isn't spoiled by rounding" {
+  (visits, findings) = visits_of(
+    "source V a 0 48 sine=10m frequency=30; capacitor C a 0 1m initial=48 max_current=1.9m; "
+      + "run 350m; watch i(C); from {300_000_000_000 + each(0, 1, 30, 3000, 30_000, 300_000)}p"
+  )
+
+  expect visits[0].1[0].is_near(1e-5 * tau * 30.0, 2e-7)
+  expect findings.stresses[0].peak.value.is_near(1e-5 * tau * 30.0, 2e-7)
+}

@@ -19,6 +19,15 @@ pub fn Point.zero(wired: Circuit) -> Point {
 
 pub fn Point.across(self, part: Part) -> F64 { @volts[part.from] - @volts[part.to] }
 
+// Returns the voltages and currents that are `share` of the way to those of `other`.
+pub fn Point.toward(self, other: Point, share: F64) -> Point {
+  Point { ..self, volts: blend(@volts, other.volts, share), amps: blend(@amps, other.amps, share) }
+}
+
+fn blend(start: [F64], end: [F64], share: F64) -> List<F64> {
+  List.filled_by(start.size, at => start[at] + share * (end[at] - start[at]))
+}
+
 // One implicit solve, `later` picoseconds after the clock's time. A capacitor's voltage there is
 // `stored + seconds * (carried + its current) / farads`, and an inductor's current likewise follows
 // its voltage. `carried` is kept apart from `stored`, which in a short step would round it away.

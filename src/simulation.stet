@@ -81,9 +81,19 @@ pub fn Simulation.follow_strictly(edit self) {
 // Returns false if the next step is sure to end at `time` or before it.
 pub fn Simulation.may_pass(self, time: Instant) -> Bool { time < @clock.now + @wanted_step }
 
-// Steps on to `time`, and returns the solution there, from just before any change that's due then.
-pub fn Simulation.run_to(edit self, time: Instant) -> Sample {
-  require @clock.now <= time <= @clock.end and time > 0
+// Over less than this share of a step, a straight line is good to far better than a millionth. A
+// step so short could be spoiled by rounding.
+const sliver_share = 1e-4
+
+// Returns the solution at `time`, from just before any change that's due then, and may step on to
+// it. `ahead` is the same simulation a step later.
+pub fn Simulation.sample_at(edit self, time: Instant, ahead: Simulation) -> Sample {
+  require @clock.now <= time < ahead.clock.now <= @clock.end and time > 0
+
+  share = F64(time - @clock.now) / F64(ahead.clock.now - @clock.now)
+  if share < sliver_share {
+    return Sample { point: @point.toward(ahead.point, share), time, span: 0.0 }
+  }
 
   while @clock.now < time { @step(time) }
   Sample { point: @point, time, span: 0.0 }
