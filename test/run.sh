@@ -30,6 +30,13 @@ run 1 heated
 has out 'C1  *-  *\(187\.9[5-9]\|188\.0[0-4]\) mA  *-'
 has out 'Efficiency 95.36%: 5.306. W out of 5.564. W'
 
+echo "Its dip when the load doubles, with the startup's overload still reported."
+{ cat "$examples/buck.txt"; echo 'switch S2 out 0 at=8m resistance=5'; echo 'from 8ms'; } > loaded
+run 1 loaded
+has out 'v(out)  *4.56.. V  *8.10.. ms'
+has out 'ok    L1 current reached 2.969. A since 8.0000 ms'
+has out 'OVER  C1 voltage reached 8.98.. V at 215... us'
+
 echo "Every one of 2,000 switching instants has its own row."
 run 1 --csv "$examples/buck.txt"
 [ "$(grep -c '^0\.....[0-9]\(0000000\|4500000\),' out)" = 2000 ]
