@@ -78,5 +78,6 @@
   damped. Peaks and ripple are still printed, with that warning, a rating that wasn't seen to be passed
   says `?`, and the exit code is 3 unless one was.
 - The second run that measures the figures is held to the same rules. If it can't be followed or solved,
-  or a figure is too large for a float, the whole run is treated that way.
+  or a figure is too large for a float, the whole run is treated that way. The same goes for the extra
+  steps that find the values at the `from` time.
 - Values smaller than 1e-12 are shown as 0, except in the CSV.

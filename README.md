@@ -53,8 +53,25 @@ A short run can't show every slow drift, though. One of up to 100 uA, one within
 very slow one in an inductor can still count as settled, and `ok` speaks only of the time that was
 simulated.
 
+## Looking past the startup
+A `from` line starts the table, the CSV and the peaks at a later time. The circuit still starts at 0.
+Adding `switch S2 out 0 at=8m resistance=5` and `from 8ms` to that list shows the dip as its load doubles:
+
+    Peaks from 8.0000 ms
+                 lowest         at   highest         at     final
+      v(out)   4.5613 V  8.1022 ms  5.4373 V  8.3173 ms  5.1122 V
+      i(L1)   704.66 mA  8.0000 ms  2.9693 A  8.2145 ms  1.7257 A
+
+    Ratings
+      ok    L1 current reached 2.9693 A since 8.0000 ms, rated 10.000 A
+      OVER  C1 voltage reached 8.9880 V at 215.34 us, rated 6.3000 V; over for 291.70 us in all, first at 129.77 us
+
+**`from` never hides an overload.** A part that was over its rating at any time, as C1 was here, gets its
+OVER line for the whole run, and the exit code is 1. To read its later values, watch them. Ripple, power,
+the counts of changes and the warnings are as they'd be without the line.
+
 ## Heat and efficiency
-Adding the line `power RL` to that list gives one more section, for the same cycle as the ripple:
+Adding the line `power RL` to examples/buck.txt gives one more section, for the same cycle as the ripple:
 
     Power over the last cycle
           mean current  RMS current  mean power
@@ -107,7 +124,8 @@ A number may have a prefix (p, n, u, m, k, M or G, where M is mega) and its unit
 |-|-|
 | `run 10ms` | How long to simulate. This is required. |
 | `watch v(out) v(a,b) i(L1)` | What to print. By default it's every node's voltage. |
-| `every 1ms` | The time between the table's rows. By default there are twenty. |
+| `every 1ms` | The time between the table's rows. By default it's a twentieth of the time that's shown. |
+| `from 8ms` | When the rows and peaks start, which has to be before the end. By default it's 0. |
 | `tolerance 0.1%` | How closely cycles have to agree, as a share of the ripple. This is the default. |
 | `power RL Vbat` | Print the power section, with the efficiency if any loads are named. |
 
@@ -119,6 +137,9 @@ switch and a diode leak like 1 GΩ, and diodes have no capacitance, recovery tim
 Peaks, ripple and ratings are read from *samples*: the end of each step, the very instant of each
 switch change and of the start, and the pieces of any picosecond that's too long to take whole. A step
 in which a rated value would crest is cut short to end on that crest, if it's above 1% of the rating.
+
+A `from` line moves no step. The values at its time are one more sample, which a copy of the simulation
+finds from the start of the step that passes it.
 
 Power figures come from a second run of the last 101 cycles, or of all if there are fewer. It allows a
 tenth of the error, and takes every jump in pieces. Those cycles then take about four times as long in
@@ -147,12 +168,17 @@ These are proved for every input, of runs that finish:
   choosing the others to compare, putting them on the right rows, the time since it settled, and which
   capacitor and current an unsettled run names are only tested.
 - **Peak ratings.** Each one is held against every sample up to the end of the run, and those include
-  each step's end and the instant of each change. A rating's peak is the largest of them, with its time.
+  each step's end and the instant of each change. A rating's peak is the largest of them, with its time,
+  or if none was over the rating, the largest from the `from` time on.
   Its line gives that peak, and says OVER exactly when that's more than a millionth past the rating.
   The exit code is 1 if any sample or figure is that far past a rating and 0 if none is, unless it's 3. A run
   that's marked as too fast to follow never exits with 0. Marking it so and showing that on each line,
-  that the samples catch every crest, that each line gets printed with its part's name, how numbers
-  are written, and that 3 isn't given without cause are only tested.
+  that the samples catch every crest, that each line gets printed with its part's name and any "since",
+  how numbers are written, and that 3 isn't given without cause are only tested.
+- **From.** No peak has a time before the `from` time, and no earlier time is passed to the table or the
+  CSV. The ratings take in a sample at that very time, and an earlier overload still counts. The values
+  in that sample, that the peaks miss nothing later, the times of the table's rows, the refusals, and
+  that the line changes no other value are only tested.
 - **Power.** There are figures only if the run settled, and no resistor, switch or diode has a negative
   mean power. Every rating on a figure is held against the size of its own part's, which is the number that
   its cell in the power section shows. Its line gives that size, and says OVER exactly when that's more than
