@@ -151,40 +151,39 @@ if it's a chain that's listed in order, and at worst as the cube.
 Five cycles of an RC ladder take about 1 s with 200 parts, 5 s with 400 and 30 s with 1,000.
 
 ## What's proved, and what's tested
-These are proved for every input, of runs that finish:
-- **Wiring.** The check refuses a circuit exactly when a node has no path to ground or voltage sources
-  form a loop, and only a circuit that passed it can be simulated. The groups that it makes of floating
-  nodes hold all of them and no others, each with exactly the parts that touch it. Each loop that it finds
-  really is one, with no source twice. Picking out the sources, that each group hangs together, and
-  turning groups and loops into messages are only tested, against a plain model on generated wiring.
-- **Switches.** No step passes over a scheduled change, and at every step, and in the count at the end,
-  each switch has made exactly the changes of its own schedule that were due. Its resistance is that of
-  its normal state, flipped once for each change. Reading times and schedules, and putting that
-  resistance into the equations, are only tested.
-- **Ripple.** A run counts as settled exactly when its last four measured cycles agree, one after
-  another. A ripple that's reported is the one measured for the last of those, which is the run's last
-  whole cycle, and the tolerance is the list's. From each of those cycles to the next, no capacitor in the
-  list was charging or draining, going by its measured voltage. Finding the cycle, measuring its values,
-  choosing the others to compare, putting them on the right rows, the time since it settled, and which
-  capacitor and current an unsettled run names are only tested.
-- **Peak ratings.** Each one is held against every sample up to the end of the run, and those include
-  each step's end and the instant of each change. A rating's peak is the largest of them, with its time,
-  or if none was over the rating, the largest from the `from` time on.
-  Its line gives that peak, and says OVER exactly when that's more than a millionth past the rating.
-  The exit code is 1 if any sample or figure is that far past a rating and 0 if none is, unless it's 3. A run
-  that's marked as too fast to follow never exits with 0. Marking it so and showing that on each line,
-  that the samples catch every crest, that each line gets printed with its part's name and any "since",
-  how numbers are written, and that 3 isn't given without cause are only tested.
-- **From.** No peak has a time before the `from` time, and no earlier time is passed to the table or the
-  CSV. The ratings take in a sample at that very time, and an earlier overload still counts. The values
-  in that sample, that the peaks miss nothing later, the times of the table's rows, the refusals, and
-  that the line changes no other value are only tested.
-- **Power.** There are figures only if the run settled, and no resistor, switch or diode has a negative
-  mean power. Every rating on a figure is held against the size of its own part's, which is the number that
-  its cell in the power section shows. Its line gives that size, and says OVER exactly when that's more than
-  a millionth past the rating. With no settled cycle it never says `ok`, and the exit code isn't 0. That the
-  figures are those of the ripple's cycle, their accuracy, that energy is accounted for, the efficiency, the
-  refusals, and putting cells and lines in their places are only tested.
+These rules are proved for every run that finishes. The proofs start from the parts list once it has been
+read. Reading it, with its values, times, ratings and refusals, is only tested. So are writing numbers,
+and putting each line and cell of the output in its place under the right name.
+- **Wiring.** The wiring check refuses a circuit exactly when a node has no path to ground or voltage
+  sources form a loop, and only a circuit that passed it can be simulated. It finds all the floating nodes
+  and no others, with exactly the parts that touch them. Each loop that it finds really is one, with no
+  source twice. Telling sources from other parts, which floating nodes are grouped together, and the
+  messages are only tested, against a plain model on generated wiring.
+- **Switches.** No step passes over a scheduled change. At every step, and in the count at the end, each
+  switch has made exactly the changes that were due. Each change flips it between its open and closed
+  resistance. Putting that resistance into the equations is only tested.
+- **Ripple.** It's reported only if the run's last four whole cycles agree, each with the next, within the
+  list's tolerance, and no capacitor's measured voltage shows it charging or draining. The ripple is that
+  of the last of them. That a steady circuit does get its ripple is only tested. So are finding the cycle's
+  length, which other values are compared, measuring them, "settled since", and the reason that an
+  unsettled run gives.
+- **Peak ratings.** Each is held against every sample of the run, including each step's end and the
+  instant of each switch change. Its line gives the largest value, and says OVER exactly when that's more
+  than a millionth past the rating. That the samples catch every crest, and when and for how long a part
+  was over, are only tested. So are the values in the Peaks section.
+- **From.** No peak has a time before the `from` time, and the table and the CSV are given no values from
+  before it. An earlier overload still counts. A rating that was never passed gives its largest value from
+  that time on. The values at that very time, taking in both sides of a switch's change then, the times of
+  the table's rows, and that the line changes no other value are only tested.
+- **Power.** There are figures only if the run settled. A rating on one is held against the size of the
+  figure that the power section shows for that part. Its line gives that size, and says OVER exactly when
+  that's more than a millionth past the rating. With no settled cycle it never says `ok`. No resistor,
+  switch or diode shows a negative mean power, but that's because the sign is dropped, so it's no check on
+  the values. That the figures are those of the ripple's cycle, their accuracy, that energy is accounted
+  for, and the efficiency are only tested.
+- **Exit code.** Unless it's 3, it's 1 if any part was found over a rating, and 0 if none was. It's never 0
+  if a rating needed a settled cycle and had none, or if the run was marked as too fast to follow. Which
+  runs get that mark, the `?` that it puts on ratings, and that 3 isn't given without cause are only tested.
 
 The voltages and currents themselves are tested, not proved: against textbook solutions, against
 plain models of a rectifier and a buck converter, and on random circuits for each part's law and for
