@@ -1,10 +1,7 @@
 # Notes
 
 ## Open questions
-- Should `from` hide an overload that came before its time? Its ticket asks for a peak rating's line to
-  give the largest value from then on, but rule 5 says that every overload is reported, and the ticket
-  doesn't lift that. So for now an OVER line and the exit code cover the whole run. The cost is that a part
-  whose worst overload is at startup shows that one, and not its value in normal running.
+None.
 
 ## Rules that must always hold
 1. A node with no path to ground is refused, with its parts named, and no other node is called floating.
