@@ -116,6 +116,28 @@ test "the surge at the very instant of a change, or of the start, is reported" w
       + "rated 1.0000 kA; over for less than 1 ps in all, first at {time}"
 }
 
+// R's current is the difference of two exponentials, and crests at 604.6 mA within a picosecond.
+const stray_edge = "source V1 in 0 48; switch S in a at=1u resistance=5m; run 2u; watch i(R); "
+  + "capacitor C1 a 0 470p initial=47.952; capacitor C2 b 0 47p initial=47.952; resistor R a b 10m"
+
+test "a brief crest that hardly moves any voltage is reported" with scenarios {
+  (limit, word, code) = each(("500m", "OVER", 1), ("606m", "ok", 0))
+  outcome = transients("{stray_edge} max_current={limit}")
+  expect outcome.exit_code == code
+  expect section(outcome, "Ratings")[1].starts_with("{word} R current reached 604.")
+  expect number_in(section(outcome, "Peaks")[2], 5, :ampere).is_near(0.6046, 0.0006)
+}
+
+test "so is a diode's, late in a surge" with scenarios {
+  outcome = transients(
+    "source V1 in 0 12; switch S in a at=1n resistance=100m; capacitor C1 a 0 220p; "
+      + "diode D a b max_current=720m; capacitor C2 b 0 47p initial=10.8; run 20n"
+  )
+
+  expect outcome.exit_code == 1
+  expect section(outcome, "Ratings")[1].starts_with("OVER D current reached 734.")
+}
+
 // What's left is 10 kilohms beside the open switch's gigaohm.
 test "an inductor's whole current is forced through what's left when a switch opens"
     with scenarios {
