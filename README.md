@@ -137,13 +137,14 @@ switch and a diode leak like 1 GΩ, and diodes have no capacitance, recovery tim
 Peaks, ripple and ratings are read from *samples*: the end of each step, the very instant of each
 switch change and of the start, and the pieces of any picosecond that's too long to take whole. A step
 in which a rated value would crest is cut short to end on that crest, if it's above 1% of the rating.
+A crest that lasts only picoseconds, or less, is within 0.1% in all three. That doesn't hold for one
+that's under a thousandth of the circuit's largest voltage or current, or carried by a few microamperes.
 
 A `from` line moves no step. The values at its time are one more sample, which a copy of the simulation
 finds from the start of the step that passes it.
 
 Power figures come from a second run of the last 101 cycles, or of all if there are fewer. It allows a
-tenth of the error, and takes every jump in pieces. Those cycles then take about four times as long in
-all, and no other value changes.
+tenth of the error. Those cycles then take about four times as long in all, and no other value changes.
 
 A converter takes about a second for each few thousand switching cycles, and several times that if
 it rings or has a surge at each change. The time for a step grows as the square of the circuit's size

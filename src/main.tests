@@ -160,13 +160,13 @@ test "a cycle's ripple takes in the surge at a change, and its mean the charge" 
   expect section(outcome, "Ripple")[2].starts_with("i(S1) 1.2000 kA 1.3200 mA")
 }
 
-// The resonance really takes C1 to 860 V, but it's only followed as far as 42 V.
+// The resonance really takes C1 to 860 V, but it's only followed as far as 41 V.
 test "a run that was too fast to follow doesn't pass a part" with scenarios {
   parts = "source V1 a 0 sine=1 frequency=5G; resistor R1 a b 0.1; inductor L1 b c 10.132n; "
     + "run 64n; capacitor C1 c 0 0.1p"
   unsure = transients("{parts} max_voltage=100")
   expect unsure.exit_code == 3
-  expect section(unsure, "Ratings")[1].starts_with("? C1 voltage reached 42.1")
+  expect section(unsure, "Ratings")[1].starts_with("? C1 voltage reached 41.5")
   expect section(unsure, "Ratings")[1].ends_with("rated 100.00 V, but a peak may have been missed")
 
   // Its peaks and ripple are as doubtful, but an overload that was seen still counts.

@@ -58,8 +58,10 @@ fn Line.missing_volts(self, volts: F64, amps: F64) -> F64 {
 // The error that's allowed in a value: a share of its size, plus a floor for values near zero.
 pub data Tolerance { share: F64 = 1e-4, volts_floor: F64, amps_floor: F64 }
 
-// The floors stay, since what's below them may be only noise.
-pub fn Tolerance.tightened(self) -> Tolerance { Tolerance { ..self, share: @share / 10.0 } }
+// The floors stay. What's below them may be only noise, and what's above may be a small crest.
+pub fn Tolerance.scaled(self, factor: F64) -> Tolerance {
+  Tolerance { ..self, share: @share * factor }
+}
 
 // These return 1 for an error that's just tolerable.
 pub fn Tolerance.volts_ratio(self, error: F64, value: F64) -> F64 {

@@ -2,9 +2,9 @@
 //
 // Steps use TR-BDF2, a trapezoidal stage and then a second-order backward difference, which keeps
 // ringing alive and still damps what's much faster than the step. Where a value jumps, the step
-// shrinks to one picosecond and uses backward Euler, which needs no starting slope and can't
-// overshoot. An overshoot would be reported as a peak. If a picosecond is too long for that to be
-// accurate, or has no jump in it after all, it's solved by TR-BDF2 in one or more pieces.
+// shrinks to one picosecond, which is solved by TR-BDF2 in one or more pieces. What isn't worth
+// following, or can't be followed, is passed over by backward Euler, which needs no starting slope
+// and can't overshoot. An overshoot would be reported as a peak.
 import ./circuit { Circuit, Part }
 import ./curve { Curve, inner_share }
 import ./nodal { Point, Stage, Tolerance }
@@ -44,6 +44,8 @@ pub type Simulation {
   longest_step: Interval,
   solver: nodal.Solver,
   pieces_left: Size = most_pieces,
+  // The pieces that have been tried since the last jump, or step of more than a picosecond.
+  burst_pieces: Int = 0,
   is_strict: Bool = false,
   // When the pieces first ran out, so that something went by too fast to follow.
   pub readonly first_blur: Instant? = none,
@@ -72,7 +74,7 @@ pub fn Simulation.new(solvable: Solvable, duration: Interval) -> Simulation {
   }
 }
 
-// From now on, takes steps about a third as long, and follows even the slightest spike in pieces.
+// From now on, takes steps and pieces about a third as long.
 pub fn Simulation.follow_strictly(edit self) {
   @is_strict = true
   @restore_pieces()
@@ -138,7 +140,10 @@ pub fn Simulation.step(edit self, limit: Instant) {
   // The slopes from before a change say nothing about what follows it.
   @has_jumped = @clock.advance(@clock.now + length)
   if @has_jumped { @last_jump = @clock.now }
-  if @has_jumped or length > 1 { @restore_pieces() }
+  if @has_jumped or length > 1 {
+    @burst_pieces = 0
+    @restore_pieces()
+  }
 }
 
 spec fn Simulation.has_reached(self, time: Int) -> Bool {
@@ -182,7 +187,7 @@ fn Simulation.solve_step(edit self, room: Interval) -> Interval {
       return 1
     }
 
-    trial = @tr_bdf2(0.0, F64(length), @is_strict) else {
+    trial = @tr_bdf2(0.0, F64(length), @is_strict, leeway: 1.0) else {
       @wanted_step = max(length / 8, 1)
       continue
     }
@@ -215,8 +220,8 @@ fn Simulation.restore_pieces(edit self) {
   @pieces_left = if @is_strict { 4 * most_pieces } else { most_pieces }
 }
 
-// A piece may bend this many times more than a step, or a small capacitor on a converter's switch
-// would take most of the run's time.
+// Away from its crests, a value may bend this many times more in a piece than in a step, or a small
+// capacitor on a converter's switch would take most of the run's time.
 const piece_leeway = 10.0
 
 fn Simulation.solve_picosecond(edit self) {
@@ -227,7 +232,7 @@ fn Simulation.solve_picosecond(edit self) {
   if rest.error <= 1.0 { @restore_pieces() }
 
   // However slight its error, backward Euler always loses energy, and it can't find a crest.
-  if rest.error > 1.0 or @is_watching_for_spike() or @is_next_picosecond_smooth() {
+  if rest.error > 1.0 or @may_hide_spike(rest) or @is_next_picosecond_smooth() {
     left = @solve_pieces()
     if left == 0.0 { return }
     @first_blur = @first_blur else @clock.now
@@ -237,17 +242,19 @@ fn Simulation.solve_picosecond(edit self) {
   @reach(Sample { point: rest.point, time: @clock.now + 1, span: left, is_level: true })
 }
 
-// Backward Euler spreads a spike over the picosecond, which keeps its charge but not its RMS
-// current. One that's too sharp to count as smooth has died away this many picoseconds after its
+// A spike that's too sharp to count as smooth has mostly died away this many picoseconds after its
 // jump.
 const spike_length = 100
 
-fn Simulation.is_watching_for_spike(self) -> Bool {
-  @is_strict and @clock.now - @last_jump < spike_length
+// Backward Euler spreads a spike over the picosecond, which keeps its charge but not its crest or
+// its RMS current. A jump can set one off, and so can a diode. Both tests run out, since a faint
+// ringing would pass them for ever.
+fn Simulation.may_hide_spike(self, euler: Trial) -> Bool {
+  @clock.now - @last_jump < spike_length or (euler.is_abrupt and @burst_pieces < most_pieces)
 }
 
 fn Simulation.is_next_picosecond_smooth(edit self) -> Bool {
-  @tr_bdf2(0.0, 1.0, is_strict: false) is some(trial) and trial.error <= piece_leeway
+  @tr_bdf2(0.0, 1.0, is_strict: false, leeway: piece_leeway) is some(trial) and trial.error <= 1.0
 }
 
 // Follows a picosecond for as long as the pieces last, and returns how much of it is left.
@@ -260,14 +267,15 @@ fn Simulation.solve_pieces(edit self) -> F64 {
   var left = 1.0, wanted = 1.0
   while left > 0.0 and @pieces_left > 0 {
     @pieces_left -= 1
+    @burst_pieces += 1
     span = min(wanted, left)
-    trial = @tr_bdf2(1.0 - left, span, @is_strict) else {
+    trial = @tr_bdf2(1.0 - left, span, @is_strict, piece_leeway) else {
       wanted = span / 8.0
       continue
     }
 
-    wanted = span * growth(trial.error / piece_leeway)
-    if trial.error > piece_leeway { continue }
+    wanted = span * growth(trial.error)
+    if trial.error > 1.0 { continue }
     if trial.shorter_share is some(share) {
       wanted = span * share
       continue
@@ -292,7 +300,11 @@ fn Simulation.backward_euler(edit self, from: F64, length: F64) -> Trial {
   stage = Stage { clock: @clock, later: from + length, seconds, stored: @stored, carried }
   tolerance = @solver.solve(@circuit, stage, edit point, last_resort_rounds)
     else fail Stuck { time: @clock.now }
-  Trial { error: euler_error(@circuit, @point, point, seconds, tolerance), point }
+  Trial {
+    error: euler_error(@circuit, @point, point, seconds, tolerance),
+    is_abrupt: is_abrupt(@circuit, @point, point, tolerance),
+    point,
+  }
 }
 
 // An inductor's current settles into a leak in far less than a picosecond, which isn't worth
@@ -325,8 +337,33 @@ fn euler_error(
   worst
 }
 
+// Returns true if any capacitor's current or inductor's voltage has moved by more than the
+// tolerance. In a picosecond it can do that and leave what's stored all but unchanged.
+fn is_abrupt(wired: Circuit, start: Point, end: Point, tolerance: Tolerance) -> Bool {
+  for at, part in wired.parts {
+    if start.amps[at].is_near(end.amps[at], leak_amps) { continue }
+    drive = drive_of(part, at, end)
+    change = drive - drive_of(part, at, start)
+    ratio = match part.device {
+      :capacitor(_, _) => tolerance.amps_ratio(change, drive)
+      :inductor(_, _) => tolerance.volts_ratio(change, drive)
+      else => 0.0
+    }
+
+    if ratio > 1.0 { return true }
+  }
+
+  false
+}
+
 // An error of 1 is just tolerable. Even then, a rating may need just a share of the step taken.
-data Trial { point: Point, error: F64, shorter_share: F64? = none, inner: Point? = none }
+data Trial {
+  point: Point,
+  error: F64,
+  is_abrupt: Bool = false,
+  shorter_share: F64? = none,
+  inner: Point? = none,
+}
 
 fn Trial.into_sample(take self, time: Instant, span: F64) -> Sample {
   Sample { point: @point, time, span, inner: @inner }
@@ -338,7 +375,7 @@ fn growth(error: F64) -> F64 { (0.9 / error.sqrt()).clamp(0.1, 8.0) }
 // The weight that the second stage gives to the two earlier slopes, against 1 for its own.
 const earlier_weight = (2.0.sqrt() + 1.0) / 2.0
 
-fn Simulation.tr_bdf2(edit self, from: F64, length: F64, is_strict: Bool) -> Trial? {
+fn Simulation.tr_bdf2(edit self, from: F64, length: F64, is_strict: Bool, leeway: F64) -> Trial? {
   seconds = length / 1e12 * inner_share / 2.0
 
   var carried = copy @stored, inner = copy @point
@@ -360,8 +397,9 @@ fn Simulation.tr_bdf2(edit self, from: F64, length: F64, is_strict: Bool) -> Tri
   var point = copy inner
   second = Stage { clock: @clock, later: from + length, seconds, stored: @stored, carried }
   tolerance = try @solver.solve(@circuit, second, edit point, ordinary_rounds)
+  allowed = if is_strict { tolerance.scaled(0.1) } else { tolerance }
   Trial {
-    error: bend(@point, inner, point, if is_strict { tolerance.tightened() } else { tolerance }),
+    error: bend(@point, inner, point, allowed, leeway),
     shorter_share: shorter_share(@circuit, @point, inner, point),
     point,
     inner,
@@ -370,19 +408,27 @@ fn Simulation.tr_bdf2(edit self, from: F64, length: F64, is_strict: Bool) -> Tri
 
 // Returns the worst bend of any value. Keeping that small keeps the step accurate, and keeps any
 // peak within the tolerance of one of its ends.
-fn bend(start: Point, inner: Point, end: Point, tolerance: Tolerance) -> F64 {
+fn bend(start: Point, inner: Point, end: Point, tolerance: Tolerance, leeway: F64) -> F64 {
   var worst = 0.0
   for at, volts in inner.volts {
     followed = Curve { start: start.volts[at], inner: volts, end: end.volts[at] }
-    worst = max(worst, tolerance.volts_ratio(followed.bend(), volts))
+    worst = max(worst, loosened(tolerance, followed, leeway).volts_ratio(followed.bend(), volts))
   }
 
   for at, amps in inner.amps {
     followed = Curve { start: start.amps[at], inner: amps, end: end.amps[at] }
-    worst = max(worst, tolerance.amps_ratio(followed.bend(), amps))
+    worst = max(worst, loosened(tolerance, followed, leeway).amps_ratio(followed.bend(), amps))
   }
 
   worst
+}
+
+// A value gets less leeway where it turns, since its peak is read from the ends.
+const crest_leeway = 3.0
+
+fn loosened(tolerance: Tolerance, followed: Curve, leeway: F64) -> Tolerance {
+  is_crest = leeway > crest_leeway and followed.turn() is not none
+  tolerance.scaled(if is_crest { crest_leeway } else { leeway })
 }
 
 // Returns the smallest share of a step that any rating asks for.
