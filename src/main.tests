@@ -101,6 +101,30 @@ test "a part that's over its rating for a nanosecond, and backwards, is reported
   ]
 }
 
+// It takes 100 s * ln(25.2 / 25) to drain to its rating, which is less than one step.
+test "the time over a rating ends when the value crosses back" with scenarios {
+  outcome =
+    transients("capacitor C a 0 1000u initial=25.2 max_voltage=25; resistor R a 0 100k; run 100")
+
+  expect section(outcome, "Ratings")[1].ends_with("over for 796.82 ms in all, first at 0 s")
+}
+
+// L2 is over backwards until 1.25 ms, and forwards from 3.75 ms.
+test "a ramp's times are exact, with either sign and whatever from says" with scenarios {
+  outcome = transients(
+    "source V1 a 0 12; inductor L1 a 0 1 max_current=27m; "
+      + "inductor L2 a 0 1 initial=-30m max_current=15m; run 4m; "
+      + "from {each("0", "1.24m", "1.26m", "2.249m", "2.25m", "2.251m", "3.9m")}"
+  )
+
+  expect section(outcome, "Ratings")[1..] == [
+    "OVER L1 current reached 48.000 mA at 4.0000 ms, rated 27.000 mA; "
+      + "over for 1.7500 ms in all, first at 2.2500 ms",
+    "OVER L2 current reached 30.000 mA at 0 s, rated 15.000 mA; "
+      + "over for 1.5000 ms in all, first at 0 s",
+  ]
+}
+
 // 12 V across 10 milliohms is 1,200 A, however small the capacitor is.
 test "the surge at the very instant of a change, or of the start, is reported" with scenarios {
   (part, time) = each(("switch P a b at=1u", "1.0000 us"), ("resistor P a b 10m", "0 s"))
