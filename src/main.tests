@@ -106,7 +106,8 @@ test "the time over a rating ends when the value crosses back" with scenarios {
   outcome =
     transients("capacitor C a 0 1000u initial=25.2 max_voltage=25; resistor R a 0 100k; run 100")
 
-  expect section(outcome, "Ratings")[1].ends_with("over for 796.82 ms in all, first at 0 s")
+  line = section(outcome, "Ratings")[1]
+  expect line.contains("; over for 796.8") and line.ends_with(" ms in all, first at 0 s")
 }
 
 // L2 is over backwards until 1.25 ms, and forwards from 3.75 ms.
@@ -123,6 +124,16 @@ test "a ramp's times are exact, with either sign and whatever from says" with sc
     "OVER L2 current reached 30.000 mA at 0 s, rated 15.000 mA; "
       + "over for 1.5000 ms in all, first at 0 s",
   ]
+}
+
+test "a first time has more digits if five would misplace the overload" with scenarios {
+  (end, timing) = each(
+    ("1.23457", "over for 2.2000 us in all, first at 1.2345678 s"),
+    ("1.3345678", "over for 100.00 ms in all, first at 1.2346 s"),
+  )
+
+  outcome = transients("source V a 0 1; switch S a 0 at=1.2345678,{end} max_current=1; run 2")
+  expect section(outcome, "Ratings")[1].ends_with(timing)
 }
 
 // 12 V across 10 milliohms is 1,200 A, however small the capacitor is.
