@@ -65,8 +65,10 @@ None.
   So are a second `power` line, and a load that's unknown, named twice, or a capacitor or inductor.
 - Efficiency is what the loads take, over what all the sources with a negative mean power give. A load
   that's supplying takes nothing. There's no efficiency if under 1 nW is supplied.
-- A part is over its rating when it passes it by more than a millionth. When it first went over, and
-  for how long, are only given to within a step.
+- A part is over its rating when it passes it by more than a millionth. When it first went over, and for
+  how long, go by the moments when its value crosses the rating itself, with either sign. A value that
+  jumps crosses at that instant. Time that's spent within a millionth of the rating needn't count.
+- "First at" has five digits, or all of them if five would be off by over 0.5% of the time over.
 - There's a warning for a node that only one part touches, and for a switch or diode that sees a thousand
   times the largest source or initial voltage (or 1 kV, if that's more). There's another if the circuit
   goes on changing too fast for steps of 1 ps, after 3,000 shorter ones have been tried in a row.

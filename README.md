@@ -39,7 +39,7 @@ It prints a table of the watched values, and then:
 
     Ratings
       ok    L1 current reached 7.8047 A, rated 10.000 A
-      OVER  C1 voltage reached 8.9880 V at 215.34 us, rated 6.3000 V; over for 291.70 us in all, first at 129.77 us
+      OVER  C1 voltage reached 8.9880 V at 215.34 us, rated 6.3000 V; over for 291.64 us in all, first at 129.77 us
 
 The exit code is 0 if all is well, 1 if a part is over its rating, 2 if the list or its wiring is
 refused, and 3 if the equations couldn't be solved or output was lost. It's also 3 if no overload was seen,
@@ -64,7 +64,7 @@ Adding `switch S2 out 0 at=8m resistance=5` and `from 8ms` to that list shows th
 
     Ratings
       ok    L1 current reached 2.9693 A since 8.0000 ms, rated 10.000 A
-      OVER  C1 voltage reached 8.9880 V at 215.34 us, rated 6.3000 V; over for 291.70 us in all, first at 129.77 us
+      OVER  C1 voltage reached 8.9880 V at 215.34 us, rated 6.3000 V; over for 291.64 us in all, first at 129.77 us
 
 **`from` never hides an overload.** A part that was over its rating at any time, as C1 was here, gets its
 OVER line for the whole run, and the exit code is 1. To read its later values, watch them. Ripple, power,
@@ -139,6 +139,16 @@ switch change and of the start, and the pieces of any picosecond that's too long
 in which a rated value would crest is cut short to end on that crest, if it's above 1% of the rating.
 A crest that lasts only picoseconds, or less, is within 0.1% in all three. That doesn't hold for one
 that's under a thousandth of the circuit's largest voltage or current, or carried by a few microamperes.
+
+An overload's times come from where the value crosses its rating, on the curve that each step follows.
+If a part goes 1% past its rating, "over for" and "first at" are each within 1% of the time over, or a
+picosecond if that's more. A straight line or a jump gives them exactly. There are three limits:
+- A grazing crest. An error of 0.01% in the value is 5% of the time for a crest that's 0.1% past the
+  rating. One that only touches it may or may not count, which can move "first at" by a whole cycle.
+  A value that levels off very near its rating is as hard to time.
+- A long ringing. Its height and phase drift, as described below, so after hundreds of cycles it can
+  cross the rating some cycles early or late. Ringing that's too fast to follow isn't timed at all.
+- A rating that's under a millionth of the circuit's largest voltage or current.
 
 A `from` line moves no step. The values at its time are one more sample, which a copy of the simulation
 finds from the start of the step that passes it.

@@ -97,12 +97,11 @@ pub fn measure(edit simulated: Simulation, start: Instant, end: Instant) -> List
   simulated.follow_strictly()
   while simulated.clock.now < start { simulated.step(start) }
 
-  var totals = simulated.circuit.parts.map(_ => Means {}), before = copy simulated.point
+  var totals = simulated.circuit.parts.map(_ => Means {})
   while simulated.clock.now < end {
     simulated.step(end)
     for sample in simulated.samples {
-      add_sample(edit totals, simulated.circuit, before, sample, end - start)
-      before = sample.point
+      add_sample(edit totals, simulated.circuit, sample, end - start)
     }
   }
 
@@ -111,18 +110,12 @@ pub fn measure(edit simulated: Simulation, start: Instant, end: Instant) -> List
   totals
 }
 
-fn add_sample(
-  edit totals: [Means],
-  wired: Circuit,
-  before: Point,
-  sample: Sample,
-  cycle: Interval,
-) {
+fn add_sample(edit totals: [Means], wired: Circuit, sample: Sample, cycle: Interval) {
   claim if is_heat_never_negative(wired, old totals) { is_heat_never_negative(wired, totals) }
 
   share = sample.span / F64(cycle)
   prove not (share < 0.0)
-  for at, part in wired.parts { totals[at].add(means_over(part, at, before, sample), share) }
+  for at, part in wired.parts { totals[at].add(means_over(part, at, sample), share) }
 }
 
 fn Means.add(edit self, other: Means, share: F64) {
@@ -136,12 +129,12 @@ fn Means.add(edit self, other: Means, share: F64) {
 fn Means.is_finite(self) -> Bool { @squared_amps.is_finite() and @watts.is_finite() }
 
 // Returns the means over a sample's span. Straight lines would overstate every spike that decays.
-fn means_over(part: Part, at: Size, before: Point, sample: Sample) -> Means {
+fn means_over(part: Part, at: Size, sample: Sample) -> Means {
   claim if part.device is :resistor(_) | :switch(_) | :diode(_) { not (result.watts < 0.0) }
 
   end = means_at(part, at, sample.point)
-  inner_point = sample.inner else return end
-  (start, inner) = (means_at(part, at, before), means_at(part, at, inner_point))
+  approach = sample.approach else return end
+  (start, inner) = (means_at(part, at, approach.start), means_at(part, at, approach.inner))
   Means {
     amps: Curve { start: start.amps, inner: inner.amps, end: end.amps }.mean(),
     squared_amps: Curve {

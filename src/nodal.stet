@@ -56,7 +56,14 @@ fn Line.missing_volts(self, volts: F64, amps: F64) -> F64 {
 }
 
 // The error that's allowed in a value: a share of its size, plus a floor for values near zero.
-pub data Tolerance { share: F64 = 1e-4, volts_floor: F64, amps_floor: F64 }
+// A rated value gets the lower floors, which only just clear the noise.
+pub data Tolerance {
+  share: F64 = 1e-4,
+  volts_floor: F64,
+  amps_floor: F64,
+  least_volts: F64,
+  least_amps: F64,
+}
 
 // The floors stay. What's below them may be only noise, and what's above may be a small crest.
 pub fn Tolerance.scaled(self, factor: F64) -> Tolerance {
@@ -90,9 +97,12 @@ fn Solver.tolerance_at(self, wired: Circuit, stage: Stage, point: Point) -> Tole
   }
 
   (volts, amps) = (largest(point.volts), largest(point.amps))
+  amps_noise = rounding * volts / least_ohms
   Tolerance {
     volts_floor: 1e-8 + 1e-6 * volts + volts_noise,
-    amps_floor: 1e-11 + 1e-6 * amps + rounding * volts / least_ohms,
+    amps_floor: 1e-11 + 1e-6 * amps + amps_noise,
+    least_volts: 1e-8 + 1e-10 * volts + volts_noise,
+    least_amps: 1e-11 + 1e-10 * amps + amps_noise,
   }
 }
 

@@ -63,11 +63,31 @@ pub fn Rating.shorter_share(self, followed: Curve) -> F64? {
   none
 }
 
+// The share of a step that passed before a value went over its rating, and the share that it was
+// over.
+data Spell { before: F64, over: F64 }
+
+// A step only counts if one of its ends is over, so resting on the rating takes no time.
+fn Rating.spell_in(self, followed: Curve) -> Spell? {
+  if not @is_exceeded_by(max(followed.start.abs(), followed.end.abs())) { return none }
+
+  edges = (followed.crossings(@limit) + followed.crossings(-@limit) + [0.0, 1.0]).sorted()
+  var spell = Spell { before: 1.0, over: 0.0 }
+  for at in 1..edges.size {
+    (from, to) = (edges[at - 1], edges[at])
+    if followed.value_at((from + to) / 2.0).abs() > @limit {
+      spell = Spell { before: min(spell.before, from), over: spell.over + (to - from) }
+    }
+  }
+
+  spell
+}
+
 pub type Stress {
   pub readonly part: Size,
   pub readonly rating: Rating,
   pub readonly peak: Reading,
-  // The first sample that was past the rating, and the picoseconds that led up to such samples.
+  // When the value first crossed the rating, and the picoseconds that it has spent beyond it.
   pub readonly first_over: Instant?,
   pub readonly time_over: F64,
 }
@@ -83,8 +103,8 @@ pub fn Stress.new(part: Size, rating: Rating) -> Stress {
   Stress { part, rating, peak: Reading { value: 0.0, time: 0 }, first_over: none, time_over: 0.0 }
 }
 
-// Takes in the part's voltage and current at `time`, `span` picoseconds after the last ones.
-pub fn Stress.add(edit self, volts: F64, amps: F64, time: Instant, span: F64) {
+// Takes in the part's voltage and current at `time`.
+pub fn Stress.add(edit self, volts: F64, amps: F64, time: Instant) {
   // One sample over the rating is enough, and nothing later clears it.
   claim (@first_over is not none)
     == (old @first_over is not none or @rating.is_passed_by(@rating.load(volts, amps)))
@@ -98,10 +118,17 @@ pub fn Stress.add(edit self, volts: F64, amps: F64, time: Instant, span: F64) {
 
   size = @rating.size_of(volts, amps)
   if size > @peak.value { @peak = Reading { value: size, time } }
-  if @rating.is_exceeded_by(size) {
-    @first_over = @first_over else time
-    @time_over += span
-  }
+  if @rating.is_exceeded_by(size) { @first_over = @first_over else time }
+}
+
+// Takes in what the rated value did in the `span` picoseconds up to `time`, after `add` has had
+// both ends.
+pub fn Stress.add_span(edit self, followed: Curve, time: Instant, span: F64) {
+  claim identical(@peak, old @peak) and @part == old @part and identical(@rating, old @rating)
+
+  (some(first), some(spell)) = (@first_over, @rating.spell_in(followed)) else return
+  @first_over = min(first, time - ((1.0 - spell.before) * span).round().to_int_clamped(0, time))
+  @time_over += spell.over * span
 }
 
 // The limit is on the size of a figure over the settled cycle, so startup doesn't count.

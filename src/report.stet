@@ -180,7 +180,7 @@ fn rating_line(name: Str, stress: Stress, shown_from: Instant, was_followed: Boo
   since = if shown_from == 0 { "" } else { " since {show_time(shown_from)}" }
   first = stress.first_over else return within_rating(reached + since, rated, was_followed)
   "OVER  {reached} at {show_time(stress.peak.time)}, {rated}; "
-    + "over for {show_span(stress.time_over)} in all, first at {show_time(first)}"
+    + "over for {show_span(stress.time_over)} in all, first at {show_first(first, stress.time_over)}"
 }
 
 fn cycle_rating_line(name: Str, stress: CycleStress, was_followed: Bool) -> Text {
@@ -208,4 +208,12 @@ fn within_rating(found: Str, rated: Str, was_followed: Bool) -> Text {
 
 fn show_span(picoseconds: F64) -> Text {
   if picoseconds < 1.0 { "less than 1 ps" } else { show(picoseconds / 1e12, :second) }
+}
+
+// Five digits can be too few to place a brief overload that comes late in the run.
+fn show_first(time: Instant, time_over: F64) -> Text {
+  rounded = show_time(time)
+  is_close = units.parse_instant(rounded.replace(" ", "")) is some(shown)
+    and F64((shown - time).abs()) <= 0.005 * time_over
+  if is_close { rounded } else { units.show_exact_time(time) }
 }

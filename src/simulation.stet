@@ -8,6 +8,7 @@
 import ./circuit { Circuit, Part }
 import ./curve { Curve, inner_share }
 import ./nodal { Point, Stage, Tolerance }
+import ./ratings { Quantity }
 import ./timeline { Timeline }
 import ./units { Instant, Interval }
 import ./wiring { Solvable }
@@ -17,14 +18,32 @@ pub data Stuck { time: Instant }
 
 // A solution that a step passed through, `span` picoseconds after the one before it. If it
 // `is_level`, its values stand for that whole span. Otherwise, if any time passed, they were
-// reached along a curve through `inner`.
+// reached along the curves of its `approach`.
 pub data Sample {
   point: Point,
   time: Instant,
   span: F64,
   is_level: Bool = false,
-  inner: Point? = none,
+  approach: Approach? = none,
 } where not (span < 0.0)
+
+// The solutions at the start of a step or a piece, and at its inner point.
+pub data Approach { start: Point, inner: Point }
+
+// Returns what a quantity of `part`, whose position is `at`, did over the sample's span.
+pub fn Sample.curve(self, part: Part, at: Size, quantity: Quantity) -> Curve {
+  if @approach is some(approach) { return approach.curve(@point, part, at, quantity) }
+  level = quantity.value(@point.across(part), @point.amps[at])
+  Curve { start: level, inner: level, end: level }
+}
+
+fn Approach.curve(self, end: Point, part: Part, at: Size, quantity: Quantity) -> Curve {
+  Curve {
+    start: quantity.value(@start.across(part), @start.amps[at]),
+    inner: quantity.value(@inner.across(part), @inner.amps[at]),
+    end: quantity.value(end.across(part), end.amps[at]),
+  }
+}
 
 pub type Simulation {
   pub readonly circuit: Circuit,
@@ -362,11 +381,11 @@ data Trial {
   error: F64,
   is_abrupt: Bool = false,
   shorter_share: F64? = none,
-  inner: Point? = none,
+  approach: Approach? = none,
 }
 
 fn Trial.into_sample(take self, time: Instant, span: F64) -> Sample {
-  Sample { point: @point, time, span, inner: @inner }
+  Sample { point: @point, time, span, approach: @approach }
 }
 
 // How many times longer the next try should be. The error grows as the square of the length.
@@ -398,11 +417,15 @@ fn Simulation.tr_bdf2(edit self, from: F64, length: F64, is_strict: Bool, leeway
   second = Stage { clock: @clock, later: from + length, seconds, stored: @stored, carried }
   tolerance = try @solver.solve(@circuit, second, edit point, ordinary_rounds)
   allowed = if is_strict { tolerance.scaled(0.1) } else { tolerance }
+  approach = Approach { start: @point, inner }
   Trial {
-    error: bend(@point, inner, point, allowed, leeway),
-    shorter_share: shorter_share(@circuit, @point, inner, point),
+    error: max(
+      bend(approach.start, approach.inner, point, allowed, leeway),
+      rated_bend(@circuit, approach, point, allowed.scaled(leeway)),
+    ),
+    shorter_share: shorter_share(@circuit, approach, point),
     point,
-    inner,
+    approach,
   }
 }
 
@@ -431,17 +454,36 @@ fn loosened(tolerance: Tolerance, followed: Curve, leeway: F64) -> Tolerance {
   tolerance.scaled(if is_crest { crest_leeway } else { leeway })
 }
 
+// Returns the worst bend of any rated value. That can be a small difference between two nodes, or
+// tiny beside the rest of the circuit, so it's measured against its own rating.
+fn rated_bend(wired: Circuit, approach: Approach, end: Point, tolerance: Tolerance) -> F64 {
+  var worst = 0.0
+  for at, part in wired.parts {
+    for rating in part.ratings {
+      followed = approach.curve(end, part, at, rating.quantity)
+      error = tolerance.share * max(followed.inner.abs(), rating.limit)
+      allowed = match rating.quantity {
+        :voltage => error + tolerance.least_volts
+        :current => error + tolerance.least_amps
+        // A product bends up to four times as much as its factors.
+        :power => 4.0 * error
+          + tolerance.least_volts * end.amps[at].abs()
+          + tolerance.least_amps * end.across(part).abs()
+      }
+
+      worst = max(worst, followed.bend().abs() / allowed)
+    }
+  }
+
+  worst
+}
+
 // Returns the smallest share of a step that any rating asks for.
-fn shorter_share(wired: Circuit, start: Point, inner: Point, end: Point) -> F64? {
+fn shorter_share(wired: Circuit, approach: Approach, end: Point) -> F64? {
   var least: F64? = none
   for at, part in wired.parts {
     for rating in part.ratings {
-      followed = Curve {
-        start: rating.quantity.value(start.across(part), start.amps[at]),
-        inner: rating.quantity.value(inner.across(part), inner.amps[at]),
-        end: rating.quantity.value(end.across(part), end.amps[at]),
-      }
-
+      followed = approach.curve(end, part, at, rating.quantity)
       if rating.shorter_share(followed) is some(share) { least = min(share, least else 1.0) }
     }
   }

@@ -121,7 +121,11 @@ fn add_to(edit stress: Stress, wired: Circuit, samples: [Sample]) {
   claim has_taken_in(stress, old stress, wired, samples)
 
   for sample in samples {
-    volts = sample.point.across(wired.parts[stress.part])
-    stress.add(volts, sample.point.amps[stress.part], sample.time, sample.span)
+    part = wired.parts[stress.part]
+    stress.add(sample.point.across(part), sample.point.amps[stress.part], sample.time)
+    if stress.first_over is not none {
+      followed = sample.curve(part, stress.part, stress.rating.quantity)
+      stress.add_span(followed, sample.time, sample.span)
+    }
   }
 }
