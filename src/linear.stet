@@ -15,6 +15,9 @@ pub fn System.reset(edit self, size: Size) {
 
 fn System.place(self, row: Size, column: Size) -> Size { row * (@size + 2) + column }
 
+// A loop over a slice of a row is much quicker than one that works out each cell's place.
+fn System.row_end(self, row: Size) -> Size { @place(row + 1, 0) }
+
 pub fn System.add(edit self, row: Size, column: Size, value: F64) {
   @cells[@place(row, column)] += value
 }
@@ -24,7 +27,7 @@ pub fn System.add_right(edit self, row: Size, value: F64) { @add(row, @size, val
 pub fn System.add_noise(edit self, row: Size, value: F64) { @add(row, @size + 1, value) }
 
 pub fn System.clear_row(edit self, row: Size) {
-  for column in 0..@size + 2 { @cells[@place(row, column)] = 0.0 }
+  for edit cell in @cells[@place(row, 0)..@row_end(row)] { cell = 0.0 }
 }
 
 // Replaces an unknown's equation with one that says it's zero.
@@ -43,9 +46,9 @@ pub fn System.solve(edit self) -> Bool {
 
   for row in reverse 0..@size {
     var rest = @cells[@place(row, @size)], noise = @cells[@place(row, @size + 1)]
-    for column in row + 1..@size {
-      coefficient = @cells[@place(row, column)]
+    for offset, coefficient in @cells[@place(row, row + 1)..@place(row, @size)] {
       if coefficient == 0.0 { continue }
+      column = row + 1 + offset
       rest -= coefficient * @solution(column)
       noise -= coefficient * @noise(column)
     }
@@ -73,14 +76,15 @@ fn System.raise_pivot(edit self, column: Size) {
   }
 
   if best == column { return }
-  for other in column..@size + 2 { @cells.swap(@place(column, other), @place(best, other)) }
+  distance = @place(best, 0) - @place(column, 0)
+  for at in @place(column, column)..@row_end(column) { @cells.swap(at, at + distance) }
 }
 
 // A circuit's equations are mostly zeros, and skipping those saves nearly all of the work.
 fn System.eliminate_below(edit self, pivot: Size) {
   @nonzero_columns.clear()
-  for column in pivot + 1..@size + 2 {
-    if @cells[@place(pivot, column)] != 0.0 { @nonzero_columns.push(column) }
+  for offset, cell in @cells[@place(pivot, pivot + 1)..@row_end(pivot)] {
+    if cell != 0.0 { @nonzero_columns.push(pivot + 1 + offset) }
   }
 
   for row in pivot + 1..@size {
