@@ -599,6 +599,17 @@ test "a faint ringing that's very fast doesn't hold up the power" with scenarios
   expect section(outcome, "Power").last() == "R2 0 A 707.11 pA 500.00 pW"
 }
 
+test "a power line doesn't make a string of LEDs too fast to follow" with scenarios {
+  led = "drop=3 saturation=1e-20"
+  outcome = transients(
+    "source V1 a 0 sine=170 frequency=60; resistor R1 a b 22k; diode D1 b c {led} max_current=30m; "
+      + "diode D2 c d {led}; diode D3 d 0 {led}; diode D4 0 d {led}; run 200m; power"
+  )
+
+  expect outcome.exit_code == 0 and section(outcome, "Warnings").is_empty()
+  expect section(outcome, "Ratings")[1..] == ["ok D1 current reached 7.3618 mA, rated 30.000 mA"]
+}
+
 // A battery that's charged at 3 A for the duty that's still to be given, and always gives RL 0.5 A.
 const battery = "source V1 a 0 12; source Vbat b 0 9; resistor RL b 0 18; run 102u; "
   + "switch S1 a b frequency=100k resistance=1 duty"
