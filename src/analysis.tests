@@ -2,6 +2,7 @@
 import math { tau }
 import random
 import ./circuit { Device }
+import ./diode { Diode }
 import ./helpers { job_of, random_circuit, random_device }
 import ./wiring
 
@@ -442,15 +443,15 @@ fn obeys(device: Device, volts: F64, amps: F64, from: Int, time: Int, slack: F64
     }
     :diode(diode) => {
       (junction, error) = (volts - 0.01 * amps, 1e-4 * amps.abs() + 1e-11)
-      shockley(junction - slack, diode.volts_per_e) - error <= amps
-        and amps <= shockley(junction + slack, diode.volts_per_e) + error
+      shockley(junction - slack, diode) - error <= amps
+        and amps <= shockley(junction + slack, diode) + error
     }
     :capacitor(_, _) | :inductor(_, _) => true
   }
 }
 
-fn shockley(volts: F64, volts_per_e: F64) -> F64 {
-  1e-9 * ((volts / volts_per_e).exp() - 1.0 + volts)
+fn shockley(volts: F64, diode: Diode) -> F64 {
+  diode.saturation_amps * (volts / diode.volts_per_e).expm1() + volts / 1e9
 }
 
 test "in any circuit, each part obeys its law and inductors keep their flux" (seed: u32) {
@@ -481,6 +482,44 @@ test "in any circuit, each part obeys its law and inductors keep their flux" (se
   for at, part in parts {
     :inductor(henries, _) = part.device else continue
     expect fluxes[at].is_near(henries * simulated.point.amps[at], 1e-4 * traffic)
+  }
+}
+
+// A mains sine, a resistor and a string of diodes, with one more reversed across the last.
+fn random_string(edit rng: random.Rng) -> Text {
+  count = 2 + rng.below(4)
+  led = "drop={between(edit rng, 0.7, 3.5)} saturation={between(edit rng, 1e-24, 1e-12)}"
+  var lines: List<Text> = [
+    "source V a 0 sine={between(edit rng, 12.0, 400.0)} frequency=60; run 70m",
+    "resistor R a {count} {between(edit rng, 100.0, 1e5)}; diode Back 0 1 {led}",
+  ]
+
+  for at in 0..count { lines.push("diode D{at} {at + 1} {at} {led}") }
+  lines.join("; ")
+}
+
+test "a circuit that stores nothing is never too fast to follow" (seed: u32) {
+  var rng = random.new(seed)
+  findings = findings_of("{random_string(edit rng)}; power")
+  expect findings.means is not none and findings.warnings.is_empty()
+}
+
+// A step that starts from a wrong voltage seems to have a jump in it, however short it's made.
+test "a diode's voltage goes with its current, even where it only leaks" (seed: u32) {
+  var rng = random.new(seed)
+  job = job_of(random_string(edit rng))
+  var simulated = Simulation(wiring.check(job.circuit), job.duration)
+  while simulated.clock.now < job.duration / 4 {
+    simulated.step(job.duration)
+    point = simulated.point
+    slack = 2e-8 + 2e-6 * point.volts[1].abs()
+    for at, part in job.circuit.parts {
+      :diode(diode) = part.device else continue
+      junction = point.across(part) - 0.01 * point.amps[at]
+      expect shockley(junction - slack, diode)
+        <= point.amps[at]
+        <= shockley(junction + slack, diode)
+    }
   }
 }
 
