@@ -164,7 +164,7 @@ pub fn Solver.solve(
 
     tolerance = @tolerance_at(wired, stage, point)
     is_close = @correct(wired, edit point, tolerance)
-    diodes_agree = move_junctions(wired, edit point)
+    diodes_agree = move_junctions(wired, edit point, tolerance)
     if is_close and diodes_agree { return tolerance }
   }
 
@@ -315,7 +315,7 @@ fn Solver.correct(self, wired: Circuit, edit point: Point, tolerance: Tolerance)
 }
 
 // Returns true if every diode's real current matches the one that its tangent gave.
-fn move_junctions(wired: Circuit, edit point: Point) -> Bool {
+fn move_junctions(wired: Circuit, edit point: Point, tolerance: Tolerance) -> Bool {
   var all_agree = true
   for at, part in wired.parts {
     :diode(diode) = part.device else continue
@@ -323,7 +323,7 @@ fn move_junctions(wired: Circuit, edit point: Point) -> Bool {
     // The tangent gives this more exactly than the nodes do, when both are far from ground.
     (amps, siemens) = diode.conduct(point.junctions[at])
     proposed = point.junctions[at] + (point.amps[at] - amps) / siemens
-    all_agree = all_agree and diode.obeys(proposed, point.amps[at])
+    all_agree = all_agree and diode.obeys(proposed, point.amps[at], tolerance.volts_floor)
     point.junctions[at] = diode.next_guess(point.junctions[at], proposed)
   }
 
