@@ -504,6 +504,25 @@ test "a circuit that stores nothing is never too fast to follow" (seed: u32) {
   expect findings.means is not none and findings.warnings.is_empty()
 }
 
+// Random circuits found these. The rating's search for a crest uses up the pieces on what's only
+// the solver's own error.
+test "nor is one whose pieces run out while nothing that it stores is changing" {
+  findings = findings_of(
+    each(
+      "source V 1 0 sine=264 frequency=1k; switch P2 0 2 period=500u duty=88% delay=100u; "
+        + "inductor P3 2 3 1.66m; capacitor P4 4 0 20.1n; diode P5 0 2 drop=0.65 saturation=4e-18; "
+        + "switch P6 3 1 period=500u duty=55% delay=100u max_power=6.62u; "
+        + "diode P7 2 3 drop=2 saturation=2u; capacitor P8 4 1 4.55n; run 5m",
+      "source V 1 0 sine=128 frequency=1k; resistor P2 2 1 2.75m; "
+        + "switch P3 3 0 period=500u duty=31% delay=100u max_voltage=31n; "
+        + "diode P4 3 4 drop=1.6 saturation=2e-14; inductor P5 3 5 42.3u; resistor P6 2 4 2.81; "
+        + "inductor P7 5 0 8.21m; switch P8 0 5 period=500u duty=43% delay=100u; run 5m",
+    )
+  )
+
+  expect findings.first_blur is none
+}
+
 // A step that starts from a wrong voltage seems to have a jump in it, however short it's made.
 test "a diode's voltage goes with its current, even where it only leaks" (seed: u32) {
   var rng = random.new(seed)
