@@ -72,7 +72,7 @@ None.
 - There's a warning for a node that only one part touches, and for a switch or diode that sees a thousand
   times the largest source or initial voltage (or 1 kV, if that's more). There's another if the circuit
   goes on changing too fast for steps of 1 ps, after 3,000 shorter ones have been tried in a row.
-  Only that last warning changes the exit code.
+  That takes a capacitor or an inductor that's still changing. Only that last warning changes the exit code.
 - Ringing that's too fast to follow, above about 2 GHz, needn't be followed. After its first crests it's
   damped. Peaks and ripple are still printed, with that warning, a rating that wasn't seen to be passed
   says `?`, and the exit code is 3 unless one was.

@@ -254,8 +254,10 @@ fn Simulation.solve_picosecond(edit self) {
   if rest.error > 1.0 or @may_hide_spike(rest) or @is_next_picosecond_smooth() {
     left = @solve_pieces()
     if left == 0.0 { return }
-    @first_blur = @first_blur else @clock.now
     if left < 1.0 { rest = @backward_euler(1.0 - left, left) }
+
+    // Noise can use up the pieces too, but only what's stored can be too fast.
+    if rest.error > 1.0 or rest.is_abrupt { @first_blur = @first_blur else @clock.now }
   }
 
   @reach(Sample { point: rest.point, time: @clock.now + 1, span: left, is_level: true })
