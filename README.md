@@ -148,7 +148,7 @@ picosecond if that's more. A straight line or a jump gives them exactly. There a
   A value that levels off very near its rating is as hard to time.
 - A long ringing. Its height and phase drift, as described below, so after hundreds of cycles it can
   cross the rating some cycles early or late. Ringing that's too fast to follow isn't timed at all.
-- A rating that's under a millionth of the circuit's largest voltage or current.
+- A rating that's under a ten-thousandth of the circuit's largest voltage or current.
 
 A `from` line moves no step. The values at its time are one more sample, which a copy of the simulation
 finds from the start of the step that passes it.

@@ -56,7 +56,7 @@ fn Line.missing_volts(self, volts: F64, amps: F64) -> F64 {
 }
 
 // The error that's allowed in a value: a share of its size, plus a floor for values near zero.
-// A rated value gets the lower floors, which only just clear the noise.
+// A rated value gets the lower floors, which come nearer to the noise.
 pub data Tolerance {
   share: F64 = 1e-4,
   volts_floor: F64,
@@ -101,8 +101,8 @@ fn Solver.tolerance_at(self, wired: Circuit, stage: Stage, point: Point) -> Tole
   Tolerance {
     volts_floor: 1e-8 + 1e-6 * volts + volts_noise,
     amps_floor: 1e-11 + 1e-6 * amps + amps_noise,
-    least_volts: 1e-8 + 1e-10 * volts + volts_noise,
-    least_amps: 1e-11 + 1e-10 * amps + amps_noise,
+    least_volts: 1e-8 + 1e-8 * volts + volts_noise,
+    least_amps: 1e-11 + 1e-8 * amps + amps_noise,
   }
 }
 

@@ -166,6 +166,20 @@ test "a diode is solved while an inductor's kick carries it to gigavolts" {
   each_step("{kicked}; run 3m", (_, _) => {})
 }
 
+// Random circuits found this too. In the shortest steps, P5's voltage has 0.2 uV of noise.
+test "a tiny rating doesn't hold the steps down to a picosecond" {
+  var steps = 0
+  each_step(
+    "source V 1 0 sine=293 frequency=1k; inductor P2 0 2 26.2m; capacitor P4 4 2 0.948; "
+      + "switch P3 0 3 period=500u duty=52%; inductor P5 2 5 111u max_voltage=196n; "
+      + "switch P6 5 1 period=500u duty=58% delay=100u; run 1m",
+    (_, _) => {
+      steps += 1
+      expect steps < 20_000
+    },
+  )
+}
+
 test "supercapacitors in parallel share a current by size, even in the shortest steps" {
   bank = "capacitor C1 b 0 100; capacitor C2 b 0 3000; source V1 a 0 12; resistor R1 a b 10m"
   each_step("{bank}; switch S1 b 0 period=100 duty=10% resistance=1; run 500", (_, point) => {
