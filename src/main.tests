@@ -254,6 +254,21 @@ test "cycles that agreed before a late load step don't count" with scenarios {
   expect section(outcome, "No ripple")[1].ends_with("counted from 29.900 ms.")
 }
 
+// The converter's period is rounded up, so the load changes 50 ps sooner in each cycle of 150.
+test "a steady buck with a pulsed load gets its ripple" with scenarios {
+  outcome = transients(
+    "source V1 in 0 12; switch S1 in sw frequency=150k duty=45% resistance=50m; "
+      + "diode D1 0 sw drop=0.4 saturation=10u; inductor L1 sw out 47u; inductor Lesl out e 5n; "
+      + "capacitor C1 e 0 100u; resistor RL out 0 5; "
+      + "switch S2 out 0 frequency=1k duty=50% resistance=5; watch v(out); run 8.1m"
+  )
+
+  [title, _, row] = section(outcome, "Ripple")[..] else panic("not settled")
+  expect title.ends_with("settled since 4.0000 ms")
+  expect number_in(row, 1, :volt).is_near(7.367, 0.002)
+  expect number_in(row, 3, :volt).is_near(5.131, 0.002)
+}
+
 // The two are a quarter turn apart for now, which gives 2.83 V. Over a second they give 0 to 4 V.
 test "two sines that slowly beat aren't taken to have settled" with scenarios {
   outcome = transients(
