@@ -112,6 +112,41 @@ test "a capacitor of any size that starts in its steady state gets its ripple" (
   expect settled.since == 0 and is_close(settled.shapes[0].ripple(), swing)
 }
 
+// A switch or a sine at a multiple of a slower switch's frequency, so that their periods are
+// rounded differently. Each of the slower one's changes sets off a transient of nanoseconds in L.
+fn two_speeds(edit rng: random.Rng) -> Text {
+  hertz = 1000 * (1 + rng.below(200))
+  fast = "frequency={hertz * (2 + rng.below(12))}"
+  delays = ["0", "0", "0", "{rng.below(5000)}p", "{rng.below(50)}u"]
+  drive = if rng.below(3) == 0 {
+    "source W w 0 sine=1 {fast}"
+  } else {
+    "switch W a 0 {fast} duty=45% resistance=1k delay={delays[rng.below(5)]}"
+  }
+
+  "source V a 0 12; {drive}; resistor R a b 5; inductor L b 0 {1 + rng.below(20)}n; "
+    + "switch S a b frequency={hertz} duty={10 + rng.below(81)}% resistance=5 "
+    + "delay={delays[rng.below(5)]}; watch v(b); run {50e-6 + F64(7 + rng.below(5)) / F64(hertz)}"
+}
+
+test "a circuit that repeats is settled at once, however its periods are rounded" (seed: u32) {
+  var rng = random.new(seed)
+  :settled(settled) = findings_of(two_speeds(edit rng)).ripple else panic("not settled")
+  expect settled.since <= settled.rhythm.start + settled.rhythm.length
+  expect is_close(settled.shapes[0].ripple(), 18.0)
+}
+
+test "it isn't settled while something beside it is charging, rising or ringing" (seed: u32) {
+  var rng = random.new(seed)
+  moving = [
+    "resistor Rx a x 100; capacitor Cx x 0 1 initial=5",
+    "inductor Lx a 0 1",
+    "inductor Lx x 0 1; capacitor Cx x 0 1u initial=1",
+  ][rng.below(3)]
+
+  expect findings_of("{two_speeds(edit rng)}; {moving}").ripple is :changing(_, _) | :charging(_)
+}
+
 // `lines` has a rating whose value is LIMIT. It has to hold at the true peak, and not just below.
 fn expect_peak(lines: Str, peak: F64) {
   expect not findings_of(lines.replace("LIMIT", "{peak}")).has_overload()
