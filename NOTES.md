@@ -1,7 +1,11 @@
 # Notes
 
 ## Open questions
-None.
+- Should a switch keep to its exact frequency? Its period is rounded to a picosecond, so two switches can
+  slide apart by up to half a picosecond in each period of the faster. In a very long cycle that really
+  moves the peaks, and can withhold a steady supply's ripple: a 600 kHz buck with 10 uH and a 50 Hz pulsed
+  load changes by 0.11% in each cycle. Exact frequencies would mend that, but would move switching instants
+  and counts of changes, and could make switches overlap that don't now. So for now the rounding stays.
 
 ## Rules that must always hold
 1. A node with no path to ground is refused, with its parts named, and no other node is called floating.
@@ -49,9 +53,12 @@ None.
 - Two cycles agree only if the lowest, highest, mean and last value of every watched signal, capacitor
   voltage and inductor current differ by no more than the tolerance times its ripple, plus a
   ten-millionth of its mean, plus 1 nV or 1 nA. So the tolerance is a share of the ripple, not the level.
+- A cycle's last values are those at its end. But a switch whose rounded period only nearly fits the cycle
+  slides through it, and if the end could come soon after such a switch's change, they're read just before
+  that change, at the same point in every cycle.
 - Nor do they agree if, in the later one, any capacitor is *charging or draining*: its mean current is
   over 100 uA either way, and its voltage's change is over the tolerance times its own peak to peak, with
-  nothing forgiven. The change is from the end of one cycle to the end of the next, and the mean current
+  nothing forgiven. The change is from one cycle's last value to the next one's, and the mean current
   is the capacitance times that, over the cycle's length. No other rule looks for a very slow drift.
   Rounding in that current isn't forgiven either.
 - "Settled since" counts from the last disagreement of either kind, and a run that isn't settled explains

@@ -51,7 +51,8 @@ There's no ripple while any capacitor, watched or not, is still charging or drai
 current is over 100 uA, and its voltage moves in a cycle by more than the tolerance times its own ripple.
 A short run can't show every slow drift, though. One of up to 100 uA, one within the tolerance, and a
 very slow one in an inductor can still count as settled, and `ok` speaks only of the time that was
-simulated.
+simulated. Periods are rounded to picoseconds, so two switches can slowly slide apart. If one is ten thousand
+times faster than the other, that alone can pass the default tolerance.
 
 ## Looking past the startup
 A `from` line starts the table, the CSV and the peaks at a later time. The circuit still starts at 0.

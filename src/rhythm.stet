@@ -1,9 +1,11 @@
 // Finds the cycle in which a circuit's sine sources and switches all repeat.
 import ./circuit { Circuit, Device }
+import ./schedule { Schedule }
 import ./units { Instant, Interval }
 
-// Cycles are counted from `start`, after which nothing happens just once.
-pub data Rhythm { start: Instant, length: Interval }
+// Cycles are counted from `start`, after which nothing happens just once. Each one's last values
+// are read `margin` before its end.
+pub data Rhythm { start: Instant, length: Interval, margin: Instant = 0 } where margin < length
 
 // Returns the start of the last `count` cycles that are over by `time`, or of all if there are
 // fewer.
@@ -21,7 +23,8 @@ pub fn find(wired: Circuit, duration: Interval) -> Rhythm {
     if part.device.period() is some(period) { periods.push(period) }
   }
 
-  Rhythm { start, length: common_cycle(periods, duration) }
+  length = common_cycle(periods, duration)
+  Rhythm { start, length, margin: quiet_margin(wired, Rhythm { start, length }, duration) }
 }
 
 // Returns when a part is done with what it does only once, or none if it does nothing in this run.
@@ -54,4 +57,37 @@ fn nearest_multiple(time: Int, period: Interval) -> Int { (time + period / 2) / 
 fn fits(period: Interval, length: Int, shortest: Interval) -> Bool {
   whole = nearest_multiple(length, period)
   2 * (whole - length).abs() < whole / period + length / shortest
+}
+
+// A switch whose period only nearly fits the cycle changes a little earlier or later in each one.
+// Just after such a change, even a steady circuit's values differ from cycle to cycle. So this
+// returns how far before a cycle's end is the last moment that's never soon after one.
+fn quiet_margin(wired: Circuit, cycle: Rhythm, duration: Interval) -> Int {
+  sliding = wired.parts.filter_map(part => {
+    :repeating(pulse) = part.device.schedule() else return none
+    if pulse.delay < duration and cycle.length % pulse.period != 0 { pulse } else { none }
+  })
+
+  later_cycles = (duration - cycle.start) / cycle.length - 1
+  shortest = sliding.map(pulse => pulse.period).min() else return 0
+  if later_cycles < 1 { return 0 }
+
+  // In that period each switch changes twice at most, so there's a gap of at least twice this.
+  rest = shortest / (4 * sliding.size)
+  end = cycle.start + cycle.length
+  var moment = end
+  while moment > cycle.start {
+    var earliest = moment
+    for pulse in sliding {
+      slide = (nearest_multiple(cycle.length, pulse.period) - cycle.length) * later_cycles
+      from = max(moment - rest - max(slide, 0), 0)
+      change = Schedule.repeating(pulse).first_change(from, duration)
+      earliest = min(earliest, change + min(slide, 0))
+    }
+
+    if earliest == moment { return end - moment }
+    moment = earliest
+  }
+
+  0  // In the course of the run they slide over the whole cycle.
 }

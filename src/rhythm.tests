@@ -25,6 +25,14 @@ test "cycles start after the last thing that happens once in the run" {
   expect rhythm_of("source V1 a 0 5; switch S1 a 0 at=1m") fails NoRhythm.nothing_repeats
 }
 
+test "the last values are read before a change that slides in ahead of the cycle's end" {
+  load = "switch S2 a 0 frequency=1k duty=50%; switch S1 a 0 duty=45% frequency"
+
+  // It's 50 ps early in each of 999 cycles. At 300 kHz it's late, and at 100 kHz on time.
+  expect rhythm_of("{load}=150k").margin == 999 * 50
+  expect rhythm_of("{load}={each("300k", "100k")}").margin == 0
+}
+
 test "in a common cycle, the faster of two switches gains a whole period" (size: u16, gap: u8) {
   fast = 100 + Int(size)
   slow = fast + 1 + Int(gap) % 4

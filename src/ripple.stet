@@ -57,6 +57,7 @@ pub type Meter {
   // The cycle in progress. Its means are only complete at its end.
   cycle: Cycle,
   last_time: Instant,
+  last_values: List<F64>,
   whole_cycles: Int,
   settling: Settling,
 }
@@ -102,8 +103,9 @@ pub fn Meter.new(job: Job) -> Meter {
     rhythm: found,
     signals,
     watched_count: job.watched.size,
-    cycle: Cycle { start: found.start, shapes: signals.map(_ => empty_shape(0.0)) },
+    cycle: Cycle { start: found.start, shapes: signals.map(_ => empty_shape) },
     last_time: 0,
+    last_values: signals.map(_ => 0.0),
     whole_cycles: 0,
     settling: Settling(criteria, found.start),
   }
@@ -120,19 +122,22 @@ fn find_capacitors(wired: Circuit, signals: [Signal]) -> List<Capacitor> {
   })
 }
 
-fn empty_shape(last: F64) -> Shape {
-  Shape { low: F64.infinity(), high: -F64.infinity(), mean: 0.0, last }
-}
+const empty_shape = Shape { low: F64.infinity(), high: -F64.infinity(), mean: 0.0, last: 0.0 }
 
-// Returns the next edge of a cycle. A step has to end there.
+// When the last values of the cycle in progress are read.
+fn Meter.reading_time(self) -> Int { @cycle.start + @rhythm.length - @rhythm.margin }
+
+// Returns the next edge of a cycle, or of its margin. A step has to end there.
 pub fn Meter.next_edge(self) -> Int {
-  if @last_time < @cycle.start { @cycle.start } else { @cycle.start + @rhythm.length }
+  if @last_time < @cycle.start { return @cycle.start }
+  if @last_time < @reading_time() { @reading_time() } else { @cycle.start + @rhythm.length }
 }
 
 // Takes in the samples of the step that ended at `time`.
 pub fn Meter.add(edit self, time: Instant, samples: [Sample]) {
   require @last_time < time <= @next_edge()
 
+  is_reading = time == @reading_time()
   for sample in samples {
     share = sample.span / F64(@rhythm.length)
     for at, measured in @signals {
@@ -141,16 +146,17 @@ pub fn Meter.add(edit self, time: Instant, samples: [Sample]) {
       if time > @cycle.start {
         shape.low = min(shape.low, value)
         shape.high = max(shape.high, value)
-        shape.mean += share * if sample.is_level { value } else { (shape.last + value) / 2.0 }
+        shape.mean += share * if sample.is_level { value } else { (@last_values[at] + value) / 2.0 }
       }
 
-      shape.last = value
+      if is_reading { shape.last = value }
+      @last_values[at] = value
     }
   }
 
   @last_time = time
   if time == @cycle.start + @rhythm.length {
-    next = Cycle { start: time, shapes: @cycle.shapes.map(shape => empty_shape(shape.last)) }
+    next = Cycle { start: time, shapes: @cycle.shapes.map(_ => empty_shape) }
     @settling.add(replace(edit @cycle, next))
     @whole_cycles += 1
   }
