@@ -85,6 +85,15 @@ test "a change keeps its own picosecond in the longest run" with scenarios {
   expect section(transients("{parts} frequency=3u duty=50%"), "Switches")[1] == "S made 7 changes"
 }
 
+// Steps of a hundredth of the switch's period would take half a billion rows.
+test "a switch that never starts doesn't slow the run" with scenarios {
+  parts = "source V1 a 0 12; switch S1 a b frequency=1M duty=45% delay=10; resistor RL b 0 50"
+  expect transients("{parts}; run 100u", "--csv").stdout.lines().size < 200
+
+  outcome = transients("{parts}; run 5")
+  expect outcome.exit_code == 0 and section(outcome, "Switches")[1] == "S1 made 0 changes"
+}
+
 test "a part that's over its rating for a nanosecond, and backwards, is reported" with scenarios {
   outcome = transients(
     "source V1 a 0 3; switch S1 a b at=1,1.000000001 resistance=1; "

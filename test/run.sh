@@ -60,6 +60,23 @@ printf '%s\n' 'source V1 a 0 1' 'switch S1 a b frequency=300k duty=25%' 'resisto
 run 0 long
 has out 'S1 made 40,000 changes'
 
+echo "A converter that waits for a second, and gives what its changes would if they were listed."
+converter() {
+  printf '%s\n' 'source V1 a 0 12' 'resistor R a in 10' 'capacitor Cin in 0 10m' "switch S1 in sw $1" \
+    'diode D1 0 sw' 'inductor L1 sw out 10u' 'capacitor C1 out 0 10u' 'resistor RL out 0 50' \
+    'watch v(out)' 'run 1.001'
+}
+converter 'frequency=1M duty=45% delay=1' > late
+converter "at=$(awk 'BEGIN {
+  for (i = 0; i < 1000; i++) printf "%s%du,%d.45u", i ? "," : "", 1000000 + i, 1000000 + i
+}')" > listed
+for list in listed late; do
+  [ "$("$PROGRAM" --csv $list 2> err | head -n 500001 | wc -l)" -le 500000 ] ||
+    { echo "$list: too many steps"; exit 1; }
+  has err 'S1 made 2,000 changes'
+  has err 'v(out) .* 9.749. V  *1.0000 s  *5.938. V'
+done
+
 echo "A ladder of two hundred parts."
 awk 'BEGIN {
   print "source V1 n0 0 1\nrun 1\nwatch v(n100)"
