@@ -158,7 +158,7 @@ Power figures come from a second run of the last 101 cycles, or of all if there 
 tenth of the error. Those cycles then take about four times as long in all, and no other value changes.
 
 A converter takes about a second for each few thousand switching cycles, and several times that if
-it rings or has a surge at each change. The time for a step grows as the square of the circuit's size
+it rings or has a surge at each change. Waiting for its `delay=` takes next to no time. The time for a step grows as the square of the circuit's size
 if it's a chain that's listed in order, and at worst as the cube.
 Five cycles of an RC ladder take about 1 s with 200 parts, 5 s with 400 and 30 s with 1,000.
 

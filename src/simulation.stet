@@ -79,18 +79,32 @@ pub type Simulation {
 
 pub fn Simulation.new(solvable: Solvable, duration: Interval) -> Simulation {
   wired = solvable.circuit
-
-  // Without the limit, a step could pass over a whole wave, or over the crest of a small ripple.
-  shortest_period = wired.parts.filter_map(part => part.device.period()).min() else duration
   Simulation {
     circuit: wired,
     clock: Timeline(wired.parts.map(part => part.device.schedule()), duration),
     point: Point.zero(wired),
     stored: wired.parts.map(part => part.device.initial_value() else 0.0),
     wanted_step: 1,
-    longest_step: max(min(shortest_period, duration) / 100, 1),
+    longest_step: longest_step(wired, 0, duration),
     solver: nodal.Solver(wired),
   }
+}
+
+// Without a limit, a step could pass over a whole wave, or over the crest of a small ripple. A
+// switch that hasn't started by `now` makes neither.
+fn longest_step(wired: Circuit, now: Instant, duration: Interval) -> Interval {
+  var shortest = duration
+  for part in wired.parts {
+    if part.device is :switch(switch)
+        and switch.schedule is :repeating(pulse)
+        and now < pulse.delay {
+      continue
+    }
+
+    shortest = min(shortest, part.device.period() else duration)
+  }
+
+  max(shortest / 100, 1)
 }
 
 // From now on, takes steps and pieces about a third as long.
@@ -158,7 +172,11 @@ pub fn Simulation.step(edit self, limit: Instant) {
 
   // The slopes from before a change say nothing about what follows it.
   @has_jumped = @clock.advance(@clock.now + length)
-  if @has_jumped { @last_jump = @clock.now }
+  if @has_jumped {
+    @last_jump = @clock.now
+    @longest_step = longest_step(@circuit, @clock.now, @clock.end)
+  }
+
   if @has_jumped or length > 1 {
     @burst_pieces = 0
     @restore_pieces()
