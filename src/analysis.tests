@@ -417,6 +417,31 @@ test "a straight line gives its times exactly" (seed: u32) {
   expect stress.time_over.is_near((early + late) * 1e12, 1.0)
 }
 
+// R's current is the difference of two exponentials, whose rates are per picosecond. There's no
+// picosecond of slack here, since thousands of these crests could add up.
+test "a crest of about a picosecond is over for the textbook's time" (seed: u32) {
+  var rng = random.new(seed)
+  (ohms, other) = (between(edit rng, 5e-3, 0.1), between(edit rng, 5e-3, 0.1))
+  (first, second) = (between(edit rng, 10.0, 300.0), between(edit rng, 10.0, 100.0))
+  middle = (1.0 / (ohms * first) + 1.0 / (other * first) + 1.0 / (other * second)) / 2.0
+  gap = (middle * middle - 1.0 / (ohms * first * other * second)).sqrt()
+  (slow, fast) = (middle - gap, middle + gap)
+  tick = (fast / slow).ln() / (2.0 * gap) / 10_000.0
+  amps = List.filled_by(30_000, at => {
+    time = tick * F64(at)
+    48.0 / (ohms * other * first) * ((-slow * time).exp() - (-fast * time).exp()) / (2.0 * gap)
+  })
+
+  limit = other * amps[10_000].powi(2) / 1.01
+  expected = tick * F64(amps.count(value => other * value * value > limit))
+  findings = findings_of(
+    "source V a 0 48; switch S a b at=0 resistance={ohms}; capacitor C1 b 0 {first}p; "
+      + "resistor R b c {other} max_power={limit}; capacitor C2 c 0 {second}p; run 1n"
+  )
+
+  expect findings.stresses[0].time_over.is_near(expected, 0.01 * expected)
+}
+
 // The open switch's leak puts the current a few billionths past the rating.
 test "time that's spent at the rating doesn't count toward an overload" {
   expect_times(
