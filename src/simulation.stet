@@ -441,7 +441,7 @@ fn Simulation.tr_bdf2(edit self, from: F64, length: F64, is_strict: Bool, leeway
   Trial {
     error: max(
       bend(approach.start, approach.inner, point, allowed, leeway),
-      rated_bend(@circuit, approach, point, allowed.scaled(leeway)),
+      rated_bend(@circuit, approach, point, allowed, leeway),
     ),
     shorter_share: shorter_share(@circuit, approach, point),
     point,
@@ -476,12 +476,21 @@ fn loosened(tolerance: Tolerance, followed: Curve, leeway: F64) -> Tolerance {
 
 // Returns the worst bend of any rated value. That can be a small difference between two nodes, or
 // tiny beside the rest of the circuit, so it's measured against its own rating.
-fn rated_bend(wired: Circuit, approach: Approach, end: Point, tolerance: Tolerance) -> F64 {
+fn rated_bend(
+  wired: Circuit,
+  approach: Approach,
+  end: Point,
+  tolerance: Tolerance,
+  leeway: F64,
+) -> F64 {
   var worst = 0.0
   for at, part in wired.parts {
     for rating in part.ratings {
       followed = approach.curve(end, part, at, rating.quantity)
-      error = tolerance.share * max(followed.inner.abs(), rating.limit)
+
+      // There's no leeway at the rating, where the error in every cycle's time over would add up.
+      excess = max(followed.inner.abs() - rating.limit, 0.0)
+      error = tolerance.share * (rating.limit + leeway * excess)
       allowed = match rating.quantity {
         :voltage => error + tolerance.least_volts
         :current => error + tolerance.least_amps
