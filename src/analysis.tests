@@ -402,6 +402,18 @@ test "so are those of a sine's crests, of both signs" (seed: u32) {
   )
 }
 
+// The first cycle follows a jump, so it's the later ones that could be passed over.
+test "so are those of the fastest sine, in every cycle" {
+  (quantity, excess) = (each("voltage", "power"), each(1.01, 20.0))
+  level = if quantity == "power" { excess.sqrt() } else { excess }
+  first = 100e-12 * (1.0 / level).asin() / tau
+  expect_times(
+    "source V a 0 sine={level} frequency=10G; resistor R a 0 1 max_{quantity}=1; run 10n",
+    first,
+    100.0 * (100e-12 - 4.0 * first),
+  )
+}
+
 // The current goes from -start to its end, and the rating may be passed on either side, or both.
 test "a straight line gives its times exactly" (seed: u32) {
   var rng = random.new(seed)
