@@ -292,8 +292,9 @@ fn Simulation.may_hide_spike(self, euler: Trial) -> Bool {
   @clock.now - @last_jump < spike_length or (euler.is_abrupt and @burst_pieces < most_pieces)
 }
 
+// What crests and ratings ask for is left out, since they need pieces all the more.
 fn Simulation.is_next_picosecond_smooth(edit self) -> Bool {
-  @tr_bdf2(0.0, 1.0, is_strict: false, leeway: piece_leeway) is some(trial) and trial.error <= 1.0
+  @tr_bdf2(0.0, 1.0, is_strict: false, leeway: 1.0) is some(trial) and trial.bend <= piece_leeway
 }
 
 // Follows a picosecond for as long as the pieces last, and returns how much of it is left.
@@ -399,6 +400,8 @@ fn is_abrupt(wired: Circuit, start: Point, end: Point, tolerance: Tolerance) -> 
 data Trial {
   point: Point,
   error: F64,
+  // TR-BDF2 also gives the error with the ratings left out, and backward Euler whether it's abrupt.
+  bend: F64 = 0.0,
   is_abrupt: Bool = false,
   shorter_share: F64? = none,
   approach: Approach? = none,
@@ -438,11 +441,10 @@ fn Simulation.tr_bdf2(edit self, from: F64, length: F64, is_strict: Bool, leeway
   tolerance = try @solver.solve(@circuit, second, edit point, ordinary_rounds)
   allowed = if is_strict { tolerance.scaled(0.1) } else { tolerance }
   approach = Approach { start: @point, inner }
+  worst = bend(approach.start, approach.inner, point, allowed, leeway)
   Trial {
-    error: max(
-      bend(approach.start, approach.inner, point, allowed, leeway),
-      rated_bend(@circuit, approach, point, allowed, leeway),
-    ),
+    error: max(worst, rated_bend(@circuit, approach, point, allowed, leeway)),
+    bend: worst,
     shorter_share: shorter_share(@circuit, approach, point),
     point,
     approach,
