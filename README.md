@@ -51,8 +51,8 @@ There's no ripple while any capacitor, watched or not, is still charging or drai
 current is over 100 uA, and its voltage moves in a cycle by more than the tolerance times its own ripple.
 A short run can't show every slow drift, though. One of up to 100 uA, one within the tolerance, and a
 very slow one in an inductor can still count as settled, and `ok` speaks only of the time that was
-simulated. Periods are rounded to picoseconds, so two switches can slowly slide apart. If one is ten thousand
-times faster than the other, that alone can pass the default tolerance.
+simulated. Periods are rounded to picoseconds, so two switches can slowly slide apart. If one is thousands
+of times faster than the other, that alone can be more than the default tolerance, and withhold the ripple.
 
 ## Looking past the startup
 A `from` line starts the table, the CSV and the peaks at a later time. The circuit still starts at 0.
@@ -148,7 +148,8 @@ picosecond if that's more. A straight line or a jump gives them exactly. There a
   rating. One that only touches it may or may not count, which can move "first at" by a whole cycle.
   A value that levels off very near its rating is as hard to time.
 - A long ringing. Its height and phase drift, as described below, so after hundreds of cycles it can
-  cross the rating some cycles early or late. Ringing that's too fast to follow isn't timed at all.
+  cross the rating some cycles early or late. Ringing that's too fast to follow gets no true times, and
+  a sine above 5 GHz through a diode can be off by a little more than 1%.
 - A rating that's under a ten-thousandth of the circuit's largest voltage or current.
 
 A `from` line moves no step. The values at its time are one more sample, which a copy of the simulation
@@ -177,7 +178,7 @@ and putting each line and cell of the output in its place under the right name.
 - **Ripple.** It's reported only if the run's last four whole cycles agree, each with the next, within the
   list's tolerance, and no capacitor's measured voltage shows it charging or draining. The ripple is that
   of the last of them. That a steady circuit does get its ripple is only tested. So are finding the cycle's
-  length, which other values are compared, measuring them, "settled since", and the reason that an
+  length, which other values are compared, when and how they're measured, "settled since", and the reason that an
   unsettled run gives.
 - **Peak ratings.** Each is held against every sample of the run, including each step's end and the
   instant of each switch change. Its line gives the largest value, and says OVER exactly when that's more
