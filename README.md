@@ -159,8 +159,8 @@ Power figures come from a second run of the last 101 cycles, or of all if there 
 tenth of the error. Those cycles then take about four times as long in all, and no other value changes.
 
 A converter takes about a second for each few thousand switching cycles, and several times that if
-it rings or has a surge at each change. Waiting for its `delay=` takes next to no time. The time for a step grows as the square of the circuit's size
-if it's a chain that's listed in order, and at worst as the cube.
+it rings or has a surge at each change. Waiting for its `delay=` takes next to no time. The time for a
+step grows as the square of the circuit's size if it's a chain that's listed in order, and at worst as the cube.
 Five cycles of an RC ladder take about 1 s with 200 parts, 5 s with 400 and 30 s with 1,000.
 
 ## What's proved, and what's tested
@@ -178,8 +178,8 @@ and putting each line and cell of the output in its place under the right name.
 - **Ripple.** It's reported only if the run's last four whole cycles agree, each with the next, within the
   list's tolerance, and no capacitor's measured voltage shows it charging or draining. The ripple is that
   of the last of them. That a steady circuit does get its ripple is only tested. So are finding the cycle's
-  length, which other values are compared, when and how they're measured, "settled since", and the reason that an
-  unsettled run gives.
+  length, which other values are compared, when and how they're measured, "settled since", and the reason
+  that an unsettled run gives.
 - **Peak ratings.** Each is held against every sample of the run, including each step's end and the
   instant of each switch change. Its line gives the largest value, and says OVER exactly when that's more
   than a millionth past the rating. That the samples catch every crest, and when and for how long a part
