@@ -1,12 +1,5 @@
 # Notes
 
-## Open questions
-- Should a switch keep to its exact frequency? Its period is rounded to a picosecond, so two switches can
-  slide apart by up to half a picosecond in each period of the faster. In a very long cycle that really
-  moves the peaks, and can withhold a steady supply's ripple: a 600 kHz buck with 10 uH and a 50 Hz pulsed
-  load changes by 0.11% in each cycle. Exact frequencies would mend that, but would move switching instants
-  and counts of changes, and could make switches overlap that don't now. So for now the rounding stays.
-
 ## Rules that must always hold
 1. A node with no path to ground is refused, with its parts named, and no other node is called floating.
 2. A loop made only of voltage sources is refused, with its sources named.

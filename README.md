@@ -53,6 +53,7 @@ A short run can't show every slow drift, though. One of up to 100 uA, one within
 very slow one in an inductor can still count as settled, and `ok` speaks only of the time that was
 simulated. Periods are rounded to picoseconds, so two switches can slowly slide apart. If one is thousands
 of times faster than the other, that alone can be more than the default tolerance, and withhold the ripple.
+A 600 kHz buck with 10 uH and a 50 Hz pulsed load changes by 0.11% in each cycle, and needs a higher `tolerance`.
 
 ## Looking past the startup
 A `from` line starts the table, the CSV and the peaks at a later time. The circuit still starts at 0.
