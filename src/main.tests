@@ -35,11 +35,31 @@ test "bad lines and bad wiring are refused before anything is printed" with scen
   }
 }
 
-test "an infinite surge is refused, with two ways to mend it" with scenarios {
-  expect transients("source V1 a 0 5; capacitor C1 a 0 1u; run 1") == CommandResult {
+test "a list with floating nodes is refused, with their parts named" with scenarios {
+  outcome = transients(
+    "source V1 a 0 12; resistor R1 a 0 1k; capacitor C1 p n 100u; resistor Rload p n 50; run 1m"
+  )
+
+  expect outcome == CommandResult {
     exit_code: 2,
-    stderr: "transients: C1 starts at 0 V, but is held at 5.0000 V by V1. With no resistance in "
-      + "that loop the surge is infinite, so put a resistor in series, or write initial=5\n",
+    stderr: "transients: no path to ground from nodes p, n, on C1, Rload. Nothing fixes the voltage "
+      + "there, so join it to node 0, through a large resistor if it's meant to be isolated\n",
+  }
+}
+
+test "a loop of sources is refused even if their voltages agree" with scenarios {
+  outcome =
+    transients("source V1 a 0 12; source V2 b a 5; source V3 b 0 17; resistor RL b 0 10; run 1m")
+  expect outcome.exit_code == 2 and outcome.stdout == ""
+  expect outcome.stderr.contains("a loop is made only of voltage sources: V1, V2, V3.")
+}
+
+test "an infinite surge is refused, with two ways to mend it" with scenarios {
+  (volts, shown, rest) = each(("5", "5.0000", "1u; run 1"), ("12", "12.000", "100u; run 1m"))
+  expect transients("source V1 a 0 {volts}; capacitor C1 a 0 {rest}") == CommandResult {
+    exit_code: 2,
+    stderr: "transients: C1 starts at 0 V, but is held at {shown} V by V1. With no resistance in "
+      + "that loop the surge is infinite, so put a resistor in series, or write initial={volts}\n",
   }
 }
 
@@ -143,6 +163,34 @@ test "a first time has more digits if five would misplace the overload" with sce
 
   outcome = transients("source V a 0 1; switch S a 0 at=1.2345678,{end} max_current=1; run 2")
   expect section(outcome, "Ratings")[1].ends_with(timing)
+}
+
+test "a brief, late overload has five digits for its peak and all for its start" with scenarios {
+  outcome = transients(
+    "source V1 a 0 12; switch S1 a b at=1.2345678,1.23457,5 resistance=1 max_current=2; "
+      + "resistor R1 b 0 3; run 2; every 2; watch v(0)"
+  )
+
+  expect outcome.exit_code == 1
+  expect outcome.stdout == """
+            time          v(0)
+            1 ps           0 V
+             2 s           0 V
+
+    Peaks
+            lowest   at  highest   at  final
+      v(0)     0 V  0 s      0 V  0 s    0 V
+
+    No ripple is reported
+      Nothing repeats: there's no sine source or repeating switch.
+
+    Switches
+      S1 made 2 changes, and the run ended before the other 1
+
+    Ratings
+      OVER  S1 current reached 3.0000 A at 1.2346 s, rated 2.0000 A; over for 2.2000 us in all, first at 1.2345678 s
+
+    """
 }
 
 // 12 V across 10 milliohms is 1,200 A, however small the capacitor is.
@@ -287,6 +335,29 @@ test "two sines that slowly beat aren't taken to have settled" with scenarios {
 
   expect section(outcome, "No ripple")[1]
     == "The frequencies have no common cycle that fits in the run."
+}
+
+test "sines of 50 and 50.1 Hz have no common cycle in a second, and that's no failure"
+    with scenarios {
+  outcome = transients(
+    "source V1 a 0 sine=1 frequency=50; source V2 b a sine=1 frequency=50.1; resistor R1 b 0 1k; "
+      + "run 1; every 1; watch v(0)"
+  )
+
+  expect outcome.exit_code == 0
+  expect outcome.stdout == """
+            time          v(0)
+            1 ps           0 V
+             1 s           0 V
+
+    Peaks
+            lowest   at  highest   at  final
+      v(0)     0 V  0 s      0 V  0 s    0 V
+
+    No ripple is reported
+      The frequencies have no common cycle that fits in the run.
+
+    """
 }
 
 test "an unwatched capacitor that's still charging holds the ripple back" with scenarios {
@@ -487,6 +558,30 @@ test "a kick is measured against the largest voltage that's supplied" with scena
   expect section(transients("{parts} 5.01k"), "Warnings")[1].starts_with("S1 had 5.0100 kV")
 }
 
+test "with no source, a diode that sees over a kilovolt gets a warning" with scenarios {
+  outcome = transients(
+    "inductor L1 a 0 1 initial=1; resistor R1 a 0 2k; diode D1 a 0; run 1u; every 1u; watch v(0)"
+  )
+
+  expect outcome.exit_code == 0
+  expect outcome.stdout == """
+            time          v(0)
+            1 ps           0 V
+            1 us           0 V
+
+    Peaks
+            lowest   at  highest   at  final
+      v(0)     0 V  0 s      0 V  0 s    0 V
+
+    No ripple is reported
+      Nothing repeats: there's no sine source or repeating switch.
+
+    Warnings
+      D1 had 2.0000 kV across it at 0 s. A real part would break down first. If it cuts off an inductor's current, give that a path through a diode or a snubber.
+
+    """
+}
+
 test "a switch that cuts off an inductor gets a warning, until a diode is added" with scenarios {
   parts = "source V1 a 0 12; switch S1 a b at=0,1m; inductor L1 b c 1m; resistor R1 c 0 10; run 2m"
   expect section(transients(parts), "Warnings")[1]
@@ -501,6 +596,64 @@ test "a misspelled node gets a warning" with scenarios {
     "Only R1 touches node out, so no current flows in R1.",
     "Only R2 touches node Out, so no current flows in R2.",
   ]
+}
+
+test "a list in a folder is run, and its warnings come last" with scenarios {
+  list = """
+    # Out and out are two nodes.
+    source V1 a GND 12V
+    resistor R1 a out 4.7k
+    resistor RL Out ground 1k
+    run 1ms
+    every 1ms
+    """
+
+  scenarios.run(main, autostart: false, files: [("lists/typo.txt", list)], () => {
+    outcome = run_command("lists/typo.txt")
+    expect outcome.exit_code == 0
+    expect outcome.stdout == """
+              time          v(a)        v(out)        v(Out)
+              1 ps      12.000 V      12.000 V           0 V
+              1 ms      12.000 V      12.000 V           0 V
+
+      Peaks
+                  lowest   at   highest   at     final
+        v(a)    12.000 V  0 s  12.000 V  0 s  12.000 V
+        v(out)  12.000 V  0 s  12.000 V  0 s  12.000 V
+        v(Out)       0 V  0 s       0 V  0 s       0 V
+
+      No ripple is reported
+        Nothing repeats: there's no sine source or repeating switch.
+
+      Warnings
+        Only R1 touches node out, so no current flows in R1.
+        Only RL touches node Out, so no current flows in RL.
+
+      """
+  })
+}
+
+test "a sine starts at its phase, on top of its steady voltage" with scenarios {
+  outcome = transients(
+    "source V1 a 0 2 sine=8 frequency=1k phase=90; resistor R1 a 0 4; run 500u; every 500u; "
+      + "watch v(a) i(R1)"
+  )
+
+  expect outcome.exit_code == 0
+  expect outcome.stdout == """
+            time          v(a)         i(R1)
+            1 ps      10.000 V      2.5000 A
+          500 us     -6.0000 V     -1.5000 A
+
+    Peaks
+                lowest         at   highest   at      final
+      v(a)   -6.0000 V  500.00 us  10.000 V  0 s  -6.0000 V
+      i(R1)  -1.5000 A  500.00 us  2.5000 A  0 s  -1.5000 A
+
+    No ripple is reported
+      The run is too short for 4 whole cycles of 1.0000 ms, counted from 0 s.
+
+    """
 }
 
 test "the CSV has a row on each switching instant, and another just after it" with scenarios {
