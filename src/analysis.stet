@@ -4,8 +4,7 @@ import ./nodal { Point }
 import ./parts_list { Job }
 import ./peaks { Peaks, Reading }
 import ./ratings { CycleStress, Stress }
-import ./rhythm { NoRhythm }
-import ./ripple { Meter, Ripple }
+import ./ripple { Metering, Ripple }
 import ./simulation { Sample, Simulation }
 import ./stresses
 import ./timeline { changes_before }
@@ -34,8 +33,6 @@ pub data Findings {
   hidden: ProofOnly<List<Sample>>,
   shown: ProofOnly<List<Sample>>,
 }
-
-type Metering = metered(Meter) | unmetered(NoRhythm)
 
 pub fn Findings.has_overload(self) -> Bool {
   claim result
@@ -131,7 +128,7 @@ pub fn run<E>(job: Job, solvable: Solvable, visit: fn(Instant, [F64]) fails E) -
 
   var simulated = Simulation(solvable, job.duration), seen = List<Peaks>()
   var rated = stresses.of_ratings(job.circuit), kick_watches = warnings.kick_watches(job.circuit)
-  var metering = Metering.metered(Meter(job)) catch reason { Metering.unmetered(reason) }
+  var metering = Metering(job)
 
   // The means come from a second run of the last cycles, so asking for them changes no other value.
   rerun_start = find_rerun_start(job, metering)
@@ -139,7 +136,7 @@ pub fn run<E>(job: Job, solvable: Solvable, visit: fn(Instant, [F64]) fails E) -
   spec var hidden: [Sample] = []
   spec var shown: [Sample] = []
   while simulated.clock.now < job.duration {
-    invariant if metering is :metered(meter) { meter.has_measured(job, simulated.clock.now) }
+    invariant metering.has_measured(job, simulated.clock.now)
     invariant if rerun is some(saved) { identical(saved.circuit, job.circuit) }
     invariant stresses.are_ratings_of(rated, job.circuit)
     invariant every found in seen { found.is_since(job.shown_from) }
@@ -166,8 +163,7 @@ pub fn run<E>(job: Job, solvable: Solvable, visit: fn(Instant, [F64]) fails E) -
       branch = copy simulated
     }
 
-    edge = if metering is :metered(meter) { meter.next_edge() } else { job.duration }
-    simulated.step(min(edge, job.duration))
+    simulated.step(metering.next_stop(job.duration))
     time = simulated.clock.now
     if time > job.shown_from and edit branch is some(branched) {
       first = branched.sample_at(job.shown_from, simulated)
@@ -181,7 +177,7 @@ pub fn run<E>(job: Job, solvable: Solvable, visit: fn(Instant, [F64]) fails E) -
 
     stresses.add(edit rated, job.circuit, simulated.samples)
     stresses.add(edit kick_watches, job.circuit, simulated.samples)
-    if edit metering is :metered(meter) { meter.add(time, simulated.samples) }
+    metering.add(time, simulated.samples)
 
     // This goes by steps, since a sample inside a picosecond has its time rounded.
     if time > job.shown_from {
@@ -194,11 +190,7 @@ pub fn run<E>(job: Job, solvable: Solvable, visit: fn(Instant, [F64]) fails E) -
   }
 
   changes = List.filled_by(job.circuit.parts.size, at => simulated.clock.changes(at))
-  verdict = match metering {
-    :metered(meter) => meter.verdict()
-    :unmetered(reason) => Ripple.no_rhythm(reason)
-  }
-
+  verdict = metering.verdict()
   first_blur = first_blur else simulated.first_blur
   var means: List<Means>? = none
   if verdict is :settled(settled) and job.needs_means() {
@@ -239,9 +231,8 @@ spec fn is_split_at(time: Int, all: [Sample], hidden: [Sample], shown: [Sample])
 }
 
 fn find_rerun_start(job: Job, metering: Metering) -> Int? {
-  :metered(meter) = metering else return none
   if not job.needs_means() { return none }
-  meter.rhythm.start_of_last(heat.lead_in_cycles + 1, job.duration)
+  metering.rhythm()?.start_of_last(heat.lead_in_cycles + 1, job.duration)
 }
 
 fn report_values<E>(job: Job, time: Instant, point: Point, visit: fn(Instant, [F64]) fails E) {

@@ -48,8 +48,39 @@ pub spec fn Settled.shows_steady(self, part: Part, farads: F64, tolerance: F64) 
   }
 }
 
+// What a run's steps go to. A circuit with no cycle has no meter, but the reason why.
+pub type Metering = metered(Meter) | unmetered(NoRhythm)
+
+pub spec fn Metering.has_measured(self, job: Job, time: Int) -> Bool {
+  if self is :metered(meter) { meter.has_measured(job, time) } else { true }
+}
+
+pub fn Metering.new(job: Job) -> Metering {
+  Metering.metered(Meter(job)) catch reason { Metering.unmetered(reason) }
+}
+
+pub fn Metering.rhythm(self) -> Rhythm? {
+  if self is :metered(meter) { meter.rhythm } else { none }
+}
+
+// Returns the time that the next step mustn't pass, in a run that ends at `end`.
+pub fn Metering.next_stop(self, end: Instant) -> Int {
+  if self is :metered(meter) { min(meter.next_edge(), end) } else { end }
+}
+
+pub fn Metering.add(edit self, time: Instant, samples: [Sample]) {
+  if edit self is :metered(meter) { meter.add(time, samples) }
+}
+
+pub fn Metering.verdict(self) -> Ripple {
+  match self {
+    :metered(meter) => meter.verdict()
+    :unmetered(reason) => :no_rhythm(reason)
+  }
+}
+
 pub type Meter {
-  pub readonly rhythm: Rhythm,
+  rhythm: Rhythm,
   // The watched signals, and then every stored value. Those have to agree too, since a watched one
   // can look steady while a capacitor behind it is still charging.
   signals: List<Signal>,
@@ -68,7 +99,7 @@ pub type Meter {
     whole.start + @rhythm.length == (@settling.latest().get(at + 1) else @cycle).start
   }
 
-pub spec fn Meter.has_measured(self, job: Job, time: Int) -> Bool {
+spec fn Meter.has_measured(self, job: Job, time: Int) -> Bool {
   @last_time == time
     and @watched_count == job.watched.size
     and identical(@settling.criteria.tolerance, job.tolerance)
@@ -88,7 +119,7 @@ spec fn has_every_capacitor(capacitors: [Capacitor], wired: Circuit, signals: [S
 }
 
 // Fails if the circuit has no cycle.
-pub fn Meter.new(job: Job) -> Meter {
+fn Meter.new(job: Job) -> Meter {
   claim if succeeds { result.has_measured(job, 0) }
 
   found = rhythm.find(job.circuit, job.duration)
@@ -128,13 +159,13 @@ const empty_shape = Shape { low: F64.infinity(), high: -F64.infinity(), mean: 0.
 fn Meter.reading_time(self) -> Int { @cycle.start + @rhythm.length - @rhythm.margin }
 
 // Returns the next edge of a cycle, or of its margin. A step has to end there.
-pub fn Meter.next_edge(self) -> Int {
+fn Meter.next_edge(self) -> Int {
   if @last_time < @cycle.start { return @cycle.start }
   if @last_time < @reading_time() { @reading_time() } else { @cycle.start + @rhythm.length }
 }
 
 // Takes in the samples of the step that ended at `time`.
-pub fn Meter.add(edit self, time: Instant, samples: [Sample]) {
+fn Meter.add(edit self, time: Instant, samples: [Sample]) {
   require @last_time < time <= @next_edge()
 
   is_reading = time == @reading_time()
@@ -162,7 +193,7 @@ pub fn Meter.add(edit self, time: Instant, samples: [Sample]) {
   }
 }
 
-pub fn Meter.verdict(self) -> Ripple {
+fn Meter.verdict(self) -> Ripple {
   claim (result is :settled(_)) == (@settling.settled() is not none)
 
   if @settling.settled() is some(cycle) {
