@@ -4,6 +4,7 @@ import ./nodal { Point }
 import ./parts_list { Job }
 import ./peaks { Peaks, Reading }
 import ./ratings { CycleStress, Stress }
+import ./rerun { Rerun }
 import ./ripple { Metering, Ripple }
 import ./simulation { Sample, Simulation }
 import ./stresses
@@ -129,15 +130,12 @@ pub fn run<E>(job: Job, solvable: Solvable, visit: fn(Instant, [F64]) fails E) -
   var simulated = Simulation(solvable, job.duration), seen = List<Peaks>()
   var rated = stresses.of_ratings(job.circuit), kick_watches = warnings.kick_watches(job.circuit)
   var metering = Metering(job)
-
-  // The means come from a second run of the last cycles, so asking for them changes no other value.
-  rerun_start = find_rerun_start(job, metering)
-  var rerun: Simulation? = none, first_blur: Instant? = none
+  var rerun = Rerun(job, metering.rhythm()), first_blur: Instant? = none
   spec var hidden: [Sample] = []
   spec var shown: [Sample] = []
   while simulated.clock.now < job.duration {
     invariant metering.has_measured(job, simulated.clock.now)
-    invariant if rerun is some(saved) { identical(saved.circuit, job.circuit) }
+    invariant rerun.is_of(job)
     invariant stresses.are_ratings_of(rated, job.circuit)
     invariant every found in seen { found.is_since(job.shown_from) }
     invariant if simulated.clock.now > job.shown_from {
@@ -152,7 +150,7 @@ pub fn run<E>(job: Job, solvable: Solvable, visit: fn(Instant, [F64]) fails E) -
         and every stress in rated { stresses.has_peak_of(stress, job.circuit, hidden) }
     }
 
-    if simulated.clock.now == rerun_start { rerun = copy simulated }
+    rerun.save_if_due(simulated)
 
     // Cutting a step short would move all the later ones, which can unsettle the ripple. So a copy
     // goes to the first time that's shown, from the start of the step that passes it.
@@ -191,15 +189,8 @@ pub fn run<E>(job: Job, solvable: Solvable, visit: fn(Instant, [F64]) fails E) -
 
   changes = List.filled_by(job.circuit.parts.size, at => simulated.clock.changes(at))
   verdict = metering.verdict()
-  first_blur = first_blur else simulated.first_blur
-  var means: List<Means>? = none
-  if verdict is :settled(settled) and job.needs_means() {
-    edit again = rerun else panic("a step starts on the edge of every cycle")
-    start = settled.rhythm.start_of_last(1, job.duration)
-    means = heat.measure(edit again, start, start + settled.rhythm.length)
-    first_blur = first_blur else again.first_blur
-  }
-
+  means = rerun.measure(job, verdict)
+  first_blur = first_blur else simulated.first_blur else rerun.first_blur()
   noticed = warnings.loose_ends(job.circuit)
     + warnings.kicks(job.circuit, kick_watches)
     + warnings.blur(first_blur)
@@ -228,11 +219,6 @@ spec fn is_split_at(time: Int, all: [Sample], hidden: [Sample], shown: [Sample])
     })
     and (every sample in hidden { sample.time <= time })
     and every sample in shown { sample.time >= time }
-}
-
-fn find_rerun_start(job: Job, metering: Metering) -> Int? {
-  if not job.needs_means() { return none }
-  metering.rhythm()?.start_of_last(heat.lead_in_cycles + 1, job.duration)
 }
 
 fn report_values<E>(job: Job, time: Instant, point: Point, visit: fn(Instant, [F64]) fails E) {

@@ -79,10 +79,6 @@ pub fn efficiency(wired: Circuit, loads: [Size], means: [Means]) -> Efficiency? 
   Efficiency { taken, supplied }
 }
 
-// How many cycles before the measured one its simulation should begin. A resonance remembers the
-// errors of ordinary steps for about as many cycles as its Q.
-pub const lead_in_cycles = 100
-
 pub spec fn is_heat_never_negative(wired: Circuit, means: [Means]) -> Bool {
   means.size == wired.parts.size and every at, part in wired.parts {
     if part.device is :resistor(_) | :switch(_) | :diode(_) { not (means[at].watts < 0.0) }
