@@ -1,8 +1,7 @@
 // Runs a job from start to end, and measures every step of it.
 import ./heat { Means }
-import ./nodal { Point }
 import ./parts_list { Job }
-import ./peaks { Peaks, Reading }
+import ./peaks { Peaks }
 import ./ratings { CycleStress, Stress }
 import ./rerun { Rerun }
 import ./ripple { Metering, Ripple }
@@ -11,6 +10,7 @@ import ./stresses
 import ./timeline { changes_before }
 import ./units { Instant }
 import ./warnings
+import ./window { Window, is_split_at }
 import ./wiring { Solvable }
 
 pub data Findings {
@@ -127,114 +127,33 @@ pub fn run<E>(job: Job, solvable: Solvable, visit: fn(Instant, [F64]) fails E) -
     heat.is_heat_never_negative(job.circuit, measured)
   }
 
-  var simulated = Simulation(solvable, job.duration), seen = List<Peaks>()
-  var rated = stresses.of_ratings(job.circuit), kick_watches = warnings.kick_watches(job.circuit)
-  var metering = Metering(job)
-  var rerun = Rerun(job, metering.rhythm()), first_blur: Instant? = none
-  spec var hidden: [Sample] = []
-  spec var shown: [Sample] = []
+  var simulated = Simulation(solvable, job.duration), window = Window(job), metering = Metering(job)
+  var rerun = Rerun(job, metering.rhythm()), kick_watches = warnings.kick_watches(job.circuit)
   while simulated.clock.now < job.duration {
+    invariant window.has_followed(job, simulated)
     invariant metering.has_measured(job, simulated.clock.now)
     invariant rerun.is_of(job)
-    invariant stresses.are_ratings_of(rated, job.circuit)
-    invariant every found in seen { found.is_since(job.shown_from) }
-    invariant if simulated.clock.now > job.shown_from {
-      is_split_at(job.shown_from, simulated.history, hidden, shown)
-        and shown.last()?.time == simulated.clock.now
-        and every stress in rated { stresses.has_due_peak(stress, job.circuit, hidden, shown) }
-    } else {
-      shown.is_empty()
-        and identical(hidden, simulated.history)
-        and (simulated.clock.now > 0 or hidden.is_empty())
-        and (every sample in hidden { sample.time <= job.shown_from })
-        and every stress in rated { stresses.has_peak_of(stress, job.circuit, hidden) }
-    }
 
     rerun.save_if_due(simulated)
-
-    // Cutting a step short would move all the later ones, which can unsettle the ripple. So a copy
-    // goes to the first time that's shown, from the start of the step that passes it.
-    var branch: Simulation? = none
-    if job.shown_from > 0
-        and simulated.clock.now <= job.shown_from
-        and simulated.may_pass(job.shown_from) {
-      branch = copy simulated
-    }
-
-    simulated.step(metering.next_stop(job.duration))
-    time = simulated.clock.now
-    if time > job.shown_from and edit branch is some(branched) {
-      first = branched.sample_at(job.shown_from, simulated)
-      first_blur = branched.first_blur
-      stresses.forget_safe_peaks(edit rated)
-      stresses.add(edit rated, job.circuit, [first])
-      spec shown = [first]
-      add_to_peaks(edit seen, job, first)
-      report_values(job, first.time, first.point, visit)
-    }
-
-    stresses.add(edit rated, job.circuit, simulated.samples)
+    window.follow_step(job, edit simulated, metering.next_stop(job.duration), visit)
+    metering.add(simulated.clock.now, simulated.samples)
     stresses.add(edit kick_watches, job.circuit, simulated.samples)
-    metering.add(time, simulated.samples)
-
-    // This goes by steps, since a sample inside a picosecond has its time rounded.
-    if time > job.shown_from {
-      for sample in simulated.samples { add_to_peaks(edit seen, job, sample) }
-      report_values(job, time, simulated.point, visit)
-      spec shown = shown + simulated.samples
-    } else {
-      spec hidden = hidden + simulated.samples
-    }
   }
 
-  changes = List.filled_by(job.circuit.parts.size, at => simulated.clock.changes(at))
   verdict = metering.verdict()
   means = rerun.measure(job, verdict)
-  first_blur = first_blur else simulated.first_blur else rerun.first_blur()
-  noticed = warnings.loose_ends(job.circuit)
-    + warnings.kicks(job.circuit, kick_watches)
-    + warnings.blur(first_blur)
+  first_blur = window.first_blur else simulated.first_blur else rerun.first_blur()
   Findings {
-    peaks: seen,
-    changes,
-    stresses: rated,
+    peaks: window.peaks,
+    changes: List.filled_by(job.circuit.parts.size, at => simulated.clock.changes(at)),
+    stresses: window.stresses,
     cycle_stresses: heat.stresses(job.circuit, means),
     ripple: verdict,
     means,
-    warnings: noticed,
+    warnings: warnings.all(job.circuit, kick_watches, first_blur),
     first_blur,
     history: simulated.history,
-    hidden: proof_only(hidden),
-    shown: proof_only(shown),
-  }
-}
-
-// After time 0, the shown samples begin with an extra one that's solved at that very time.
-spec fn is_split_at(time: Int, all: [Sample], hidden: [Sample], shown: [Sample]) -> Bool {
-  shown.first()?.time == time
-    and (if time == 0 {
-      hidden.is_empty() and identical(all, shown)
-    } else {
-      identical(all, hidden + shown[1..])
-    })
-    and (every sample in hidden { sample.time <= time })
-    and every sample in shown { sample.time >= time }
-}
-
-fn report_values<E>(job: Job, time: Instant, point: Point, visit: fn(Instant, [F64]) fails E) {
-  proved require time >= job.shown_from
-
-  visit(time, job.watched.map(signal => signal.probe.read(point)))
-}
-
-fn add_to_peaks(edit seen: List<Peaks>, job: Job, sample: Sample) {
-  claim if sample.time >= job.shown_from
-      and every found in old seen { found.is_since(job.shown_from) } {
-    every found in seen { found.is_since(job.shown_from) }
-  }
-
-  for at, signal in job.watched {
-    reading = Reading { value: signal.probe.read(sample.point), time: sample.time }
-    if at < seen.size { seen[at].add(reading) } else { seen.push(Peaks(reading)) }
+    hidden: window.hidden,
+    shown: window.shown,
   }
 }

@@ -4,6 +4,7 @@ import random
 import ./circuit { Device }
 import ./diode { Diode }
 import ./helpers { job_of, random_circuit, random_device }
+import ./peaks { Reading }
 import ./wiring
 
 fn findings_of(lines: Str) -> Findings {

@@ -3,8 +3,13 @@ import ./circuit { Circuit, ground }
 import ./ratings { Rating, Stress }
 import ./units { Instant, show, show_time }
 
+// `watches` are those of `kick_watches`, after they've followed the run.
+pub fn all(wired: Circuit, watches: [Stress], first_blur: Instant?) -> List<Text> {
+  loose_ends(wired) + kicks(wired, watches) + blur(first_blur)
+}
+
 // A node that only one part touches is usually a misspelled name.
-pub fn loose_ends(wired: Circuit) -> List<Text> {
+fn loose_ends(wired: Circuit) -> List<Text> {
   var messages = List<Text>()
   for node, name in wired.nodes {
     touching = wired.parts.filter(part => part.from == node or part.to == node)
@@ -37,7 +42,7 @@ pub fn kick_watches(wired: Circuit) -> List<Stress> {
   watches
 }
 
-pub fn kicks(wired: Circuit, watches: [Stress]) -> List<Text> {
+fn kicks(wired: Circuit, watches: [Stress]) -> List<Text> {
   watches.filter(watch => watch.first_over is not none).map(watch => {
     "{wired.parts[watch.part].name} had {show(watch.peak.value, :volt)} across it at "
       + "{show_time(watch.peak.time)}. A real part would break down first. If it cuts off an "
@@ -45,7 +50,7 @@ pub fn kicks(wired: Circuit, watches: [Stress]) -> List<Text> {
   })
 }
 
-pub fn blur(first: Instant?) -> List<Text> {
+fn blur(first: Instant?) -> List<Text> {
   time = first else return []
   [
     "At {show_time(time)} the circuit changed too fast to follow, so the values and ripple from "
