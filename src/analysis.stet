@@ -5,7 +5,8 @@ import ./peaks { Peaks }
 import ./ratings { CycleStress, Stress }
 import ./rerun { Rerun }
 import ./ripple { Metering, Ripple }
-import ./simulation { Sample, Simulation }
+import ./sample { Sample }
+import ./simulation { Simulation }
 import ./stresses
 import ./timeline { changes_before }
 import ./units { Instant }

@@ -479,7 +479,7 @@ test "in any circuit, currents add up at each node and capacitors keep their cha
       for at, part in parts {
         leaving[part.from] += point.amps[at]
         leaving[part.to] -= point.amps[at]
-        amps = if sample.is_level {
+        amps = if sample.approach is :level {
           point.amps[at]
         } else {
           (before.amps[at] + point.amps[at]) / 2.0
@@ -543,7 +543,7 @@ test "in any circuit, each part obeys its law and inductors keep their flux" (se
         volts = sample.point.across(part)
         expect obeys(part.device, volts, sample.point.amps[at], from, sample.time, slack)
 
-        mean = if sample.is_level { volts } else { (before.across(part) + volts) / 2.0 }
+        mean = if sample.approach is :level { volts } else { (before.across(part) + volts) / 2.0 }
         fluxes[at] += mean * sample.span / 1e12
         traffic += mean.abs() * sample.span / 1e12
       }

@@ -3,7 +3,8 @@ import ./circuit { Circuit, Part }
 import ./curve { Curve }
 import ./nodal { Point }
 import ./ratings { CycleRating, CycleStress, Figure }
-import ./simulation { Sample, Simulation, Stuck }
+import ./sample { Sample }
+import ./simulation { Simulation, Stuck }
 import ./units { Instant, Interval }
 
 // One part's current, the square of its current and its power, each averaged over the same time.
@@ -129,8 +130,8 @@ fn means_over(part: Part, at: Size, sample: Sample) -> Means {
   claim if part.device is :resistor(_) | :switch(_) | :diode(_) { not (result.watts < 0.0) }
 
   end = means_at(part, at, sample.point)
-  approach = sample.approach else return end
-  (start, inner) = (means_at(part, at, approach.start), means_at(part, at, approach.inner))
+  :curved(course) = sample.approach else return end
+  (start, inner) = (means_at(part, at, course.start), means_at(part, at, course.inner))
   Means {
     amps: Curve { start: start.amps, inner: inner.amps, end: end.amps }.mean(),
     squared_amps: Curve {

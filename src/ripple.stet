@@ -4,7 +4,7 @@ import ./parts_list { Job }
 import ./rhythm { NoRhythm, Rhythm }
 import ./settling { Capacitor, Criteria, Cycle, Settling, Shape, cycles_agree, is_charging }
 import ./signal { Signal }
-import ./simulation { Sample }
+import ./sample { Sample }
 import ./units { Instant }
 
 pub type Ripple =
@@ -177,7 +177,8 @@ fn Meter.add(edit self, time: Instant, samples: [Sample]) {
       if time > @cycle.start {
         shape.low = min(shape.low, value)
         shape.high = max(shape.high, value)
-        shape.mean += share * if sample.is_level { value } else { (@last_values[at] + value) / 2.0 }
+        mean = if sample.approach is :level { value } else { (@last_values[at] + value) / 2.0 }
+        shape.mean += share * mean
       }
 
       if is_reading { shape.last = value }

@@ -8,42 +8,13 @@
 import ./circuit { Circuit, Part }
 import ./curve { Curve, inner_share }
 import ./nodal { Point, Stage, Tolerance }
-import ./ratings { Quantity }
+import ./sample { Course, Sample }
 import ./timeline { Timeline }
 import ./units { Instant, Interval }
 import ./wiring { Solvable }
 
 // The equations couldn't be solved just after this time, even with the shortest step.
 pub data Stuck { time: Instant }
-
-// A solution that a step passed through, `span` picoseconds after the one before it. If it
-// `is_level`, its values stand for that whole span. Otherwise, if any time passed, they were
-// reached along the curves of its `approach`.
-pub data Sample {
-  point: Point,
-  time: Instant,
-  span: F64,
-  is_level: Bool = false,
-  approach: Approach? = none,
-} where not (span < 0.0)
-
-// The solutions at the start of a step or a piece, and at its inner point.
-pub data Approach { start: Point, inner: Point }
-
-// Returns what a quantity of `part`, whose position is `at`, did over the sample's span.
-pub fn Sample.curve(self, part: Part, at: Size, quantity: Quantity) -> Curve {
-  if @approach is some(approach) { return approach.curve(@point, part, at, quantity) }
-  level = quantity.value(@point.across(part), @point.amps[at])
-  Curve { start: level, inner: level, end: level }
-}
-
-fn Approach.curve(self, end: Point, part: Part, at: Size, quantity: Quantity) -> Curve {
-  Curve {
-    start: quantity.value(@start.across(part), @start.amps[at]),
-    inner: quantity.value(@inner.across(part), @inner.amps[at]),
-    end: quantity.value(end.across(part), end.amps[at]),
-  }
-}
 
 pub type Simulation {
   pub readonly circuit: Circuit,
@@ -127,11 +98,11 @@ pub fn Simulation.sample_at(edit self, time: Instant, ahead: Simulation) -> Samp
 
   share = F64(time - @clock.now) / F64(ahead.clock.now - @clock.now)
   if share < sliver_share {
-    return Sample { point: @point.toward(ahead.point, share), time, span: 0.0 }
+    return Sample.at_instant(@point.toward(ahead.point, share), time)
   }
 
   while @clock.now < time { @step(time) }
-  Sample { point: @point, time, span: 0.0 }
+  Sample.at_instant(@point, time)
 }
 
 // Takes one step, which ends at `limit` or before it. If it ends on a switching instant, `point` is
@@ -203,7 +174,7 @@ fn Simulation.reach(edit self, take sample: Sample) {
 }
 
 fn Simulation.solve_instant(edit self) {
-  @reach(Sample { point: @backward_euler(0.0, 0.0).point, time: @clock.now, span: 0.0 })
+  @reach(Sample.at_instant(@backward_euler(0.0, 0.0).end, @clock.now))
 }
 
 // Moves `point` on by the longest step that's accurate and fits in `room`, and returns its length.
@@ -278,7 +249,7 @@ fn Simulation.solve_picosecond(edit self) {
     if rest.error > 1.0 or rest.is_abrupt { @first_blur = @first_blur else @clock.now }
   }
 
-  @reach(Sample { point: rest.point, time: @clock.now + 1, span: left, is_level: true })
+  @reach(Sample { point: rest.end, time: @clock.now + 1, span: left, approach: :level })
 }
 
 // A spike that's too sharp to count as smooth has mostly died away this many picoseconds after its
@@ -288,7 +259,7 @@ const spike_length = 100
 // Backward Euler spreads a spike over the picosecond, which keeps its charge but not its crest or
 // its RMS current. A jump can set one off, and so can a diode. Both tests run out, since a faint
 // ringing would pass them for ever.
-fn Simulation.may_hide_spike(self, euler: Trial) -> Bool {
+fn Simulation.may_hide_spike(self, euler: EulerTrial) -> Bool {
   @clock.now - @last_jump < spike_length or (euler.is_abrupt and @burst_pieces < most_pieces)
 }
 
@@ -332,18 +303,21 @@ fn Simulation.solve_pieces(edit self) -> F64 {
 const last_resort_rounds = 500
 const ordinary_rounds = 12
 
+// What backward Euler makes of a picosecond, or of the rest of one.
+data EulerTrial { end: Point, error: F64, is_abrupt: Bool }
+
 // Like `tr_bdf2`, this tries `length` picoseconds, starting `from` that many after the clock's
 // time.
-fn Simulation.backward_euler(edit self, from: F64, length: F64) -> Trial {
+fn Simulation.backward_euler(edit self, from: F64, length: F64) -> EulerTrial {
   var point = copy @point
   (seconds, carried) = (length / 1e12, @stored.map(_ => 0.0))
   stage = Stage { clock: @clock, later: from + length, seconds, stored: @stored, carried }
   tolerance = @solver.solve(@circuit, stage, edit point, last_resort_rounds)
     else fail Stuck { time: @clock.now }
-  Trial {
+  EulerTrial {
     error: euler_error(@circuit, @point, point, seconds, tolerance),
     is_abrupt: is_abrupt(@circuit, @point, point, tolerance),
-    point,
+    end: point,
   }
 }
 
@@ -396,19 +370,12 @@ fn is_abrupt(wired: Circuit, start: Point, end: Point, tolerance: Tolerance) -> 
   false
 }
 
-// An error of 1 is just tolerable. Even then, a rating may need just a share of the step taken.
-data Trial {
-  point: Point,
-  error: F64,
-  // TR-BDF2 also gives the error with the ratings left out, and backward Euler whether it's abrupt.
-  bend: F64 = 0.0,
-  is_abrupt: Bool = false,
-  shorter_share: F64? = none,
-  approach: Approach? = none,
-}
+// What TR-BDF2 makes of a step or a piece. An error of 1 is just tolerable. Even then, a rating may
+// need just a share of it taken. `bend` is the error with the ratings left out.
+data Trial { course: Course, end: Point, error: F64, bend: F64, shorter_share: F64? }
 
 fn Trial.into_sample(take self, time: Instant, span: F64) -> Sample {
-  Sample { point: @point, time, span, approach: @approach }
+  Sample { point: @end, time, span, approach: :curved(@course) }
 }
 
 // How many times longer the next try should be. The error grows as the square of the length.
@@ -440,14 +407,14 @@ fn Simulation.tr_bdf2(edit self, from: F64, length: F64, is_strict: Bool, leeway
   second = Stage { clock: @clock, later: from + length, seconds, stored: @stored, carried }
   tolerance = try @solver.solve(@circuit, second, edit point, ordinary_rounds)
   allowed = if is_strict { tolerance.scaled(0.1) } else { tolerance }
-  approach = Approach { start: @point, inner }
-  worst = bend(approach.start, approach.inner, point, allowed, leeway)
+  course = Course { start: @point, inner }
+  worst = bend(course.start, course.inner, point, allowed, leeway)
   Trial {
-    error: max(worst, rated_bend(@circuit, approach, point, allowed, leeway)),
+    error: max(worst, rated_bend(@circuit, course, point, allowed, leeway)),
     bend: worst,
-    shorter_share: shorter_share(@circuit, approach, point),
-    point,
-    approach,
+    shorter_share: shorter_share(@circuit, course, point),
+    end: point,
+    course,
   }
 }
 
@@ -480,7 +447,7 @@ fn loosened(tolerance: Tolerance, followed: Curve, leeway: F64) -> Tolerance {
 // tiny beside the rest of the circuit, so it's measured against its own rating.
 fn rated_bend(
   wired: Circuit,
-  approach: Approach,
+  course: Course,
   end: Point,
   tolerance: Tolerance,
   leeway: F64,
@@ -488,7 +455,7 @@ fn rated_bend(
   var worst = 0.0
   for at, part in wired.parts {
     for rating in part.ratings {
-      followed = approach.curve(end, part, at, rating.quantity)
+      followed = course.curve(end, part, at, rating.quantity)
 
       // There's no leeway at the rating, where the error in every cycle's time over would add up.
       excess = max(followed.inner.abs() - rating.limit, 0.0)
@@ -510,11 +477,11 @@ fn rated_bend(
 }
 
 // Returns the smallest share of a step that any rating asks for.
-fn shorter_share(wired: Circuit, approach: Approach, end: Point) -> F64? {
+fn shorter_share(wired: Circuit, course: Course, end: Point) -> F64? {
   var least: F64? = none
   for at, part in wired.parts {
     for rating in part.ratings {
-      followed = approach.curve(end, part, at, rating.quantity)
+      followed = course.curve(end, part, at, rating.quantity)
       if rating.shorter_share(followed) is some(share) { least = min(share, least else 1.0) }
     }
   }

@@ -1,7 +1,7 @@
 // Holds each rating in a circuit against every sample of a run.
 import ./circuit { Circuit }
 import ./ratings { Rating, Stress }
-import ./simulation { Sample }
+import ./sample { Sample }
 
 // What a sample puts on a part. A part or a node that isn't there gives NaN, which passes nothing.
 spec fn load_in(sample: Sample, wired: Circuit, part: Int, rating: Rating) -> F64 {

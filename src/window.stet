@@ -3,7 +3,8 @@ import ./nodal { Point }
 import ./parts_list { Job }
 import ./peaks { Peaks, Reading }
 import ./ratings { Stress }
-import ./simulation { Sample, Simulation }
+import ./sample { Sample }
+import ./simulation { Simulation }
 import ./stresses
 import ./units { Instant }
 
