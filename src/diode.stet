@@ -26,9 +26,13 @@ pub fn Diode.next_guess(self, last: F64, proposed: F64) -> F64 {
   base + @volts_per_e * ((proposed - base) / @volts_per_e).log1p()
 }
 
+// A solved current may miss the junction's law by this share of itself, plus this floor.
+const law_share = 1e-5
+const law_floor_amps = 1e-11
+
 // Returns true if the junction really passes `amps` at `volts`, and would do so exactly within
 // `slack` of that voltage. Where it only leaks, a few picoamperes are several millivolts.
 pub fn Diode.obeys(self, volts: F64, amps: F64, slack: F64) -> Bool {
   (real_amps, siemens) = @conduct(volts)
-  real_amps.is_near(amps, min(1e-5 * amps.abs() + 1e-11, siemens * slack))
+  real_amps.is_near(amps, min(law_share * amps.abs() + law_floor_amps, siemens * slack))
 }

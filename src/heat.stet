@@ -125,7 +125,8 @@ fn Means.add(edit self, other: Means, share: F64) {
 
 fn Means.is_finite(self) -> Bool { @squared_amps.is_finite() and @watts.is_finite() }
 
-// Returns the means over a sample's span. Straight lines would overstate every spike that decays.
+// Returns the means over a sample's span. Straight lines, which do for the ripple's mean, overstate
+// every spike that decays, and its square more so.
 fn means_over(part: Part, at: Size, sample: Sample) -> Means {
   claim if part.device is :resistor(_) | :switch(_) | :diode(_) { not (result.watts < 0.0) }
 

@@ -7,6 +7,7 @@ import ./circuit { Circuit, Part, ground }
 import ./linear
 import ./ties { Cut, Loop, Term, Ties }
 import ./timeline { Timeline }
+import ./tolerance { Sizes, Tolerance }
 
 // The voltage of each node and the current through each part. `junctions` has an entry for each
 // part too, which for a diode is where Newton's iteration takes its next tangent.
@@ -55,55 +56,33 @@ fn Line.missing_volts(self, volts: F64, amps: F64) -> F64 {
   (@volts - volts) + (amps - @amps) * @ohms
 }
 
-// The error that's allowed in a value: a share of its size, plus a floor for values near zero.
-// A rated value gets the lower floors, which come nearer to the noise.
-pub data Tolerance {
-  share: F64 = 1e-4,
-  volts_floor: F64,
-  amps_floor: F64,
-  least_volts: F64,
-  least_amps: F64,
-}
-
-// The floors stay. What's below them may be only noise, and what's above may be a small crest.
-pub fn Tolerance.scaled(self, factor: F64) -> Tolerance {
-  Tolerance { ..self, share: @share * factor }
-}
-
-// These return 1 for an error that's just tolerable.
-pub fn Tolerance.volts_ratio(self, error: F64, value: F64) -> F64 {
-  error.abs() / (@share * value.abs() + @volts_floor)
-}
-
-pub fn Tolerance.amps_ratio(self, error: F64, value: F64) -> F64 {
-  error.abs() / (@share * value.abs() + @amps_floor)
-}
-
 // The share of a value that may be only rounding.
 const rounding = 16.0 * F64.epsilon()
 
-// The floors follow the circuit's largest values, and stay above the noise of rounding. That noise
-// grows as steps get shorter, so chasing it would shorten them for ever.
 fn Solver.tolerance_at(self, wired: Circuit, stage: Stage, point: Point) -> Tolerance {
-  var volts_noise = 0.0, least_ohms = F64.infinity()
-  for place in @places.of_node {
-    volts_noise = max(volts_noise, @equations.noise(place).abs())
-  }
+  most = Sizes { volts: largest(point.volts), amps: largest(point.amps) }
 
+  // A rounding error in a voltage drives the most current through the lowest resistance.
+  amps_noise = rounding * most.volts / @lowest_ohms(wired, stage)
+  Tolerance(most, Sizes { volts: @volts_noise(), amps: amps_noise })
+}
+
+// Returns the most that rounding the currents may have moved any node.
+fn Solver.volts_noise(self) -> F64 {
+  var most = 0.0
+  for place in @places.of_node { most = max(most, @equations.noise(place).abs()) }
+  most
+}
+
+fn Solver.lowest_ohms(self, wired: Circuit, stage: Stage) -> F64 {
+  var lowest = F64.infinity()
   for at, line in @lines {
     // The ties keep these parts from making any noise.
     if stage.is_brief() and wired.parts[at].device.initial_value() is not none { continue }
-    if line.ohms > 0.0 { least_ohms = min(least_ohms, line.ohms) }
+    if line.ohms > 0.0 { lowest = min(lowest, line.ohms) }
   }
 
-  (volts, amps) = (largest(point.volts), largest(point.amps))
-  amps_noise = rounding * volts / least_ohms
-  Tolerance {
-    volts_floor: 1e-8 + 1e-6 * volts + volts_noise,
-    amps_floor: 1e-11 + 1e-6 * amps + amps_noise,
-    least_volts: 1e-8 + 1e-8 * volts + volts_noise,
-    least_amps: 1e-11 + 1e-8 * amps + amps_noise,
-  }
+  lowest
 }
 
 fn largest(values: [F64]) -> F64 {
@@ -323,7 +302,7 @@ fn move_junctions(wired: Circuit, edit point: Point, tolerance: Tolerance) -> Bo
     // The tangent gives this more exactly than the nodes do, when both are far from ground.
     (amps, siemens) = diode.conduct(point.junctions[at])
     proposed = point.junctions[at] + (point.amps[at] - amps) / siemens
-    all_agree = all_agree and diode.obeys(proposed, point.amps[at], tolerance.volts_floor)
+    all_agree = all_agree and diode.obeys(proposed, point.amps[at], tolerance.floor.volts)
     point.junctions[at] = diode.next_guess(point.junctions[at], proposed)
   }
 

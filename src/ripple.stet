@@ -165,6 +165,11 @@ fn Meter.next_edge(self) -> Int {
 }
 
 // Takes in the samples of the step that ended at `time`.
+//
+// The mean is added up along straight lines between samples. That's cheap, as it has to be for
+// every step of the run, and is about as good as the steps' own 0.01%. heat.stet follows each
+// step's curve instead, since it squares the values, and a rating on its figures is judged to a
+// millionth.
 fn Meter.add(edit self, time: Instant, samples: [Sample]) {
   require @last_time < time <= @next_edge()
 

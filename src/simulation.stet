@@ -7,9 +7,10 @@
 // and can't overshoot. An overshoot would be reported as a peak.
 import ./circuit { Circuit, Part }
 import ./curve { Curve, inner_share }
-import ./nodal { Point, Stage, Tolerance }
+import ./nodal { Point, Stage }
 import ./sample { Course, Sample }
 import ./timeline { Timeline }
+import ./tolerance { Tolerance }
 import ./units { Instant, Interval }
 import ./wiring { Solvable }
 
@@ -461,12 +462,12 @@ fn rated_bend(
       excess = max(followed.inner.abs() - rating.limit, 0.0)
       error = tolerance.share * (rating.limit + leeway * excess)
       allowed = match rating.quantity {
-        :voltage => error + tolerance.least_volts
-        :current => error + tolerance.least_amps
+        :voltage => error + tolerance.rated_floor.volts
+        :current => error + tolerance.rated_floor.amps
         // A product bends up to four times as much as its factors.
         :power => 4.0 * error
-          + tolerance.least_volts * end.amps[at].abs()
-          + tolerance.least_amps * end.across(part).abs()
+          + tolerance.rated_floor.volts * end.amps[at].abs()
+          + tolerance.rated_floor.amps * end.across(part).abs()
       }
 
       worst = max(worst, followed.bend().abs() / allowed)
