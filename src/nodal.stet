@@ -20,6 +20,24 @@ pub fn Point.zero(wired: Circuit) -> Point {
 
 pub fn Point.across(self, part: Part) -> F64 { @volts[part.from] - @volts[part.to] }
 
+// A capacitor's voltage or an inductor's current, and 0 for any other part. `at` is its position.
+pub fn Point.stored_in(self, part: Part, at: Size) -> F64 {
+  match part.device {
+    :capacitor(_, _) => @across(part)
+    :inductor(_, _) => @amps[at]
+    else => 0.0
+  }
+}
+
+// What changes a part's stored value: a capacitor's current, or an inductor's voltage.
+pub fn Point.drive_of(self, part: Part, at: Size) -> F64 {
+  match part.device {
+    :capacitor(_, _) => @amps[at]
+    :inductor(_, _) => @across(part)
+    else => 0.0
+  }
+}
+
 // Returns the voltages and currents that are `share` of the way to those of `other`.
 pub fn Point.toward(self, other: Point, share: F64) -> Point {
   Point { ..self, volts: blend(@volts, other.volts, share), amps: blend(@amps, other.amps, share) }

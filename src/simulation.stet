@@ -10,12 +10,19 @@ import ./curve { Curve, inner_share }
 import ./nodal { Point, Stage }
 import ./sample { Course, Sample }
 import ./timeline { Timeline }
-import ./tolerance { Tolerance }
+import ./tolerance { usual_share }
+import ./trial { Accuracy, EulerTrial, Trial }
 import ./units { Instant, Interval }
 import ./wiring { Solvable }
 
 // The equations couldn't be solved just after this time, even with the shortest step.
 pub data Stuck { time: Instant }
+
+// How closely a run is followed. Strict pieces are shorter, so the same surge takes more of them.
+table Rigor | share: F64        | pieces: Size {
+  ordinary  | usual_share       | most_pieces
+  strict    | usual_share * 0.1 | 4 * most_pieces
+}
 
 pub type Simulation {
   pub readonly circuit: Circuit,
@@ -37,7 +44,7 @@ pub type Simulation {
   pieces_left: Size = most_pieces,
   // The pieces that have been tried since the last jump, or step of more than a picosecond.
   burst_pieces: Int = 0,
-  is_strict: Bool = false,
+  rigor: Rigor = :ordinary,
   // When the pieces first ran out, so that something went by too fast to follow.
   pub readonly first_blur: Instant? = none,
 }
@@ -81,7 +88,7 @@ fn longest_step(wired: Circuit, now: Instant, duration: Interval) -> Interval {
 
 // From now on, takes steps and pieces about a third as long.
 pub fn Simulation.follow_strictly(edit self) {
-  @is_strict = true
+  @rigor = :strict
   @restore_pieces()
 }
 
@@ -170,7 +177,7 @@ fn Simulation.reach(edit self, take sample: Sample) {
   claim identical(@samples, old @samples + [sample]) and identical(@point, sample.point)
 
   @point = sample.point
-  for at, part in @circuit.parts { @stored[at] = stored_in(part, at, @point) }
+  for at, part in @circuit.parts { @stored[at] = @point.stored_in(part, at) }
   @samples.push(sample)
 }
 
@@ -196,20 +203,21 @@ fn Simulation.solve_step(edit self, room: Interval) -> Interval {
       return 1
     }
 
-    trial = @tr_bdf2(0.0, F64(length), @is_strict, leeway: 1.0) else {
+    trial = @tr_bdf2(0.0, F64(length)) else {
       @wanted_step = max(length / 8, 1)
       continue
     }
 
-    fitting = (F64(length) * growth(trial.error)).to_int_clamped(1, @longest_step)
-    if trial.error > 1.0 {
+    verdict = trial.judge(@circuit, Accuracy.of_step(@rigor.share))
+    fitting = (F64(length) * verdict.growth()).to_int_clamped(1, @longest_step)
+    if verdict.error > 1.0 {
       @wanted_step = min(fitting, length - 1)
       continue
     }
 
     // A step that was cut short says nothing against a longer one.
     @wanted_step = if length < @wanted_step { max(fitting, @wanted_step) } else { fitting }
-    if trial.shorter_share is some(share) {
+    if verdict.shorter_share is some(share) {
       longest = (F64(length) * share).round().to_int_clamped(1, length - 1)
       continue
     }
@@ -224,14 +232,7 @@ fn Simulation.solve_step(edit self, room: Interval) -> Interval {
 // hours.
 const most_pieces = 3000
 
-// Strict pieces are shorter, so the same surge takes more of them.
-fn Simulation.restore_pieces(edit self) {
-  @pieces_left = if @is_strict { 4 * most_pieces } else { most_pieces }
-}
-
-// Away from its crests, a value may bend this many times more in a piece than in a step, or a small
-// capacitor on a converter's switch would take most of the run's time.
-const piece_leeway = 10.0
+fn Simulation.restore_pieces(edit self) { @pieces_left = @rigor.pieces }
 
 fn Simulation.solve_picosecond(edit self) {
   claim if succeeds { @has_reached(@clock.now + 1) }
@@ -264,9 +265,8 @@ fn Simulation.may_hide_spike(self, euler: EulerTrial) -> Bool {
   @clock.now - @last_jump < spike_length or (euler.is_abrupt and @burst_pieces < most_pieces)
 }
 
-// What crests and ratings ask for is left out, since they need pieces all the more.
 fn Simulation.is_next_picosecond_smooth(edit self) -> Bool {
-  @tr_bdf2(0.0, 1.0, is_strict: false, leeway: 1.0) is some(trial) and trial.bend <= piece_leeway
+  @tr_bdf2(0.0, 1.0) is some(trial) and trial.is_smooth()
 }
 
 // Follows a picosecond for as long as the pieces last, and returns how much of it is left.
@@ -281,14 +281,15 @@ fn Simulation.solve_pieces(edit self) -> F64 {
     @pieces_left -= 1
     @burst_pieces += 1
     span = min(wanted, left)
-    trial = @tr_bdf2(1.0 - left, span, @is_strict, piece_leeway) else {
+    trial = @tr_bdf2(1.0 - left, span) else {
       wanted = span / 8.0
       continue
     }
 
-    wanted = span * growth(trial.error)
-    if trial.error > 1.0 { continue }
-    if trial.shorter_share is some(share) {
+    verdict = trial.judge(@circuit, Accuracy.of_piece(@rigor.share))
+    wanted = span * verdict.growth()
+    if verdict.error > 1.0 { continue }
+    if verdict.shorter_share is some(share) {
       wanted = span * share
       continue
     }
@@ -304,9 +305,6 @@ fn Simulation.solve_pieces(edit self) -> F64 {
 const last_resort_rounds = 500
 const ordinary_rounds = 12
 
-// What backward Euler makes of a picosecond, or of the rest of one.
-data EulerTrial { end: Point, error: F64, is_abrupt: Bool }
-
 // Like `tr_bdf2`, this tries `length` picoseconds, starting `from` that many after the clock's
 // time.
 fn Simulation.backward_euler(edit self, from: F64, length: F64) -> EulerTrial {
@@ -315,81 +313,17 @@ fn Simulation.backward_euler(edit self, from: F64, length: F64) -> EulerTrial {
   stage = Stage { clock: @clock, later: from + length, seconds, stored: @stored, carried }
   tolerance = @solver.solve(@circuit, stage, edit point, last_resort_rounds)
     else fail Stuck { time: @clock.now }
-  EulerTrial {
-    error: euler_error(@circuit, @point, point, seconds, tolerance),
-    is_abrupt: is_abrupt(@circuit, @point, point, tolerance),
-    end: point,
-  }
+  EulerTrial(@circuit, @point, point, seconds, tolerance)
 }
-
-// An inductor's current settles into a leak in far less than a picosecond, which isn't worth
-// following.
-const leak_amps = 1e-6
-
-// Backward Euler gives a whole step the slope of its end. So it misses a stored value by half of
-// what the slope's change would add.
-fn euler_error(
-  wired: Circuit,
-  start: Point,
-  end: Point,
-  seconds: F64,
-  tolerance: Tolerance,
-) -> F64 {
-  var worst = 0.0
-  for at, part in wired.parts {
-    stored = stored_in(part, at, end)
-    missed = (drive_of(part, at, end) - drive_of(part, at, start)).abs() * seconds / 2.0
-    ratio = match part.device {
-      :capacitor(farads, _) => tolerance.volts_ratio(missed / farads, stored)
-      :inductor(henries, _) if max(start.amps[at].abs(), stored.abs()) > leak_amps =>
-        tolerance.amps_ratio(missed / henries, stored)
-      else => 0.0
-    }
-
-    worst = max(worst, ratio)
-  }
-
-  worst
-}
-
-// Returns true if any capacitor's current or inductor's voltage has moved by more than the
-// tolerance. In a picosecond it can do that and leave what's stored all but unchanged.
-fn is_abrupt(wired: Circuit, start: Point, end: Point, tolerance: Tolerance) -> Bool {
-  for at, part in wired.parts {
-    if start.amps[at].is_near(end.amps[at], leak_amps) { continue }
-    drive = drive_of(part, at, end)
-    change = drive - drive_of(part, at, start)
-    ratio = match part.device {
-      :capacitor(_, _) => tolerance.amps_ratio(change, drive)
-      :inductor(_, _) => tolerance.volts_ratio(change, drive)
-      else => 0.0
-    }
-
-    if ratio > 1.0 { return true }
-  }
-
-  false
-}
-
-// What TR-BDF2 makes of a step or a piece. An error of 1 is just tolerable. Even then, a rating may
-// need just a share of it taken. `bend` is the error with the ratings left out.
-data Trial { course: Course, end: Point, error: F64, bend: F64, shorter_share: F64? }
-
-fn Trial.into_sample(take self, time: Instant, span: F64) -> Sample {
-  Sample { point: @end, time, span, approach: :curved(@course) }
-}
-
-// How many times longer the next try should be. The error grows as the square of the length.
-fn growth(error: F64) -> F64 { (0.9 / error.sqrt()).clamp(0.1, 8.0) }
 
 // The weight that the second stage gives to the two earlier slopes, against 1 for its own.
 const earlier_weight = (2.0.sqrt() + 1.0) / 2.0
 
-fn Simulation.tr_bdf2(edit self, from: F64, length: F64, is_strict: Bool, leeway: F64) -> Trial? {
+fn Simulation.tr_bdf2(edit self, from: F64, length: F64) -> Trial? {
   seconds = length / 1e12 * inner_share / 2.0
 
   var carried = copy @stored, inner = copy @point
-  for at, part in @circuit.parts { carried[at] = drive_of(part, at, @point) }
+  for at, part in @circuit.parts { carried[at] = @point.drive_of(part, at) }
   first = Stage {
     clock: @clock,
     later: from + length * inner_share,
@@ -401,108 +335,11 @@ fn Simulation.tr_bdf2(edit self, from: F64, length: F64, is_strict: Bool, leeway
   _ = try @solver.solve(@circuit, first, edit inner, ordinary_rounds)
 
   for at, part in @circuit.parts {
-    carried[at] = earlier_weight * (carried[at] + drive_of(part, at, inner))
+    carried[at] = earlier_weight * (carried[at] + inner.drive_of(part, at))
   }
 
   var point = copy inner
   second = Stage { clock: @clock, later: from + length, seconds, stored: @stored, carried }
   tolerance = try @solver.solve(@circuit, second, edit point, ordinary_rounds)
-  allowed = if is_strict { tolerance.scaled(0.1) } else { tolerance }
-  course = Course { start: @point, inner }
-  worst = bend(course.start, course.inner, point, allowed, leeway)
-  Trial {
-    error: max(worst, rated_bend(@circuit, course, point, allowed, leeway)),
-    bend: worst,
-    shorter_share: shorter_share(@circuit, course, point),
-    end: point,
-    course,
-  }
-}
-
-// Returns the worst bend of any value. Keeping that small keeps the step accurate, and keeps any
-// peak within the tolerance of one of its ends.
-fn bend(start: Point, inner: Point, end: Point, tolerance: Tolerance, leeway: F64) -> F64 {
-  var worst = 0.0
-  for at, volts in inner.volts {
-    followed = Curve { start: start.volts[at], inner: volts, end: end.volts[at] }
-    worst = max(worst, loosened(tolerance, followed, leeway).volts_ratio(followed.bend(), volts))
-  }
-
-  for at, amps in inner.amps {
-    followed = Curve { start: start.amps[at], inner: amps, end: end.amps[at] }
-    worst = max(worst, loosened(tolerance, followed, leeway).amps_ratio(followed.bend(), amps))
-  }
-
-  worst
-}
-
-// A value gets less leeway where it turns, since its peak is read from the ends.
-const crest_leeway = 3.0
-
-fn loosened(tolerance: Tolerance, followed: Curve, leeway: F64) -> Tolerance {
-  is_crest = leeway > crest_leeway and followed.turn() is not none
-  tolerance.scaled(if is_crest { crest_leeway } else { leeway })
-}
-
-// Returns the worst bend of any rated value. That can be a small difference between two nodes, or
-// tiny beside the rest of the circuit, so it's measured against its own rating.
-fn rated_bend(
-  wired: Circuit,
-  course: Course,
-  end: Point,
-  tolerance: Tolerance,
-  leeway: F64,
-) -> F64 {
-  var worst = 0.0
-  for at, part in wired.parts {
-    for rating in part.ratings {
-      followed = course.curve(end, part, at, rating.quantity)
-
-      // There's no leeway at the rating, where the error in every cycle's time over would add up.
-      excess = max(followed.inner.abs() - rating.limit, 0.0)
-      error = tolerance.share * (rating.limit + leeway * excess)
-      allowed = match rating.quantity {
-        :voltage => error + tolerance.rated_floor.volts
-        :current => error + tolerance.rated_floor.amps
-        // A product bends up to four times as much as its factors.
-        :power => 4.0 * error
-          + tolerance.rated_floor.volts * end.amps[at].abs()
-          + tolerance.rated_floor.amps * end.across(part).abs()
-      }
-
-      worst = max(worst, followed.bend().abs() / allowed)
-    }
-  }
-
-  worst
-}
-
-// Returns the smallest share of a step that any rating asks for.
-fn shorter_share(wired: Circuit, course: Course, end: Point) -> F64? {
-  var least: F64? = none
-  for at, part in wired.parts {
-    for rating in part.ratings {
-      followed = course.curve(end, part, at, rating.quantity)
-      if rating.shorter_share(followed) is some(share) { least = min(share, least else 1.0) }
-    }
-  }
-
-  least
-}
-
-fn stored_in(part: Part, at: Size, point: Point) -> F64 {
-  match part.device {
-    :capacitor(_, _) => point.across(part)
-    :inductor(_, _) => point.amps[at]
-    else => 0.0
-  }
-}
-
-// What changes a part's stored value: a capacitor's current, or an inductor's voltage.
-fn drive_of(part: Part, at: Size, point: Point) -> F64 {
-  match part.device {
-    :capacitor(_, _) => point.amps[at]
-    :inductor(_, _) => point.across(part)
-    else => 0.0
-  }
+  Trial { course: Course { start: @point, inner }, end: point, tolerance }
 }

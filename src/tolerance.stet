@@ -36,9 +36,7 @@ fn floor_for(share: F64, largest: Sizes, noise: Sizes) -> Sizes {
 }
 
 // The floors stay. What's below them may be only noise, and what's above may be a small crest.
-pub fn Tolerance.scaled(self, factor: F64) -> Tolerance {
-  Tolerance { ..self, share: @share * factor }
-}
+pub fn Tolerance.with_share(self, share: F64) -> Tolerance { Tolerance { ..self, share } }
 
 // These return 1 for an error that's just tolerable.
 pub fn Tolerance.volts_ratio(self, error: F64, value: F64) -> F64 {
