@@ -5,8 +5,10 @@
 // shrinks to one picosecond, which is solved by TR-BDF2 in one or more pieces. What isn't worth
 // following, or can't be followed, is passed over by backward Euler, which needs no starting slope
 // and can't overshoot. An overshoot would be reported as a peak.
-import ./circuit { Circuit, Part }
-import ./curve { Curve, inner_share }
+part picosecond
+
+import ./circuit { Circuit }
+import ./curve { inner_share }
 import ./nodal { Point, Stage }
 import ./sample { Course, Sample }
 import ./timeline { Timeline }
@@ -41,10 +43,8 @@ pub type Simulation {
   wanted_step: Interval,
   longest_step: Interval,
   solver: nodal.Solver,
-  pieces_left: Size = most_pieces,
-  // The pieces that have been tried since the last jump, or step of more than a picosecond.
-  burst_pieces: Int = 0,
   rigor: Rigor = :ordinary,
+  burst: Burst = Burst(:ordinary),
   // When the pieces first ran out, so that something went by too fast to follow.
   pub readonly first_blur: Instant? = none,
 }
@@ -89,7 +89,7 @@ fn longest_step(wired: Circuit, now: Instant, duration: Interval) -> Interval {
 // From now on, takes steps and pieces about a third as long.
 pub fn Simulation.follow_strictly(edit self) {
   @rigor = :strict
-  @restore_pieces()
+  @burst.renew(@rigor)
 }
 
 // Returns false if the next step is sure to end at `time` or before it.
@@ -156,10 +156,7 @@ pub fn Simulation.step(edit self, limit: Instant) {
     @longest_step = longest_step(@circuit, @clock.now, @clock.end)
   }
 
-  if @has_jumped or length > 1 {
-    @burst_pieces = 0
-    @restore_pieces()
-  }
+  if @has_jumped or length > 1 { @burst = Burst(@rigor) }
 }
 
 spec fn Simulation.has_reached(self, time: Int) -> Bool {
@@ -225,80 +222,6 @@ fn Simulation.solve_step(edit self, room: Interval) -> Interval {
     @reach(trial.into_sample(@clock.now + length, F64(length)))
     return length
   }
-}
-
-// The pieces that may be tried in one burst of picoseconds that are too fast for backward Euler.
-// That follows a surge, or the first crests of a fast ringing. Following all of it could take
-// hours.
-const most_pieces = 3000
-
-fn Simulation.restore_pieces(edit self) { @pieces_left = @rigor.pieces }
-
-fn Simulation.solve_picosecond(edit self) {
-  claim if succeeds { @has_reached(@clock.now + 1) }
-  claim are_added_by(@samples, old @samples, @clock.now + 1)
-
-  var rest = @backward_euler(0.0, 1.0), left = 1.0
-  if rest.error <= 1.0 { @restore_pieces() }
-
-  // However slight its error, backward Euler always loses energy, and it can't find a crest.
-  if rest.error > 1.0 or @may_hide_spike(rest) or @is_next_picosecond_smooth() {
-    left = @solve_pieces()
-    if left == 0.0 { return }
-    if left < 1.0 { rest = @backward_euler(1.0 - left, left) }
-
-    // Noise can use up the pieces too, but only what's stored can be too fast.
-    if rest.error > 1.0 or rest.is_abrupt { @first_blur = @first_blur else @clock.now }
-  }
-
-  @reach(Sample { point: rest.end, time: @clock.now + 1, span: left, approach: :level })
-}
-
-// A spike that's too sharp to count as smooth has mostly died away this many picoseconds after its
-// jump.
-const spike_length = 100
-
-// Backward Euler spreads a spike over the picosecond, which keeps its charge but not its crest or
-// its RMS current. A jump can set one off, and so can a diode. Both tests run out, since a faint
-// ringing would pass them for ever.
-fn Simulation.may_hide_spike(self, euler: EulerTrial) -> Bool {
-  @clock.now - @last_jump < spike_length or (euler.is_abrupt and @burst_pieces < most_pieces)
-}
-
-fn Simulation.is_next_picosecond_smooth(edit self) -> Bool {
-  @tr_bdf2(0.0, 1.0) is some(trial) and trial.is_smooth()
-}
-
-// Follows a picosecond for as long as the pieces last, and returns how much of it is left.
-fn Simulation.solve_pieces(edit self) -> F64 {
-  claim are_added_by(@samples, old @samples, @clock.now + 1)
-
-  // Pieces need to start from slopes that keep the ties exactly.
-  if @pieces_left > 0 { @solve_instant() }
-
-  var left = 1.0, wanted = 1.0
-  while left > 0.0 and @pieces_left > 0 {
-    @pieces_left -= 1
-    @burst_pieces += 1
-    span = min(wanted, left)
-    trial = @tr_bdf2(1.0 - left, span) else {
-      wanted = span / 8.0
-      continue
-    }
-
-    verdict = trial.judge(@circuit, Accuracy.of_piece(@rigor.share))
-    wanted = span * verdict.growth()
-    if verdict.error > 1.0 { continue }
-    if verdict.shorter_share is some(share) {
-      wanted = span * share
-      continue
-    }
-
-    left -= span
-    @reach(trial.into_sample(@clock.now + if left > 0.5 { 0 } else { 1 }, span))
-  }
-
-  left
 }
 
 // The shortest step has nothing to fall back on, so its solve gets many more rounds.
