@@ -1,13 +1,13 @@
 // Runs a job from start to end, and measures every step of it.
+import ./cycle_stresses { CycleStress }
 import ./heat { Means }
 import ./parts_list { Job }
 import ./peaks { Peaks }
-import ./ratings { CycleStress, Stress }
 import ./rerun { Rerun }
 import ./ripple { Metering, Ripple }
 import ./sample { Sample }
 import ./simulation { Simulation }
-import ./stresses
+import ./stresses { Stress }
 import ./timeline { changes_before }
 import ./units { Instant }
 import ./warnings
@@ -120,7 +120,7 @@ pub fn run<E>(job: Job, solvable: Solvable, visit: fn(Instant, [F64]) fails E) -
   }
 
   claim if succeeds {
-    heat.are_stresses_of(result.cycle_stresses, job.circuit, result.means)
+    cycle_stresses.are_stresses_of(result.cycle_stresses, job.circuit, result.means)
   }
 
   // No resistor, switch or diode is found to give power.
@@ -148,7 +148,7 @@ pub fn run<E>(job: Job, solvable: Solvable, visit: fn(Instant, [F64]) fails E) -
     peaks: window.peaks,
     changes: List.filled_by(job.circuit.parts.size, at => simulated.clock.changes(at)),
     stresses: window.stresses,
-    cycle_stresses: heat.stresses(job.circuit, means),
+    cycle_stresses: cycle_stresses.of_ratings(job.circuit, means),
     ripple: verdict,
     means,
     warnings: warnings.all(job.circuit, kick_watches, first_blur),

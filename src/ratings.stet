@@ -1,7 +1,7 @@
-// Follows how hard a part is pushed, against a limit that was given for it.
+// The limits that a part can be given, and what it takes to pass one. stresses.stet holds those on
+// peaks against a run, and cycle_stresses.stet those on the settled cycle.
 import ./curve { Curve }
-import ./peaks { Reading }
-import ./units { Instant, Unit }
+import ./units { Unit }
 
 pub table Quantity | unit: Unit {
   voltage          | :volt
@@ -19,7 +19,10 @@ pub table Figure | title: Str     | unit: Unit {
 // The limit is on the instantaneous size, in either direction.
 pub data Rating { quantity: Quantity, limit: F64 } where limit > 0.0
 
-// The claims use these two, which are worded from NOTES.md and share nothing with the code below.
+// The limit is on the size of a figure over the settled cycle, so startup doesn't count.
+pub data CycleRating { figure: Figure, limit: F64 } where limit > 0.0
+
+// The claims use these three, which are worded from NOTES.md and share nothing with the code below.
 pub spec fn Rating.load(self, volts: F64, amps: F64) -> F64 {
   match @quantity {
     :voltage => volts.abs()
@@ -30,8 +33,14 @@ pub spec fn Rating.load(self, volts: F64, amps: F64) -> F64 {
 
 pub spec fn Rating.is_passed_by(self, load: F64) -> Bool { load > @limit * 1.000001 }
 
+pub spec fn CycleRating.is_passed_by(self, size: F64) -> Bool { size > @limit * 1.000001 }
+
 // Rounding shouldn't fail a part that's run exactly at its rating.
 const allowance = 1.000001
+
+pub fn exceeds(size: F64, limit: F64) -> Bool { size > limit * allowance }
+
+pub fn Rating.is_exceeded_by(self, size: F64) -> Bool { exceeds(size, @limit) }
 
 pub fn Quantity.value(self, volts: F64, amps: F64) -> F64 {
   match self {
@@ -40,10 +49,6 @@ pub fn Quantity.value(self, volts: F64, amps: F64) -> F64 {
     :power => volts * amps
   }
 }
-
-fn Rating.size_of(self, volts: F64, amps: F64) -> F64 { @quantity.value(volts, amps).abs() }
-
-pub fn Rating.is_exceeded_by(self, size: F64) -> Bool { size > @limit * allowance }
 
 // A rating is judged at the ends of steps. If this step's ends could misjudge it, returns the share
 // of the step to take instead.
@@ -65,10 +70,10 @@ pub fn Rating.shorter_share(self, followed: Curve) -> F64? {
 
 // The share of a step that passed before a value went over its rating, and the share that it was
 // over.
-data Spell { before: F64, over: F64 }
+pub data Spell { before: F64, over: F64 }
 
 // A step only counts if one of its ends is over, so resting on the rating takes no time.
-fn Rating.spell_in(self, followed: Curve) -> Spell? {
+pub fn Rating.spell_in(self, followed: Curve) -> Spell? {
   if not @is_exceeded_by(max(followed.start.abs(), followed.end.abs())) { return none }
 
   edges = (followed.crossings(@limit) + followed.crossings(-@limit) + [0.0, 1.0]).sorted()
@@ -81,66 +86,4 @@ fn Rating.spell_in(self, followed: Curve) -> Spell? {
   }
 
   spell
-}
-
-pub type Stress {
-  pub readonly part: Size,
-  pub readonly rating: Rating,
-  pub readonly peak: Reading,
-  // When the value first crossed the rating, and the picoseconds that it has spent beyond it.
-  pub readonly first_over: Instant?,
-  pub readonly time_over: F64,
-}
-  claim @peak.value >= 0.0
-
-  // The verdict never contradicts the peak that's printed beside it.
-  claim (@first_over is not none) == @rating.is_passed_by(@peak.value)
-
-pub fn Stress.new(part: Size, rating: Rating) -> Stress {
-  claim result.first_over is none and result.peak.value == 0.0
-  claim result.part == part and identical(result.rating, rating)
-
-  Stress { part, rating, peak: Reading { value: 0.0, time: 0 }, first_over: none, time_over: 0.0 }
-}
-
-// Takes in the part's voltage and current at `time`.
-pub fn Stress.add(edit self, volts: F64, amps: F64, time: Instant) {
-  // One sample over the rating is enough, and nothing later clears it.
-  claim (@first_over is not none)
-    == (old @first_over is not none or @rating.is_passed_by(@rating.load(volts, amps)))
-  claim if @rating.load(volts, amps) > old @peak.value {
-    identical(@peak, Reading { value: @rating.load(volts, amps), time })
-  } else {
-    identical(@peak, old @peak)
-  }
-
-  claim @part == old @part and identical(@rating, old @rating)
-
-  size = @rating.size_of(volts, amps)
-  if size > @peak.value { @peak = Reading { value: size, time } }
-  if @rating.is_exceeded_by(size) { @first_over = @first_over else time }
-}
-
-// Takes in what the rated value did in the `span` picoseconds up to `time`, after `add` has had
-// both ends.
-pub fn Stress.add_span(edit self, followed: Curve, time: Instant, span: F64) {
-  claim identical(@peak, old @peak) and @part == old @part and identical(@rating, old @rating)
-
-  (some(first), some(spell)) = (@first_over, @rating.spell_in(followed)) else return
-  @first_over = min(first, time - ((1.0 - spell.before) * span).round().to_int_clamped(0, time))
-  @time_over += spell.over * span
-}
-
-// The limit is on the size of a figure over the settled cycle, so startup doesn't count.
-pub data CycleRating { figure: Figure, limit: F64 } where limit > 0.0
-
-pub spec fn CycleRating.is_passed_by(self, size: F64) -> Bool { size > @limit * 1.000001 }
-
-// `size` is none if there was no settled cycle.
-pub data CycleStress { part: Size, rating: CycleRating, size: F64? }
-
-pub fn CycleStress.is_over(self) -> Bool {
-  claim result == (@size is some(found) and @rating.is_passed_by(found))
-
-  @size is some(size) and size > @rating.limit * allowance
 }

@@ -2,12 +2,14 @@
 import unicode
 import ./analysis { Findings }
 import ./circuit { Part }
+import ./cycle_stresses { CycleStress }
 import ./heat { Means }
 import ./parts_list { Job }
-import ./ratings { CycleStress, Figure, Stress }
+import ./ratings { Figure }
 import ./ripple { Settled }
 import ./settling { Shape, cycles_needed }
 import ./signal { Signal }
+import ./stresses { Stress }
 import ./units { Instant, show, show_time }
 
 pub fn summary(job: Job, findings: Findings) -> Text {

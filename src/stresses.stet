@@ -1,7 +1,56 @@
-// Holds each rating in a circuit against every sample of a run.
+// Holds each rating on a peak against every sample of a run.
 import ./circuit { Circuit }
-import ./ratings { Rating, Stress }
+import ./peaks { Reading }
+import ./ratings { Rating }
 import ./sample { Sample }
+import ./units { Instant }
+
+// How hard a part has been pushed, against one of its ratings.
+pub type Stress {
+  pub readonly part: Size,
+  pub readonly rating: Rating,
+  pub readonly peak: Reading,
+  // When the value first crossed the rating, and the picoseconds that it has spent beyond it.
+  pub readonly first_over: Instant?,
+  pub readonly time_over: F64,
+}
+  claim @peak.value >= 0.0
+
+  // The verdict never contradicts the peak that's printed beside it.
+  claim (@first_over is not none) == @rating.is_passed_by(@peak.value)
+
+pub fn Stress.new(part: Size, rating: Rating) -> Stress {
+  claim result.first_over is none and result.peak.value == 0.0
+  claim result.part == part and identical(result.rating, rating)
+
+  Stress { part, rating, peak: Reading { value: 0.0, time: 0 }, first_over: none, time_over: 0.0 }
+}
+
+fn Stress.add(edit self, wired: Circuit, sample: Sample) {
+  spec load = load_in(sample, wired, old @part, old @rating)
+
+  // One sample over the rating is enough, and nothing later clears it.
+  claim (@first_over is not none) == (old @first_over is not none or @rating.is_passed_by(load))
+  claim if load > old @peak.value {
+    identical(@peak, Reading { value: load, time: sample.time })
+  } else {
+    identical(@peak, old @peak)
+  }
+
+  claim @part == old @part and identical(@rating, old @rating)
+
+  (part, time) = (wired.parts[@part], sample.time)
+  size = @rating.quantity.value(sample.point.across(part), sample.point.amps[@part]).abs()
+  if size > @peak.value { @peak = Reading { value: size, time } }
+  if @rating.is_exceeded_by(size) { @first_over = @first_over else time }
+
+  // Only a sample can put a part over its rating. The curve up to it then gives the times.
+  first = @first_over else return
+  spell = @rating.spell_in(sample.curve(part, @part, @rating.quantity)) else return
+  crossed = time - ((1.0 - spell.before) * sample.span).round().to_int_clamped(0, time)
+  @first_over = min(first, crossed)
+  @time_over += spell.over * sample.span
+}
 
 // What a sample puts on a part. A part or a node that isn't there gives NaN, which passes nothing.
 spec fn load_in(sample: Sample, wired: Circuit, part: Int, rating: Rating) -> F64 {
@@ -120,12 +169,5 @@ pub spec fn has_taken_in(
 fn add_to(edit stress: Stress, wired: Circuit, samples: [Sample]) {
   claim has_taken_in(stress, old stress, wired, samples)
 
-  for sample in samples {
-    part = wired.parts[stress.part]
-    stress.add(sample.point.across(part), sample.point.amps[stress.part], sample.time)
-    if stress.first_over is not none {
-      followed = sample.curve(part, stress.part, stress.rating.quantity)
-      stress.add_span(followed, sample.time, sample.span)
-    }
-  }
+  for sample in samples { stress.add(wired, sample) }
 }

@@ -1,6 +1,7 @@
 // Wiring that can be solved, but that's probably a mistake.
 import ./circuit { Circuit, ground }
-import ./ratings { Rating, Stress }
+import ./ratings { Rating }
+import ./stresses { Stress }
 import ./units { Instant, show, show_time }
 
 // `watches` are those of `kick_watches`, after they've followed the run.

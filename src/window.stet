@@ -2,10 +2,9 @@
 import ./nodal { Point }
 import ./parts_list { Job }
 import ./peaks { Peaks, Reading }
-import ./ratings { Stress }
 import ./sample { Sample }
 import ./simulation { Simulation }
-import ./stresses
+import ./stresses { Stress }
 import ./units { Instant }
 
 pub type Window {
