@@ -26,25 +26,34 @@ pub fn Job.needs_means(self) -> Bool {
 // Everything that's wrong with a parts list.
 pub data Invalid { messages: List<Text> }
 
+// What a line said, for a mistake in it that only shows once the whole list has been read.
+data Numbered<T> { line_number: Int, value: T }
+
+// Does some work on a line, and puts the line's number on any mistake.
+fn on_line<T>(line_number: Int, work: fn() -> T fails Mistake) -> T {
+  work() catch mistake {
+    fail Mistake { message: "line {line_number}: {mistake.message}" }
+  }
+}
+
 type Draft {
   nodes: List<Text> = ["0"],
   parts: List<Part> = [],
   duration: Interval? = none,
   row_spacing: Interval? = none,
   tolerance: F64? = none,
-  // A watch may come before the part that it names, so it's kept with its line number till the end.
-  watches: List<(Int, Text)> = [],
-  // So are the names on the power line.
-  power_line: (Int, List<Text>)? = none,
-  // And the from line's time, which may come before the length of the run.
-  from_line: (Int, Instant)? = none,
+  // These may come before the nodes, the parts or the length of the run that they depend on.
+  watches: List<Numbered<Text>> = [],
+  power_line: Numbered<List<Text>>? = none,
+  from_line: Numbered<Instant>? = none,
 }
 
 pub fn parse(text: Str) -> Job {
   var draft = Draft {}, messages = List<Text>()
   for index, line in text.trim_prefix("\u{feff}").lines() {
-    draft.add_line(index + 1, line.cut('#').0.words().list()) catch mistake {
-      messages.push("line {index + 1}: {mistake.message}")
+    (line_number, words) = (index + 1, line.cut('#').0.words().list())
+    on_line(line_number, () => draft.add_line(line_number, words)) catch mistake {
+      messages.push(mistake.message)
     }
   }
 
@@ -58,13 +67,17 @@ fn Draft.add_line(edit self, line_number: Int, words: [Str]) {
     ["run", ..] => @duration = fields.interval(only_value(words, @duration is not none))
     ["every", ..] => @row_spacing = fields.interval(only_value(words, @row_spacing is not none))
     ["tolerance", ..] => @tolerance = fields.share(only_value(words, @tolerance is not none))
-    ["from", ..] =>
-      @from_line = (line_number, fields.instant(only_value(words, @from_line is not none)))
+    ["from", ..] => {
+      time = fields.instant(only_value(words, @from_line is not none))
+      @from_line = Numbered { line_number, value: time }
+    }
     ["watch"] => fail Mistake { message: "say what to watch, as in 'watch v(out) i(R1)'" }
-    ["watch", ..] => for label in words[1..] { @watches.push((line_number, label)) }
+    ["watch", ..] => for label in words[1..] {
+      @watches.push(Numbered { line_number, value: label })
+    }
     ["power", ..] => {
-      if @power_line is not none { fail Mistake { message: "power is given twice" } }
-      @power_line = (line_number, words[1..].map(name => "{name}"))
+      check_once(words[0], @power_line is not none)
+      @power_line = Numbered { line_number, value: words[1..].map(name => "{name}") }
     }
     [first, ..] => {
       kind = Kind.from_name(first) else {
@@ -79,9 +92,13 @@ fn Draft.add_line(edit self, line_number: Int, words: [Str]) {
   }
 }
 
+fn check_once(instruction: Str, was_given: Bool) {
+  if was_given { fail Mistake { message: "{instruction} is given twice" } }
+}
+
 // Returns the value of an instruction that may only be given once.
 fn only_value(words: [Str], was_given: Bool) -> Str {
-  if was_given { fail Mistake { message: "{words[0]} is given twice" } }
+  check_once(words[0], was_given)
   [_, value] = words else fail Mistake { message: "{words[0]} takes one value" }
   value
 }
@@ -140,15 +157,12 @@ fn Draft.finish(self) -> Job {
 }
 
 fn Draft.shown_from(self, duration: Interval) -> Instant {
-  (line_number, time) = @from_line else return 0
-  if time >= duration {
+  from = @from_line else return 0
+  on_line(from.line_number, () => {
+    if from.value < duration { return from.value }
     end = units.show_exact_time(duration)
-    fail Mistake {
-      message: "line {line_number}: from has to be before the end of the run, at {end}",
-    }
-  }
-
-  time
+    fail Mistake { message: "from has to be before the end of the run, at {end}" }
+  })
 }
 
 // With no watch line, every node's voltage is watched.
@@ -159,24 +173,16 @@ fn Draft.watched(self) -> List<Signal> {
     })
   }
 
-  @watches.map(((line_number, label)) => {
-    probe = @probe_for(label) catch mistake {
-      fail Mistake { message: "line {line_number}: {mistake.message}" }
-    }
-
-    Signal { label, probe }
+  @watches.map(watch => {
+    Signal { label: watch.value, probe: on_line(watch.line_number, () => @probe_for(watch.value)) }
   })
 }
 
 fn Draft.loads(self) -> List<Size> {
-  (line_number, names) = @power_line else return []
+  power = @power_line else return []
   var loads = List<Size>()
-  for name in names {
-    load = @next_load(name, loads) catch mistake {
-      fail Mistake { message: "line {line_number}: {mistake.message}" }
-    }
-
-    loads.push(load)
+  for name in power.value {
+    loads.push(on_line(power.line_number, () => @next_load(name, loads)))
   }
 
   loads
