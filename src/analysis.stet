@@ -131,6 +131,7 @@ pub fn run<E>(job: Job, solvable: Solvable, visit: fn(Instant, [F64]) fails E) -
   var simulated = Simulation(solvable, job.duration), window = Window(job), metering = Metering(job)
   var rerun = Rerun(job, metering.rhythm()), kick_watches = warnings.kick_watches(job.circuit)
   while simulated.clock.now < job.duration {
+    invariant identical(simulated.circuit, job.circuit) and simulated.clock.end == job.duration
     invariant window.has_followed(job, simulated)
     invariant metering.has_measured(job, simulated.clock.now)
     invariant rerun.is_of(job)

@@ -201,6 +201,7 @@ fn Meter.add(edit self, time: Instant, samples: [Sample]) {
 
 fn Meter.verdict(self) -> Ripple {
   claim (result is :settled(_)) == (@settling.settled() is not none)
+  claim if result is :settled(settled) { settled.is_last_before(@last_time) }
 
   if @settling.settled() is some(cycle) {
     shapes = copy cycle.shapes[..@watched_count]

@@ -31,25 +31,38 @@ pub spec fn is_split_at(time: Int, all: [Sample], hidden: [Sample], shown: [Samp
 
 // The window has taken in all of the simulation's samples so far.
 pub spec fn Window.has_followed(self, job: Job, simulated: Simulation) -> Bool {
+  opaque
   now = simulated.clock.now
-  stresses.are_ratings_of(@stresses, job.circuit)
-    and (every found in @peaks { found.is_since(job.shown_from) })
-    and if now > job.shown_from {
-      is_split_at(job.shown_from, simulated.history, @hidden, @shown)
-        and @shown.last()?.time == now
-        and every stress in @stresses {
-          stresses.has_due_peak(stress, job.circuit, @hidden, @shown)
-        }
-    } else {
-      @shown.is_empty()
-        and identical(@hidden, simulated.history)
-        and (now > 0 or @hidden.is_empty())
-        and (every sample in @hidden { sample.time <= job.shown_from })
-        and every stress in @stresses { stresses.has_peak_of(stress, job.circuit, @hidden) }
-    }
+  if now > job.shown_from {
+    @is_showing(job)
+      and is_split_at(job.shown_from, simulated.history, @hidden, @shown)
+      and @shown.last()?.time == now
+  } else {
+    @is_hiding(job)
+      and identical(@hidden, simulated.history)
+      and (now > 0 or @hidden.is_empty())
+      and every sample in @hidden { sample.time <= job.shown_from }
+  }
 }
 
-pub fn Window.new(job: Job) -> Window { Window { stresses: stresses.of_ratings(job.circuit) } }
+spec fn Window.is_hiding(self, job: Job) -> Bool {
+  @shown.is_empty()
+    and @peaks.is_empty()
+    and stresses.are_ratings_of(@stresses, job.circuit)
+    and every stress in @stresses { stresses.has_peak_of(stress, job.circuit, @hidden) }
+}
+
+spec fn Window.is_showing(self, job: Job) -> Bool {
+  (every found in @peaks { found.is_since(job.shown_from) })
+    and stresses.are_ratings_of(@stresses, job.circuit)
+    and every stress in @stresses { stresses.has_due_peak(stress, job.circuit, @hidden, @shown) }
+}
+
+pub fn Window.new(job: Job) -> Window {
+  claim result.is_hiding(job) and result.hidden.is_empty()
+
+  Window { stresses: stresses.of_ratings(job.circuit) }
+}
 
 // Steps the simulation towards `limit`, and takes in what it passed through.
 pub fn Window.follow_step<E>(
@@ -61,6 +74,11 @@ pub fn Window.follow_step<E>(
 ) {
   proved require @has_followed(job, simulated)
   claim if succeeds { @has_followed(job, simulated) }
+
+  // The same run moves on, and no further than the limit.
+  claim if succeeds { (old simulated).clock.now < simulated.clock.now <= limit }
+  claim simulated.clock.end == (old simulated).clock.end
+  claim identical(simulated.circuit, (old simulated).circuit)
 
   var branch = branch_off(simulated, job.shown_from)
   simulated.step(limit)
@@ -92,11 +110,18 @@ fn branch_off(simulated: Simulation, time: Instant) -> Simulation? {
 
 // A sample that's hidden can still be an overload.
 fn Window.hide(edit self, job: Job, samples: [Sample]) {
+  proved require @is_hiding(job)
+  claim @is_hiding(job) and identical(@hidden, old @hidden + samples)
+
   stresses.add(edit @stresses, job.circuit, samples)
   @hidden = proof_only(@hidden + samples)
 }
 
 fn Window.show(edit self, job: Job, samples: [Sample]) {
+  proved require @is_showing(job) and every sample in samples { sample.time >= job.shown_from }
+  claim @is_showing(job)
+  claim identical(@shown, old @shown + samples) and identical(@hidden, old @hidden)
+
   stresses.add(edit @stresses, job.circuit, samples)
   for sample in samples { add_to_peaks(edit @peaks, job, sample) }
   @shown = proof_only(@shown + samples)
