@@ -3,14 +3,10 @@ import math { tau }
 import random
 import ./circuit { Device }
 import ./diode { Diode }
-import ./helpers { job_of, random_circuit, random_device }
-import ./peaks { Reading }
-import ./wiring
-
-fn findings_of(lines: Str) -> Findings {
-  job = job_of(lines)
-  run(job, wiring.check(job.circuit), (_, _) => {})
+import ./helpers {
+  Visit, findings_of, is_close, random_circuit, random_device, simulation_of, visits_of,
 }
+import ./peaks { Reading }
 
 // The default diode's voltage at a current.
 fn diode_volts(amps: F64) -> F64 { 0.7 * (amps / 1e-9).log1p() / 1e9.ln() + 0.01 * amps }
@@ -25,8 +21,6 @@ fn diode_amps(volts: F64, ohms: F64) -> F64 {
 
   low
 }
-
-fn is_close(found: F64, expected: F64) -> Bool { found.is_near(expected, 5e-4 * expected.abs()) }
 
 test "a rectifier's surge and ripple match a plain model with tiny explicit steps" {
   var volts = 0.0, surge = 0.0, last_cycle = List<F64>()
@@ -78,21 +72,17 @@ test "a buck converter's overshoot and ripple match a plain model with tiny expl
 test "the ripple is that of the last whole cycle's steps" {
   (delay, cycles) = (each(0, 300), each(5, 6))
   end = (delay + 1000 * cycles) * 1_000_000
-  job = job_of(
+  (visits, findings) = visits_of(
     "source V a 0 1; switch S a b period=1m duty=50% delay={delay}u resistance=2k; "
       + "capacitor C b 0 1u; resistor R b 0 1k; tolerance 90%; watch i(R) v(b); "
       + "run {end + each(0, 1, 999_999_999)}p"
   )
 
-  var last_cycle = List<List<F64>>()
-  findings = run(job, wiring.check(job.circuit), (time, values) => {
-    if end - 1_000_000_000 <= time <= end { last_cycle.push(values) }
-  })
-
+  last_cycle = visits.filter(visit => end - 1_000_000_000 <= visit.time <= end)
   :settled(settled) = findings.ripple else panic("not settled")
   expect settled.shapes.size == 2
   for at, shape in settled.shapes {
-    values = last_cycle.map(row => row[at])
+    values = last_cycle.map(visit => visit.values[at])
     expect shape.ripple().is_near(spread(values), 1e-12)
     expect shape.last == values.last()
   }
@@ -300,16 +290,13 @@ test "the crest of the fastest sine is found between two picoseconds" {
 test "a ringing of any speed keeps its height, or else there's a warning" (seed: u32) {
   var rng = random.new(seed)
   period = 200e-12 * 20.0.pow(rng.float())
-  job = job_of(
+  (visits, findings) = visits_of(
     "source V a 0 10; inductor L a b {(period / tau).powi(2) / 1e-12}; capacitor C b 0 1p; "
       + "run {20.0 * period}; watch v(b) i(L)"
   )
 
-  var height = 0.0
-  findings = run(job, wiring.check(job.circuit), (_, values) => {
-    height = (values[0] - 10.0).hypot(values[1] * period / tau / 1e-12)
-  })
-
+  last = visits[visits.size - 1].values
+  height = (last[0] - 10.0).hypot(last[1] * period / tau / 1e-12)
   expect is_close(height, 10.0) or (period < 500e-12 and not findings.warnings.is_empty())
 }
 
@@ -466,16 +453,15 @@ test "time that's spent at the rating doesn't count toward an overload" {
 
 test "in any circuit, currents add up at each node and capacitors keep their charge" (seed: u32) {
   var rng = random.new(seed)
-  job = job_of(random_circuit(edit rng))
-  parts = job.circuit.parts
-  var simulated = Simulation(wiring.check(job.circuit), job.duration)
+  var simulated = simulation_of(random_circuit(edit rng))
+  parts = simulated.circuit.parts
   var charges = parts.map(_ => 0.0), traffic = 0.0
-  while simulated.clock.now < job.duration {
+  while simulated.clock.now < simulated.clock.end {
     var before = copy simulated.point
-    simulated.step(job.duration)
+    simulated.step(simulated.clock.end)
     for sample in simulated.samples {
       point = sample.point
-      var leaving = job.circuit.nodes.map(_ => 0.0)
+      var leaving = simulated.circuit.nodes.map(_ => 0.0)
       for at, part in parts {
         leaving[part.from] += point.amps[at]
         leaving[part.to] -= point.amps[at]
@@ -529,14 +515,13 @@ fn shockley(volts: F64, diode: Diode) -> F64 {
 
 test "in any circuit, each part obeys its law and inductors keep their flux" (seed: u32) {
   var rng = random.new(seed)
-  job = job_of(random_circuit(edit rng))
-  parts = job.circuit.parts
-  var simulated = Simulation(wiring.check(job.circuit), job.duration)
+  var simulated = simulation_of(random_circuit(edit rng))
+  parts = simulated.circuit.parts
   var fluxes = parts.map(_ => 0.0), traffic = 0.0
-  while simulated.clock.now < job.duration {
+  while simulated.clock.now < simulated.clock.end {
     from = simulated.clock.now
     var before = copy simulated.point
-    simulated.step(job.duration)
+    simulated.step(simulated.clock.end)
     for sample in simulated.samples {
       slack = 1e-12 * sample.point.volts.sum(volts => volts.abs()) + 1e-15
       for at, part in parts {
@@ -599,13 +584,12 @@ test "nor is one whose pieces run out while nothing that it stores is changing" 
 // A step that starts from a wrong voltage seems to have a jump in it, however short it's made.
 test "a diode's voltage goes with its current, even where it only leaks" (seed: u32) {
   var rng = random.new(seed)
-  job = job_of(random_string(edit rng))
-  var simulated = Simulation(wiring.check(job.circuit), job.duration)
-  while simulated.clock.now < job.duration / 4 {
-    simulated.step(job.duration)
+  var simulated = simulation_of(random_string(edit rng))
+  while simulated.clock.now < simulated.clock.end / 4 {
+    simulated.step(simulated.clock.end)
     point = simulated.point
     slack = 2e-8 + 2e-6 * point.volts[1].abs()
-    for at, part in job.circuit.parts {
+    for at, part in simulated.circuit.parts {
       :diode(diode) = part.device else continue
       junction = point.across(part) - 0.01 * point.amps[at]
       expect shockley(junction - slack, diode)
@@ -623,15 +607,6 @@ test "the power on the flank of a resonance with a Q of 60 is the textbook's" {
   )
 
   expect findings.means is some(means) and is_close(means[1].watts, 0.25)
-}
-
-type Visit = (Instant, List<F64>)
-
-fn visits_of(lines: Str) -> (List<Visit>, Findings) {
-  job = job_of(lines)
-  var visits = List<Visit>()
-  findings = run(job, wiring.check(job.circuit), (time, values) => visits.push((time, values)))
-  (visits, findings)
 }
 
 // The switch may not start until after the end.
@@ -661,7 +636,7 @@ test "the values at the from time are the textbook's, and count as peaks" (seed:
     "source V a 0 10; resistor R a b 1k; capacitor C b 0 1u; run 4m; from {from}p; watch v(b)"
   )
 
-  (time, values) = visits[0]
+  Visit { time, values } = visits[0]
   expect time == from and values[0].is_near(10.0 - 10.0 * (-F64(from) / 1e9).exp(), 2e-4)
   expect findings.peaks[0].low == Reading { value: values[0], time }
 }
@@ -670,7 +645,7 @@ test "the values at the from time are the textbook's, and count as peaks" (seed:
 // next.
 fn random_time(edit rng: random.Rng, visits: [Visit]) -> Int {
   at = rng.below(visits.size - 1)
-  (start, end) = (visits[at].0, visits[at + 1].0)
+  (start, end) = (visits[at].time, visits[at + 1].time)
   start + rng.below(if rng.below(2) == 0 { min(3, end - start) } else { end - start })
 }
 
@@ -681,14 +656,14 @@ test "in any circuit, a from line changes no later step, and hides the earlier o
   from = random_time(edit rng, all)
   (shown, findings) = visits_of("{lines}; from {from}p")
 
-  expect shown[0].0 == from
-  expect shown[1..] == all.filter(((time, _)) => time > from)
+  expect shown[0].time == from
+  expect shown[1..] == all.filter(visit => visit.time > from)
   expect findings.changes == whole.changes and findings.warnings == whole.warnings
   for at, seen in findings.peaks {
     expect seen.low.time >= from and seen.high.time >= from and seen.last == whole.peaks[at].last
-    for (_, values) in shown {
-      noise = 2e-12 * values[at].abs()
-      expect seen.low.value - noise <= values[at] <= seen.high.value + noise
+    for visit in shown {
+      noise = 2e-12 * visit.values[at].abs()
+      expect seen.low.value - noise <= visit.values[at] <= seen.high.value + noise
     }
   }
 }
@@ -737,8 +712,8 @@ test "nor does it carry a capacitor that levels off at its rating over it" (seed
 
 test "a ramp has its own value at a from time on a step's end, or just after it" {
   lines = "source V a 0 1; inductor L a 0 1; run 1; watch i(L)"
-  from = visits_of(lines).0[50].0 + each(0, 1, 1000, 100_000, 10_000_000)
-  expect visits_of("{lines}; from {from}p").0[0].1[0].is_near(F64(from) / 1e12, 1e-14)
+  from = visits_of(lines).0[50].time + each(0, 1, 1000, 100_000, 10_000_000)
+  expect visits_of("{lines}; from {from}p").0[0].values[0].is_near(F64(from) / 1e12, 1e-14)
 }
 
 // The period is rounded down, so the ninth cycle, and with it a step, ends 3 ps before 300 ms.
@@ -748,6 +723,6 @@ test "a from time just after a step's end isn't spoiled by rounding" {
       + "run 350m; watch i(C); from {300_000_000_000 + each(0, 1, 30, 3000, 30_000, 300_000)}p"
   )
 
-  expect visits[0].1[0].is_near(1e-5 * tau * 30.0, 2e-7)
+  expect visits[0].values[0].is_near(1e-5 * tau * 30.0, 2e-7)
   expect findings.stresses[0].peak.value.is_near(1e-5 * tau * 30.0, 2e-7)
 }

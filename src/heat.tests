@@ -1,19 +1,18 @@
 // Means are compared with their textbook values.
 import math { tau }
 import random
-import ./helpers { job_of, random_circuit }
-import ./wiring
+import ./helpers { is_close, random_circuit, simulation_of }
 
 // Returns the means over the last fifth of a run.
 fn means_of(lines: Str) -> List<Means> {
-  job = job_of(lines)
-  var simulated = Simulation(wiring.check(job.circuit), job.duration)
-  means = measure(edit simulated, job.duration / 5 * 4, job.duration)
+  var simulated = simulation_of(lines)
+  means = measure(edit simulated, simulated.clock.end / 5 * 4, simulated.clock.end)
   expect simulated.first_blur is none
   means
 }
 
-fn is_close(found: F64, expected: F64) -> Bool { found.is_near(expected, 1e-3 * expected.abs()) }
+// README.md promises this much of a figure.
+const promised = 1e-3
 
 // A rating forgives no more than this, and a part may be run at exactly its rating.
 test "a sine's heat in a resistor is measured to a millionth" (seed: u32) {
@@ -36,8 +35,8 @@ test "a source's mean power leaves out what a capacitor gives back" {
     means_of("source V a 0 sine=325 frequency=50; capacitor C a b 1u; resistor R b 0 100; run 100m")
 
   squared_amps = 325.0 * 325.0 / 2.0 / (100.0 * 100.0 + (tau * 50.0 * 1e-6).powi(-2))
-  expect is_close(means[1].squared_amps, squared_amps)
-  expect is_close(means[0].watts, -100.0 * squared_amps)
+  expect is_close(means[1].squared_amps, squared_amps, promised)
+  expect is_close(means[0].watts, -100.0 * squared_amps, promised)
 }
 
 test "a switch that shorts a capacitor takes its energy, in a tenth of a picosecond" {
@@ -46,7 +45,8 @@ test "a switch that shorts a capacitor takes its energy, in a tenth of a picosec
       + "switch S b 0 frequency=100k duty=50%; run 50u"
   )
 
-  expect is_close(means[3].watts, 5.055e-3) and is_close(means[3].squared_amps.sqrt(), 0.7106)
+  expect is_close(means[3].watts, 5.055e-3, promised)
+    and is_close(means[3].squared_amps.sqrt(), 0.7106, promised)
 }
 
 // While the switch is open, the capacitor droops by anything from most of its voltage to 0.001%.
@@ -67,8 +67,8 @@ test "a spike is measured however short it is, and however slight" (seed: u32) {
   droop = 12.0 * 1e9 / (1e9 + load) * (1.0 - (-seconds / farads / parallel(load, 1e9)).exp())
   (spike, share) = (droop / ohms - steady, farads * parallel(load, ohms) / (2.0 * seconds))
   squared_amps = steady * steady / 2.0 + share * spike * (2.0 * steady + spike / 2.0)
-  expect is_close(means[1].amps, means[3].amps)
-  expect is_close(means[1].squared_amps, squared_amps)
+  expect is_close(means[1].amps, means[3].amps, promised)
+  expect is_close(means[1].squared_amps, squared_amps, promised)
 }
 
 fn parallel(ohms: F64, other: F64) -> F64 { ohms * other / (ohms + other) }
@@ -80,7 +80,7 @@ test "a switch that cuts off an inductor takes its energy" {
       + "run 50u"
   )
 
-  expect is_close(means[2].watts, henries * (1e-6 / henries).powi(2) / 2.0 / 10e-6)
+  expect is_close(means[2].watts, henries * (1e-6 / henries).powi(2) / 2.0 / 10e-6, promised)
 }
 
 fn joules_in(part: Part, at: Size, point: Point) -> F64? {
@@ -97,17 +97,16 @@ test "in any circuit, what the source gives is taken or stored, and nothing else
   seed: u32,
 ) {
   var rng = random.new(seed)
-  job = job_of(random_circuit(edit rng))
-  var simulated = Simulation(wiring.check(job.circuit), job.duration)
-  means = measure(edit simulated, 0, job.duration)
+  var simulated = simulation_of(random_circuit(edit rng))
+  means = measure(edit simulated, 0, simulated.clock.end)
 
   var given = 0.0, used = 0.0, circulating = 0.0
-  for at, part in job.circuit.parts {
+  for at, part in simulated.circuit.parts {
     if part.device is :source(source) {
       given -= means[at].watts
       circulating += source.crest() * means[at].squared_amps.sqrt()
     } else if joules_in(part, at, simulated.point) is some(joules) {
-      used += joules / units.seconds(job.duration)
+      used += joules / units.seconds(simulated.clock.end)
     } else {
       expect means[at].watts >= 0.0
       used += means[at].watts

@@ -1,9 +1,40 @@
+// What the tests of several modules share.
 import random
+import ./analysis { Findings }
 import ./parts_list { Job }
+import ./simulation { Simulation }
+import ./units { Instant }
+import ./wiring
 
 // Reads a parts list whose lines are separated by semicolons.
 pub fn job_of(lines: Str) -> Job {
   parts_list.parse(lines.replace("; ", "\n")) catch e { panic("{e.messages.join("\n")}") }
+}
+
+pub fn simulation_of(lines: Str) -> Simulation {
+  job = job_of(lines)
+  Simulation(wiring.check(job.circuit), job.duration)
+}
+
+// The watched values after a step.
+pub data Visit { time: Instant, values: List<F64> }
+
+pub fn visits_of(lines: Str) -> (List<Visit>, Findings) {
+  job = job_of(lines)
+  var visits = List<Visit>()
+  findings = analysis.run(job, wiring.check(job.circuit), (time, values) => visits.push(Visit {
+    time,
+    values,
+  }))
+
+  (visits, findings)
+}
+
+pub fn findings_of(lines: Str) -> Findings { visits_of(lines).1 }
+
+// `share` is how far off a value may be. By default it's five times what one step is allowed.
+pub fn is_close(found: F64, expected: F64, share: F64 = 5e-4) -> Bool {
+  found.is_near(expected, share * expected.abs())
 }
 
 pub fn random_device(edit rng: random.Rng, ends: Str) -> Text {

@@ -12,6 +12,18 @@ fn transients(lines: Str, options: Str = "") -> CommandResult {
   outcome
 }
 
+// Returns the lines of the section whose title begins with `title`, with single spaces.
+fn section(outcome: CommandResult, title: Str) -> List<Text> {
+  found =
+    outcome.stdout.split_text("\n\n").first_where(text => text.starts_with(title)) else return []
+  found.lines().map(line => line.words().list().join(" "))
+}
+
+// Reads the number that's written in two of a line's words, such as "720.00 mA".
+fn number_in(line: Str, first_word: Size, unit: units.Unit) -> F64 {
+  units.parse(line.words().list()[first_word..first_word + 2].join(""), unit) else panic("{line}")
+}
+
 test "the chosen values are printed at even times, and at the end" with scenarios {
   outcome =
     transients("source V1 a 0 2; inductor L1 a 0 1m; run 2.5m; every 1m; watch v(0,a) i(L1)")
@@ -75,13 +87,6 @@ test "the list may come from standard input, and a missing file is refused" with
     expect run_command("x")
       == CommandResult { exit_code: 2, stderr: "transients: \"x\": no such file or folder\n" }
   })
-}
-
-// Returns the lines of the section whose title begins with `title`, with single spaces.
-fn section(outcome: CommandResult, title: Str) -> List<Text> {
-  found =
-    outcome.stdout.split_text("\n\n").first_where(text => text.starts_with(title)) else return []
-  found.lines().map(line => line.words().list().join(" "))
 }
 
 test "peaks come from every step, and not just the printed rows" with scenarios {
@@ -736,11 +741,6 @@ test "there's no power without a ripple, and that's no failure" with scenarios {
   expect section(outcome, "Power").is_empty()
   expect section(outcome, "No power")
     == ["No power is reported", "There's no settled cycle to measure."]
-}
-
-// Reads the number that's written in two of a line's words, such as "720.00 mA".
-fn number_in(line: Str, first_word: Size, unit: units.Unit) -> F64 {
-  units.parse(line.words().list()[first_word..first_word + 2].join(""), unit) else panic("{line}")
 }
 
 // The tolerance is loose, so cycles that agree still differ, and any other cycle would show.

@@ -1,18 +1,17 @@
 // Waveforms are compared with their textbook solutions at every step.
 import math { tau }
 import random
-import ./helpers { job_of }
+import ./helpers { simulation_of }
 
 // Calls `visit` with the time in seconds and the solution after each step.
 fn each_step(lines: Str, visit: fn(F64, Point)) {
-  job = job_of(lines)
-  var run = Simulation(wiring.check(job.circuit), job.duration)
-  while run.clock.now < job.duration {
-    run.step(job.duration)
+  var run = simulation_of(lines)
+  while run.clock.now < run.clock.end {
+    run.step(run.clock.end)
     visit(units.seconds(run.clock.now), run.point)
   }
 
-  expect run.clock.now == job.duration
+  expect run.clock.now == run.clock.end
 }
 
 test "a capacitor charges through a resistor, from its initial voltage" {
@@ -68,9 +67,8 @@ test "a nanosecond's transient is followed in a run of a thousand seconds" {
 }
 
 test "values too large for a float are reported" {
-  job = job_of("source V1 a 0 1e300; resistor R1 a 0 1e-300; run 1")
-  var run = Simulation(wiring.check(job.circuit), job.duration)
-  expect run.step(job.duration) fails Stuck { time: 0 }
+  var run = simulation_of("source V1 a 0 1e300; resistor R1 a 0 1e-300; run 1")
+  expect run.step(run.clock.end) fails Stuck { time: 0 }
 }
 
 test "a capacitor discharges through a diode as Shockley's equation says" {
@@ -189,9 +187,8 @@ test "supercapacitors in parallel share a current by size, even in the shortest 
 
 // Returns the solution at time 0.
 fn start_of(lines: Str) -> Point {
-  job = job_of("{lines}; run 1")
-  var run = Simulation(wiring.check(job.circuit), job.duration)
-  run.step(job.duration)
+  var run = simulation_of("{lines}; run 1")
+  run.step(run.clock.end)
   expect run.samples[0].time == 0
   run.samples[0].point
 }
