@@ -4,7 +4,7 @@ import random
 import ./circuit { Device }
 import ./diode { Diode }
 import ./helpers {
-  Visit, findings_of, is_close, random_circuit, random_device, simulation_of, visits_of,
+  Visit, between, findings_of, is_close, random_circuit, random_device, simulation_of, visits_of,
 }
 import ./peaks { Reading }
 
@@ -91,7 +91,7 @@ test "the ripple is that of the last whole cycle's steps" {
 // A square wave into an RC filter swings evenly about half its height, by tanh(T / 4RC) of it.
 test "a capacitor of any size that starts in its steady state gets its ripple" (seed: u32) {
   var rng = random.new(seed)
-  (volts, farads) = (50.0.pow(rng.float()), 1e-5 * 3e8.pow(rng.float()))
+  (volts, farads) = (between(edit rng, 1.0, 50.0), between(edit rng, 1e-5, 3000.0))
   swing = volts * (10e-6 / (4.0 * farads)).tanh()
   switch = "period=10u duty=50% resistance=1"
   findings = findings_of(
@@ -198,9 +198,6 @@ test "so is an inductor's, and a hundred such surges are each followed" {
   expect findings.warnings.is_empty()
 }
 
-// Returns a number between two others, with each decade as likely as any other.
-fn between(edit rng: random.Rng, low: F64, high: F64) -> F64 { low * (high / low).pow(rng.float()) }
-
 // A circuit in which something crests within picoseconds, or `slowness` times later. It watches
 // that value, and rates it where it says RATED.
 fn brief_crest(kind: Int, seed: u32, slowness: F64) -> Text {
@@ -289,7 +286,7 @@ test "the crest of the fastest sine is found between two picoseconds" {
 // A lossless tank swings between 0 and twice its source's voltage for ever.
 test "a ringing of any speed keeps its height, or else there's a warning" (seed: u32) {
   var rng = random.new(seed)
-  period = 200e-12 * 20.0.pow(rng.float())
+  period = between(edit rng, 200e-12, 4e-9)
   (visits, findings) = visits_of(
     "source V a 0 10; inductor L a b {(period / tau).powi(2) / 1e-12}; capacitor C b 0 1p; "
       + "run {20.0 * period}; watch v(b) i(L)"
@@ -302,7 +299,7 @@ test "a ringing of any speed keeps its height, or else there's a warning" (seed:
 
 test "the crest of a sine of any speed is judged to a millionth" (seed: u32) {
   var rng = random.new(seed)
-  hertz = 1e10 / 1000.0.pow(rng.float())
+  hertz = between(edit rng, 1e7, 1e10)
   expect_peak(
     "source V a 0 sine=10 frequency={hertz} phase={360.0 * rng.float()}; run {0.6 / hertz}; "
       + "resistor R a 0 4 max_voltage=LIMIT",
@@ -323,12 +320,12 @@ test "a small overload is found beside 60 kA" {
 // A series circuit whose damping ratio is z overshoots a step by exp(-pi z / sqrt(1 - z^2)).
 test "an overshoot is the textbook's, whatever current flows elsewhere" (seed: u32) {
   var rng = random.new(seed)
-  (volts, ohms) = (10.0.pow(2.0 * rng.float() - 1.0), 10.0.pow(3.0 * rng.float()))
+  (volts, ohms) = (between(edit rng, 0.1, 10.0), between(edit rng, 1.0, 1000.0))
   damping = 0.05 + 0.5 * rng.float()
   findings = findings_of(
     "source V a 0 {volts}; switch S a b at=1u resistance={2.0 * damping * ohms}; "
       + "inductor L b c {ohms}u; capacitor C c 0 {1.0 / ohms}u max_voltage=100; run 1m; "
-      + "source W p 0 12; resistor Big p 0 {10.0.pow(-6.0 * rng.float())}; {random_device(edit rng, "P p q")}"
+      + "source W p 0 12; resistor Big p 0 {between(edit rng, 1e-6, 1.0)}; {random_device(edit rng, "P p q")}"
   )
 
   overshoot = (-tau / 2.0 * damping / (1.0 - damping * damping).sqrt()).exp()
@@ -704,8 +701,8 @@ test "wherever the from time falls, a crest is still judged to a millionth" (see
 test "nor does it carry a capacitor that levels off at its rating over it" (seed: u32) {
   var rng = random.new(seed)
   expect_peak(
-    "source V a 0 12; resistor R a b {77.0 * 13.0.pow(rng.float())}k; resistor Load a 0 0.1; "
-      + "capacitor C b 0 1u max_voltage=LIMIT; run 100; from {99.0.pow(rng.float())}",
+    "source V a 0 12; resistor R a b {between(edit rng, 77.0, 1001.0)}k; resistor Load a 0 0.1; "
+      + "capacitor C b 0 1u max_voltage=LIMIT; run 100; from {between(edit rng, 1.0, 99.0)}",
     12.0,
   )
 }

@@ -1,7 +1,7 @@
 // Means are compared with their textbook values.
 import math { tau }
 import random
-import ./helpers { is_close, random_circuit, simulation_of }
+import ./helpers { between, is_close, random_circuit, simulation_of }
 
 // Returns the means over the last fifth of a run.
 fn means_of(lines: Str) -> List<Means> {
@@ -17,7 +17,7 @@ const promised = 1e-3
 // A rating forgives no more than this, and a part may be run at exactly its rating.
 test "a sine's heat in a resistor is measured to a millionth" (seed: u32) {
   var rng = random.new(seed)
-  (dc, peak) = (10.0 * rng.float() - 5.0, 300.0.pow(rng.float()))
+  (dc, peak) = (10.0 * rng.float() - 5.0, between(edit rng, 1.0, 300.0))
   means = means_of(
     "source V a 0 {dc} sine={peak} frequency=50 phase={360.0 * rng.float()}; "
       + "resistor R a 0 4; run 100m"
@@ -54,7 +54,7 @@ test "a switch that shorts a capacitor takes its energy, in a tenth of a picosec
 test "a spike is measured however short it is, and however slight" (seed: u32) {
   var rng = random.new(seed)
   (ohms, decay, sag) =
-    (1e-3 * 1e3.pow(rng.float()), 1e-15 * 1e7.pow(rng.float()), 1e-5.pow(rng.float()))
+    (between(edit rng, 1e-3, 1.0), between(edit rng, 1e-15, 1e-8), between(edit rng, 1e-5, 1.0))
   (half, farads) = (1e4 * decay + 100e-12, decay / ohms)
   width = (half * 1e12).round()
   load = half / farads / sag

@@ -37,12 +37,17 @@ pub fn is_close(found: F64, expected: F64, share: F64 = 5e-4) -> Bool {
   found.is_near(expected, share * expected.abs())
 }
 
+// Returns a number between two others, with each decade as likely as any other.
+pub fn between(edit rng: random.Rng, low: F64, high: F64) -> F64 { partway(low, high, rng.float()) }
+
+fn partway(low: F64, high: F64, share: F64) -> F64 { low * (high / low).pow(share) }
+
 pub fn random_device(edit rng: random.Rng, ends: Str) -> Text {
   size = rng.float()
   match rng.below(5) {
-    0 => "resistor {ends} {10.0.pow(10.0 * size - 3.0)}"
-    1 => "capacitor {ends} {10.0.pow(8.0 * size - 8.0)}"
-    2 => "inductor {ends} {10.0.pow(6.0 * size - 5.0)}"
+    0 => "resistor {ends} {partway(1e-3, 1e7, size)}"
+    1 => "capacitor {ends} {partway(1e-8, 1.0, size)}"
+    2 => "inductor {ends} {partway(1e-5, 10.0, size)}"
     3 => "diode {ends} drop={0.2 + 3.0 * size}"
     else => "switch {ends} period=500u duty={5.0 + 90.0 * size}% delay={rng.below(2) * 100}u"
   }

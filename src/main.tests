@@ -1,6 +1,7 @@
 // These tests run the real main on a simulated machine.
 import random
 import server/scenarios { CommandResult, run_command }
+import ./helpers { between }
 
 // Runs the command on a parts list whose lines are separated by semicolons.
 fn transients(lines: Str, options: Str = "") -> CommandResult {
@@ -489,8 +490,8 @@ test "a run has settled since the last cycle in which a capacitor was charging" 
 // large that in a cycle of `seconds` it moves by less than a ten-millionth of its level, or than a
 // nanovolt if it's empty. It stands on ground or on the node `rail`, and may be watched.
 fn slow_charger(edit rng: random.Rng, name: Str, amps: F64, seconds: F64) -> Text {
-  level = F64(rng.below(3) - 1) * 10.0.pow(2.0 * rng.float())
-  drift = max(5e-8 * level.abs(), 5e-10) / 10.0.pow(rng.float())
+  level = F64(rng.below(3) - 1) * between(edit rng, 1.0, 100.0)
+  drift = max(5e-8 * level.abs(), 5e-10) / between(edit rng, 1.0, 10.0)
   base = if rng.below(2) == 0 { "0" } else { "rail" }
   "source V{name} s{name} {base} {level + amps / amps.abs()}; "
     + "resistor R{name} s{name} c{name} {1.0 / amps.abs()}; "
@@ -501,7 +502,7 @@ fn slow_charger(edit rng: random.Rng, name: Str, amps: F64, seconds: F64) -> Tex
 test "ripple is withheld just when some capacitor takes or gives over 100 uA" (seed: u32)
     with scenarios {
   var rng = random.new(seed)
-  seconds = 1e-6 * 10.0.pow(4.0 * rng.float())
+  seconds = between(edit rng, 1e-6, 1e-2)
   var lines: List<Text> = [
     "source V rail 0 5; switch S rail 0 period={seconds} duty=50% resistance=1k; watch v(rail)",
     "inductor L rail y 1 initial=5m; resistor R y 0 1k; run {5.5 * seconds}",
@@ -510,9 +511,9 @@ test "ripple is withheld just when some capacitor takes or gives over 100 uA" (s
   var charging = List<(Text, F64)>()
   for at in 0..=rng.below(3) {
     size = if rng.below(2) == 0 {
-      99e-6 / 100.0.pow(rng.float())
+      between(edit rng, 0.99e-6, 99e-6)
     } else {
-      101e-6 * 1e4.pow(rng.float())
+      between(edit rng, 101e-6, 1.01)
     }
 
     amps = if rng.below(2) == 0 { size } else { -size }
