@@ -127,7 +127,7 @@ test "a circuit that repeats is settled at once, however its periods are rounded
   expect is_close(settled.shapes[0].ripple(), 18.0)
 }
 
-test "it isn't settled while something beside it is charging, rising or ringing" (seed: u32) {
+test "a circuit that repeats isn't settled while a part of it charges, rises or rings" (seed: u32) {
   var rng = random.new(seed)
   moving = [
     "resistor Rx a x 100; capacitor Cx x 0 1 initial=5",
@@ -186,7 +186,7 @@ test "a crest that comes and goes within a picosecond is found" {
   expect findings.has_overload() and findings.warnings.is_empty()
 }
 
-test "so is an inductor's, and a hundred such surges are each followed" {
+test "an inductor's crest within a picosecond is found, in each of a hundred surges" {
   findings = findings_of(
     "source V a 0 12; switch S a b period=1n duty=50% resistance=1n; resistor R b c 10k; "
       + "resistor T b 0 1; inductor L c 0 1n max_power=3.5m; run 50n"
@@ -365,7 +365,7 @@ test "the times of an overload that rises or falls are the textbook's, at any sp
 }
 
 // The current is all but steady, and both of the inductor's ends are far from ground.
-test "so are those of a small voltage between two large ones" (seed: u32) {
+test "a small voltage between two large ones is over for the textbook's time" (seed: u32) {
   var rng = random.new(seed)
   (volts, share) = (between(edit rng, 12.0, 400.0), between(edit rng, 1e-4, 0.1))
   (decay, excess) = (between(edit rng, 1e-9, 1.0), random_excess(edit rng))
@@ -374,7 +374,7 @@ test "so are those of a small voltage between two large ones" (seed: u32) {
   expect_times("{start} max_voltage={volts * share / excess}", 0.0, decay * excess.ln())
 }
 
-test "so are those of a sine's crests, of both signs" (seed: u32) {
+test "a sine's crests of both signs are over for the textbook's time" (seed: u32) {
   var rng = random.new(seed)
   (period, cycles) = (between(edit rng, 100.0, 1e12).round() / 1e12, F64(1 + rng.below(5)))
   excess = random_excess(edit rng)
@@ -388,7 +388,7 @@ test "so are those of a sine's crests, of both signs" (seed: u32) {
 }
 
 // The first cycle follows a jump, so it's the later ones that could be passed over.
-test "so are those of the fastest sine, in every cycle" {
+test "the fastest sine is over for the textbook's time, in every cycle" {
   (quantity, excess) = (each("voltage", "power"), each(1.01, 20.0))
   level = if quantity == "power" { excess.sqrt() } else { excess }
   first = 100e-12 * (1.0 / level).asin() / tau
@@ -561,7 +561,7 @@ test "a circuit that stores nothing is never too fast to follow" (seed: u32) {
 
 // Random circuits found these. The rating's search for a crest uses up the pieces on what's only
 // the solver's own error.
-test "nor is one whose pieces run out while nothing that it stores is changing" {
+test "a circuit isn't too fast to follow if its pieces run out while nothing stored is changing" {
   findings = findings_of(
     each(
       "source V 1 0 sine=264 frequency=1k; switch P2 0 2 period=500u duty=88% delay=100u; "
@@ -698,7 +698,7 @@ test "wherever the from time falls, a crest is still judged to a millionth" (see
 }
 
 // The steps are long here, and a part of one has a different error from the whole.
-test "nor does it carry a capacitor that levels off at its rating over it" (seed: u32) {
+test "a from line doesn't carry a capacitor that levels off at its rating over it" (seed: u32) {
   var rng = random.new(seed)
   expect_peak(
     "source V a 0 12; resistor R a b {between(edit rng, 77.0, 1001.0)}k; resistor Load a 0 0.1; "

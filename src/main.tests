@@ -226,7 +226,7 @@ test "a brief crest that hardly moves any voltage is reported" with scenarios {
   expect number_in(section(outcome, "Peaks")[2], 5, :ampere).is_near(0.6046, 0.0006)
 }
 
-test "so is a diode's, late in a surge" with scenarios {
+test "a diode's brief crest, late in a surge, is reported" with scenarios {
   outcome = transients(
     "source V1 in 0 12; switch S in a at=1n resistance=100m; capacitor C1 a 0 220p; "
       + "diode D a b max_current=720m; capacitor C2 b 0 47p initial=10.8; run 20n"
@@ -371,7 +371,7 @@ test "an unwatched capacitor that's still charging holds the ripple back" with s
   expect section(outcome, "No ripple")[1].starts_with("Not settled: the voltage on C2 changed")
 }
 
-test "so does an unwatched inductor whose current is still rising" with scenarios {
+test "an unwatched inductor whose current is still rising holds the ripple back" with scenarios {
   outcome = transients("{filtered_square}; inductor L1 a 0 1; run 30m")
   expect section(outcome, "No ripple")[1].starts_with("Not settled: the current in L1 changed")
 }
@@ -420,13 +420,14 @@ test "a supercapacitor that's still charging holds back the ripple, and nothing 
     """
 }
 
-test "so does an empty one that gains less than a nanovolt in a cycle" with scenarios {
+test "an empty supercapacitor that gains under a nanovolt a cycle holds the ripple back"
+    with scenarios {
   outcome = transients("source V1 a 0 12; {charger}=100; capacitor C1 c 0 3000; run 102u")
   expect section(outcome, "No ripple") == still_charging("C1", "60.000 mA")
 }
 
 // The inductor's current rises to 40.4 mA in 2 us, and falls to nothing in 6.2 us.
-test "so does one on a buck converter" with scenarios {
+test "a supercapacitor that a buck converter is charging holds the ripple back" with scenarios {
   outcome = transients(
     "source V1 in 0 12; switch S1 in sw frequency=100k duty=20%; diode D1 0 sw; "
       + "inductor L1 sw out 470u; capacitor C1 out 0 1 initial=2.5; run 102u; watch v(out)"
