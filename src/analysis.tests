@@ -4,7 +4,8 @@ import random
 import ./circuit { Device }
 import ./diode { Diode }
 import ./helpers {
-  Visit, between, findings_of, is_close, random_circuit, random_device, simulation_of, visits_of,
+  Visit, between, expect_peak, findings_of, is_close, random_circuit, random_device, random_string,
+  simulation_of, spread, visits_of,
 }
 import ./peaks { Reading }
 
@@ -41,8 +42,6 @@ test "a rectifier's surge and ripple match a plain model with tiny explicit step
   expect is_close(settled.shapes[0].ripple(), spread(last_cycle))
   expect is_close(settled.shapes[0].mean, last_cycle.sum() / 20_000.0)
 }
-
-fn spread(values: [F64]) -> F64 { (values.max() else 0.0) - (values.min() else 0.0) }
 
 // With the lighter load, the inductor's current stops in each cycle.
 test "a buck converter's overshoot and ripple match a plain model with tiny explicit steps" {
@@ -136,12 +135,6 @@ test "a circuit that repeats isn't settled while a part of it charges, rises or 
   ][rng.below(3)]
 
   expect findings_of("{two_speeds(edit rng)}; {moving}").ripple is :changing(_, _) | :charging(_)
-}
-
-// `lines` has a rating whose value is LIMIT. It has to hold at the true peak, and not just below.
-fn expect_peak(lines: Str, peak: F64) {
-  expect not findings_of(lines.replace("LIMIT", "{peak}")).has_overload()
-  expect findings_of(lines.replace("LIMIT", "{peak * (1.0 - 1.1e-6)}")).has_overload()
 }
 
 test "a sine's one crest is judged to a millionth, wherever it falls" (seed: u32) {
@@ -538,19 +531,6 @@ test "in any circuit, each part obeys its law and inductors keep their flux" (se
     :inductor(henries, _) = part.device else continue
     expect fluxes[at].is_near(henries * simulated.point.amps[at], 1e-4 * traffic)
   }
-}
-
-// A mains sine, a resistor and a string of diodes, with one more reversed across the last.
-fn random_string(edit rng: random.Rng) -> Text {
-  count = 2 + rng.below(4)
-  led = "drop={between(edit rng, 0.7, 3.5)} saturation={between(edit rng, 1e-24, 1e-12)}"
-  var lines: List<Text> = [
-    "source V a 0 sine={between(edit rng, 12.0, 400.0)} frequency=60; run 70m",
-    "resistor R a {count} {between(edit rng, 100.0, 1e5)}; diode Back 0 1 {led}",
-  ]
-
-  for at in 0..count { lines.push("diode D{at} {at + 1} {at} {led}") }
-  lines.join("; ")
 }
 
 test "a circuit that stores nothing is never too fast to follow" (seed: u32) {

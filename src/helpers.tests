@@ -37,6 +37,14 @@ pub fn is_close(found: F64, expected: F64, share: F64 = 5e-4) -> Bool {
   found.is_near(expected, share * expected.abs())
 }
 
+pub fn spread(values: [F64]) -> F64 { (values.max() else 0.0) - (values.min() else 0.0) }
+
+// `lines` has a rating whose value is LIMIT. It has to hold at the true peak, and not just below.
+pub fn expect_peak(lines: Str, peak: F64) {
+  expect not findings_of(lines.replace("LIMIT", "{peak}")).has_overload()
+  expect findings_of(lines.replace("LIMIT", "{peak * (1.0 - 1.1e-6)}")).has_overload()
+}
+
 // Returns a number between two others, with each decade as likely as any other.
 pub fn between(edit rng: random.Rng, low: F64, high: F64) -> F64 { partway(low, high, rng.float()) }
 
@@ -63,5 +71,18 @@ pub fn random_circuit(edit rng: random.Rng) -> Text {
     lines.push(random_device(edit rng, ends))
   }
 
+  lines.join("; ")
+}
+
+// A mains sine, a resistor and a string of diodes, with one more reversed across the last.
+pub fn random_string(edit rng: random.Rng) -> Text {
+  count = 2 + rng.below(4)
+  led = "drop={between(edit rng, 0.7, 3.5)} saturation={between(edit rng, 1e-24, 1e-12)}"
+  var lines: List<Text> = [
+    "source V a 0 sine={between(edit rng, 12.0, 400.0)} frequency=60; run 70m",
+    "resistor R a {count} {between(edit rng, 100.0, 1e5)}; diode Back 0 1 {led}",
+  ]
+
+  for at in 0..count { lines.push("diode D{at} {at + 1} {at} {led}") }
   lines.join("; ")
 }

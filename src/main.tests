@@ -1,10 +1,13 @@
-// These tests run the real main on a simulated machine.
+// The command itself: what it reads, prints and refuses. These tests run the real main on a
+// simulated machine, and so do many of those in runs/, which has a file for each other subject.
 import random
 import server/scenarios { CommandResult, run_command }
 import ./helpers { between }
+import ./units
+import ./runs/lists { charger, chopper, each_unsettled, filtered_square, stores }
 
 // Runs the command on a parts list whose lines are separated by semicolons.
-fn transients(lines: Str, options: Str = "") -> CommandResult {
+pub fn transients(lines: Str, options: Str = "") -> CommandResult {
   var outcome = CommandResult {}
   scenarios.run(main, autostart: false, files: [("parts", lines.replace("; ", "\n"))], () => {
     outcome = run_command("parts {options}")
@@ -14,14 +17,14 @@ fn transients(lines: Str, options: Str = "") -> CommandResult {
 }
 
 // Returns the lines of the section whose title begins with `title`, with single spaces.
-fn section(outcome: CommandResult, title: Str) -> List<Text> {
+pub fn section(outcome: CommandResult, title: Str) -> List<Text> {
   found =
     outcome.stdout.split_text("\n\n").first_where(text => text.starts_with(title)) else return []
   found.lines().map(line => line.words().list().join(" "))
 }
 
 // Reads the number that's written in two of a line's words, such as "720.00 mA".
-fn number_in(line: Str, first_word: Size, unit: units.Unit) -> F64 {
+pub fn number_in(line: Str, first_word: Size, unit: units.Unit) -> F64 {
   units.parse(line.words().list()[first_word..first_word + 2].join(""), unit) else panic("{line}")
 }
 
@@ -286,11 +289,6 @@ test "a crest that falls between two steps is reported" with scenarios {
   expect section(outcome, "Ratings")[1].starts_with("OVER R1 voltage reached 10.000 V at 4.944")
 }
 
-// A square wave of 1 V into an RC filter whose time constant is one period.
-const filtered_square = "source V1 a 0 1; switch S1 a b period=1m duty=50% resistance=1u; "
-  + "switch S2 b 0 period=1m duty=50% resistance=1u normally=closed; "
-  + "resistor R1 b out 1k; capacitor C1 out 0 1u; watch v(out)"
-
 // Cycle k and the next differ by 0.2387 V / e^k, which is within 0.1% of the ripple from k = 7.
 test "the settled ripple of a filtered square wave is tanh(1/4)" with scenarios {
   expect section(transients("{filtered_square}; run 20.5m"), "Ripple") == [
@@ -375,9 +373,6 @@ test "an unwatched inductor whose current is still rising holds the ripple back"
   outcome = transients("{filtered_square}; inductor L1 a 0 1; run 30m")
   expect section(outcome, "No ripple")[1].starts_with("Not settled: the current in L1 changed")
 }
-
-// A switch from a to c, whose resistance is still to be given.
-const charger = "switch S1 a c frequency=100k duty=50% resistance"
 
 // The report on a run that only a capacitor's mean current holds back.
 fn still_charging(name: Str, current: Str) -> List<Text> {
@@ -677,10 +672,6 @@ test "the CSV has a row on each switching instant, and another just after it" wi
   expect outcome.stderr.starts_with("Peaks\n")
 }
 
-// 2 A flows for 36% of each cycle. The load comes last, so that a rating can be added to it.
-const chopper = "run 102u; every 102u; watch v(a); source V1 a 0 12; "
-  + "switch S1 a b frequency=100k duty=36% resistance=1; resistor RL b 0 5"
-
 test "a power line adds a section after the ripple's" with scenarios {
   outcome = transients("{chopper}; power RL")
   expect outcome.exit_code == 0
@@ -710,11 +701,6 @@ test "a power line adds a section after the ripple's" with scenarios {
     """
 }
 
-// 2 A flows into C1 for half of each cycle, and out of it for the other half.
-const stores = "run 102u; source V1 a 0 12; {charger}=3.5; capacitor C1 c 0 10 initial=5; "
-  + "switch S2 c 0 frequency=100k duty=50% resistance=2.5 normally=closed; "
-  + "inductor L1 a d 1m initial=1.5; resistor R1 d 0 8; power"
-
 test "a capacitor shows only its RMS current, and an inductor no power" with scenarios {
   expect section(transients(stores), "Power")[2..] == [
     "V1 -2.5000 A 2.6926 A -30.000 W",
@@ -724,17 +710,6 @@ test "a capacitor shows only its RMS current, and an inductor no power" with sce
     "L1 1.5000 A 1.5000 A -",
     "R1 1.5000 A 1.5000 A 18.000 W",
   ]
-}
-
-// A run for each reason that there can be no ripple.
-fn each_unsettled() -> Text {
-  each(
-    "source V1 a 0 12; {charger}=100; capacitor C1 c 0 1 initial=5; run 102u",
-    "{filtered_square}; run 8m",
-    "{filtered_square}; run {each("0.5m", "1.5m", "2m", "3.9m")}",
-    "source V1 a 0 1; run 1",
-    "source V1 a 0 sine=1 frequency=1M; source V2 b a sine=1 frequency=1.000001M; run 20u",
-  )
 }
 
 test "there's no power without a ripple, and that's no failure" with scenarios {
