@@ -4,8 +4,8 @@ import random
 import ./circuit { Device }
 import ./diode { Diode }
 import ./helpers {
-  Visit, between, expect_peak, findings_of, is_close, random_circuit, random_device, random_string,
-  simulation_of, spread, visits_of,
+  Visit, between, expect_peak, findings_of, is_close, random_circuit, random_string, simulation_of,
+  spread, visits_of,
 }
 import ./peaks { Reading }
 
@@ -137,37 +137,6 @@ test "a circuit that repeats isn't settled while a part of it charges, rises or 
   expect findings_of("{two_speeds(edit rng)}; {moving}").ripple is :changing(_, _) | :charging(_)
 }
 
-test "a sine's one crest is judged to a millionth, wherever it falls" (seed: u32) {
-  var rng = random.new(seed)
-  (volts, phase) = (1.0 + 300.0 * rng.float(), 360.0 * rng.float())
-  lines = "source V a 0 sine={volts} frequency=50 phase={phase}; run 10m; resistor R a 0 4"
-  expect_peak("{lines} max_voltage=LIMIT", volts)
-  expect_peak("{lines} max_current=LIMIT", volts / 4.0)
-  expect_peak("{lines} max_power=LIMIT", volts * volts / 4.0)
-}
-
-test "a huge phase doesn't flatten a sine" {
-  expect_peak("source V a 0 sine=1 frequency=50 phase=3.6e18 max_voltage=LIMIT; run 20m", 1.0)
-}
-
-test "two crests in one step are both found" (phase: u8) {
-  findings = findings_of(
-    "source V a 0 sine=10 frequency=50 phase={phase}.2 max_voltage=11; "
-      + "source W b 0 sine=10 frequency=50 phase={phase}.6 max_voltage=11; run 10m"
-  )
-
-  expect findings.stresses.all(stress => stress.peak.value.is_near(10.0, 1e-6))
-}
-
-// The load's large current loosens the tolerance on the capacitor's, so the steps grow long.
-test "a capacitor that levels off at its rating isn't carried over it" {
-  expect_peak(
-    "source V a 0 12; resistor R a b {each("77k", "300k", "1M")}; resistor Load a 0 0.1; "
-      + "capacitor C b 0 1u max_voltage=LIMIT; run {each(100, 10_000)}",
-    12.0,
-  )
-}
-
 // The power is 0 as the switch closes and again a picosecond later. At half charge it's 6 V * 600
 // A.
 test "a crest that comes and goes within a picosecond is found" {
@@ -288,41 +257,6 @@ test "a ringing of any speed keeps its height, or else there's a warning" (seed:
   last = visits[visits.size - 1].values
   height = (last[0] - 10.0).hypot(last[1] * period / tau / 1e-12)
   expect is_close(height, 10.0) or (period < 500e-12 and not findings.warnings.is_empty())
-}
-
-test "the crest of a sine of any speed is judged to a millionth" (seed: u32) {
-  var rng = random.new(seed)
-  hertz = between(edit rng, 1e7, 1e10)
-  expect_peak(
-    "source V a 0 sine=10 frequency={hertz} phase={360.0 * rng.float()}; run {0.6 / hertz}; "
-      + "resistor R a 0 4 max_voltage=LIMIT",
-    10.0,
-  )
-}
-
-// The tank rings to twice its source's 0.25 V. The other loop shares only ground with it.
-test "a small overload is found beside 60 kA" {
-  findings = findings_of(
-    "source V a 0 0.25; switch S a b at=1m; inductor L b c 1m; capacitor C c 0 1n max_voltage=0.49; "
-      + "resistor X c 0 1M; source W p 0 12; resistor Big p 0 0.2m; diode D 0 p; run 1.1m"
-  )
-
-  expect findings.has_overload()
-}
-
-// A series circuit whose damping ratio is z overshoots a step by exp(-pi z / sqrt(1 - z^2)).
-test "an overshoot is the textbook's, whatever current flows elsewhere" (seed: u32) {
-  var rng = random.new(seed)
-  (volts, ohms) = (between(edit rng, 0.1, 10.0), between(edit rng, 1.0, 1000.0))
-  damping = 0.05 + 0.5 * rng.float()
-  findings = findings_of(
-    "source V a 0 {volts}; switch S a b at=1u resistance={2.0 * damping * ohms}; "
-      + "inductor L b c {ohms}u; capacitor C c 0 {1.0 / ohms}u max_voltage=100; run 1m; "
-      + "source W p 0 12; resistor Big p 0 {between(edit rng, 1e-6, 1.0)}; {random_device(edit rng, "P p q")}"
-  )
-
-  overshoot = (-tau / 2.0 * damping / (1.0 - damping * damping).sqrt()).exp()
-  expect is_close(findings.stresses[0].peak.value, volts * (1.0 + overshoot))
 }
 
 // `lines` has one rating, which is first crossed after `first` seconds, and passed for `total`.

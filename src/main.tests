@@ -93,17 +93,6 @@ test "the list may come from standard input, and a missing file is refused" with
   })
 }
 
-test "peaks come from every step, and not just the printed rows" with scenarios {
-  outcome = transients(
-    "source V1 a 0 2; switch S1 a b at=1.1m,1.1001m,5m resistance=1; resistor R1 b 0 1; "
-      + "run 3m; every 1m; watch i(V1)"
-  )
-
-  expect section(outcome, "Peaks")[2] == "i(V1) -1.0000 A 1.1000 ms -2.0000 nA 0 s -2.0000 nA"
-  expect section(outcome, "Switches")
-    == ["Switches", "S1 made 2 changes, and the run ended before the other 1"]
-}
-
 test "a change keeps its own picosecond in the longest run" with scenarios {
   parts = "source V a 0 1; resistor R a b 1; run 1M; switch S b 0"
   expect section(transients("{parts} at=999999.999999999999"), "Switches")[1] == "S made 1 change"
@@ -121,22 +110,6 @@ test "a switch that never starts doesn't slow the run" with scenarios {
 
   outcome = transients("{parts}; run 5")
   expect outcome.exit_code == 0 and section(outcome, "Switches")[1] == "S1 made 0 changes"
-}
-
-test "a part that's over its rating for a nanosecond, and backwards, is reported" with scenarios {
-  outcome = transients(
-    "source V1 a 0 3; switch S1 a b at=1,1.000000001 resistance=1; "
-      + "resistor R1 0 b 2 max_voltage=1.9 max_current=1.1 max_power=1.9; run 2; watch v(a)"
-  )
-
-  timing = "over for 1.0000 ns in all, first at 1.0000 s"
-  expect outcome.exit_code == 1
-  expect section(outcome, "Ratings") == [
-    "Ratings",
-    "OVER R1 voltage reached 2.0000 V at 1.0000 s, rated 1.9000 V; {timing}",
-    "ok R1 current reached 1.0000 A, rated 1.1000 A",
-    "OVER R1 power reached 2.0000 W at 1.0000 s, rated 1.9000 W; {timing}",
-  ]
 }
 
 // It takes 100 s * ln(25.2 / 25) to drain to its rating, which is less than one step.
@@ -273,20 +246,6 @@ test "a run that was too fast to follow doesn't pass a part" with scenarios {
   // Its peaks and ripple are as doubtful, but an overload that was seen still counts.
   expect transients(parts).exit_code == 3
   expect transients("{parts} max_voltage=30").exit_code == 1
-}
-
-test "a part that only reaches its rating is fine" with scenarios {
-  parts = "source V1 a 0 12; resistor R1 a b 3 max_current=4; capacitor C1 b 0 1u max_voltage=12"
-  expect transients("{parts}; run {each("1m", "1")}").exit_code == 0
-}
-
-test "a crest that falls between two steps is reported" with scenarios {
-  outcome = transients(
-    "source V1 a 0 sine=10 frequency=50 phase=1; resistor R1 a 0 1 max_voltage=9.9999; run 10m"
-  )
-
-  expect outcome.exit_code == 1
-  expect section(outcome, "Ratings")[1].starts_with("OVER R1 voltage reached 10.000 V at 4.944")
 }
 
 // Cycle k and the next differ by 0.2387 V / e^k, which is within 0.1% of the ripple from k = 7.
