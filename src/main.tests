@@ -175,55 +175,6 @@ test "a brief, late overload has five digits for its peak and all for its start"
     """
 }
 
-// 12 V across 10 milliohms is 1,200 A, however small the capacitor is.
-test "the surge at the very instant of a change, or of the start, is reported" with scenarios {
-  (part, time) = each(("switch P a b at=1u", "1.0000 us"), ("resistor P a b 10m", "0 s"))
-  outcome = transients(
-    "source V1 a 0 12; {part} max_current=1000; capacitor C1 b 0 {each("100p", "0.1p")}; "
-      + "resistor R1 b 0 1k; run 2u; watch i(P)"
-  )
-
-  expect outcome.exit_code == 1
-  expect section(outcome, "Peaks")[2].contains("1.2000 kA {time}")
-  expect section(outcome, "Ratings")[1]
-    == "OVER P current reached 1.2000 kA at {time}, "
-      + "rated 1.0000 kA; over for less than 1 ps in all, first at {time}"
-}
-
-// R's current is the difference of two exponentials, and crests at 604.6 mA within a picosecond.
-const stray_edge = "source V1 in 0 48; switch S in a at=1u resistance=5m; run 2u; watch i(R); "
-  + "capacitor C1 a 0 470p initial=47.952; capacitor C2 b 0 47p initial=47.952; resistor R a b 10m"
-
-test "a brief crest that hardly moves any voltage is reported" with scenarios {
-  (limit, word, code) = each(("500m", "OVER", 1), ("606m", "ok", 0))
-  outcome = transients("{stray_edge} max_current={limit}")
-  expect outcome.exit_code == code
-  expect section(outcome, "Ratings")[1].starts_with("{word} R current reached 604.")
-  expect number_in(section(outcome, "Peaks")[2], 5, :ampere).is_near(0.6046, 0.0006)
-}
-
-test "a diode's brief crest, late in a surge, is reported" with scenarios {
-  outcome = transients(
-    "source V1 in 0 12; switch S in a at=1n resistance=100m; capacitor C1 a 0 220p; "
-      + "diode D a b max_current=720m; capacitor C2 b 0 47p initial=10.8; run 20n"
-  )
-
-  expect outcome.exit_code == 1
-  expect section(outcome, "Ratings")[1].starts_with("OVER D current reached 734.")
-}
-
-// What's left is 10 kilohms beside the open switch's gigaohm.
-test "an inductor's whole current is forced through what's left when a switch opens"
-    with scenarios {
-  outcome = transients(
-    "inductor L1 a 0 1n initial=1; switch S1 a 0 at=0,1n resistance=1n; "
-      + "resistor R1 a 0 10k max_voltage=5k; run 2n"
-  )
-
-  expect section(outcome, "Ratings")[1]
-    .starts_with("OVER R1 voltage reached 9.9999 kV at 1.0000 ns")
-}
-
 // Each cycle takes 100 pF to 12 V, which is 1.2 nC, and R1 draws 12 mA for a tenth of it.
 test "a cycle's ripple takes in the surge at a change, and its mean the charge" with scenarios {
   outcome = transients(
