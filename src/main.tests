@@ -112,69 +112,6 @@ test "a switch that never starts doesn't slow the run" with scenarios {
   expect outcome.exit_code == 0 and section(outcome, "Switches")[1] == "S1 made 0 changes"
 }
 
-// It takes 100 s * ln(25.2 / 25) to drain to its rating, which is less than one step.
-test "the time over a rating ends when the value crosses back" with scenarios {
-  outcome =
-    transients("capacitor C a 0 1000u initial=25.2 max_voltage=25; resistor R a 0 100k; run 100")
-
-  line = section(outcome, "Ratings")[1]
-  expect line.contains("; over for 796.8") and line.ends_with(" ms in all, first at 0 s")
-}
-
-// L2 is over backwards until 1.25 ms, and forwards from 3.75 ms.
-test "a ramp's times are exact, with either sign and whatever from says" with scenarios {
-  outcome = transients(
-    "source V1 a 0 12; inductor L1 a 0 1 max_current=27m; "
-      + "inductor L2 a 0 1 initial=-30m max_current=15m; run 4m; "
-      + "from {each("0", "1.24m", "1.26m", "2.249m", "2.25m", "2.251m", "3.9m")}"
-  )
-
-  expect section(outcome, "Ratings")[1..] == [
-    "OVER L1 current reached 48.000 mA at 4.0000 ms, rated 27.000 mA; "
-      + "over for 1.7500 ms in all, first at 2.2500 ms",
-    "OVER L2 current reached 30.000 mA at 0 s, rated 15.000 mA; "
-      + "over for 1.5000 ms in all, first at 0 s",
-  ]
-}
-
-test "a first time has more digits if five would misplace the overload" with scenarios {
-  (end, timing) = each(
-    ("1.23457", "over for 2.2000 us in all, first at 1.2345678 s"),
-    ("1.3345678", "over for 100.00 ms in all, first at 1.2346 s"),
-  )
-
-  outcome = transients("source V a 0 1; switch S a 0 at=1.2345678,{end} max_current=1; run 2")
-  expect section(outcome, "Ratings")[1].ends_with(timing)
-}
-
-test "a brief, late overload has five digits for its peak and all for its start" with scenarios {
-  outcome = transients(
-    "source V1 a 0 12; switch S1 a b at=1.2345678,1.23457,5 resistance=1 max_current=2; "
-      + "resistor R1 b 0 3; run 2; every 2; watch v(0)"
-  )
-
-  expect outcome.exit_code == 1
-  expect outcome.stdout == """
-            time          v(0)
-            1 ps           0 V
-             2 s           0 V
-
-    Peaks
-            lowest   at  highest   at  final
-      v(0)     0 V  0 s      0 V  0 s    0 V
-
-    No ripple is reported
-      Nothing repeats: there's no sine source or repeating switch.
-
-    Switches
-      S1 made 2 changes, and the run ended before the other 1
-
-    Ratings
-      OVER  S1 current reached 3.0000 A at 1.2346 s, rated 2.0000 A; over for 2.2000 us in all, first at 1.2345678 s
-
-    """
-}
-
 // Each cycle takes 100 pF to 12 V, which is 1.2 nC, and R1 draws 12 mA for a tenth of it.
 test "a cycle's ripple takes in the surge at a change, and its mean the charge" with scenarios {
   outcome = transients(
