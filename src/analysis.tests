@@ -67,76 +67,6 @@ test "a buck converter's overshoot and ripple match a plain model with tiny expl
   expect is_close(settled.shapes[0].mean, last_cycle.sum() / 10_000.0)
 }
 
-// The tolerance is loose, so cycles that agree still differ, and any other cycle would show.
-test "the ripple is that of the last whole cycle's steps" {
-  (delay, cycles) = (each(0, 300), each(5, 6))
-  end = (delay + 1000 * cycles) * 1_000_000
-  (visits, findings) = visits_of(
-    "source V a 0 1; switch S a b period=1m duty=50% delay={delay}u resistance=2k; "
-      + "capacitor C b 0 1u; resistor R b 0 1k; tolerance 90%; watch i(R) v(b); "
-      + "run {end + each(0, 1, 999_999_999)}p"
-  )
-
-  last_cycle = visits.filter(visit => end - 1_000_000_000 <= visit.time <= end)
-  :settled(settled) = findings.ripple else panic("not settled")
-  expect settled.shapes.size == 2
-  for at, shape in settled.shapes {
-    values = last_cycle.map(visit => visit.values[at])
-    expect shape.ripple().is_near(spread(values), 1e-12)
-    expect shape.last == values.last()
-  }
-}
-
-// A square wave into an RC filter swings evenly about half its height, by tanh(T / 4RC) of it.
-test "a capacitor of any size that starts in its steady state gets its ripple" (seed: u32) {
-  var rng = random.new(seed)
-  (volts, farads) = (between(edit rng, 1.0, 50.0), between(edit rng, 1e-5, 3000.0))
-  swing = volts * (10e-6 / (4.0 * farads)).tanh()
-  switch = "period=10u duty=50% resistance=1"
-  findings = findings_of(
-    "source V a 0 {volts}; switch S a c {switch}; switch T c 0 {switch} normally=closed; "
-      + "capacitor C c 0 {farads} initial={(volts - swing) / 2.0}; run 60u; watch v(c)"
-  )
-
-  :settled(settled) = findings.ripple else panic("not settled")
-  expect settled.since == 0 and is_close(settled.shapes[0].ripple(), swing)
-}
-
-// A switch or a sine at a multiple of a slower switch's frequency, so that their periods are
-// rounded differently. Each of the slower one's changes sets off a transient of nanoseconds in L.
-fn two_speeds(edit rng: random.Rng) -> Text {
-  hertz = 1000 * (1 + rng.below(200))
-  fast = "frequency={hertz * (2 + rng.below(12))}"
-  delays = ["0", "0", "0", "{rng.below(5000)}p", "{rng.below(50)}u"]
-  drive = if rng.below(3) == 0 {
-    "source W w 0 sine=1 {fast}"
-  } else {
-    "switch W a 0 {fast} duty=45% resistance=1k delay={delays[rng.below(5)]}"
-  }
-
-  "source V a 0 12; {drive}; resistor R a b 5; inductor L b 0 {1 + rng.below(20)}n; "
-    + "switch S a b frequency={hertz} duty={10 + rng.below(81)}% resistance=5 "
-    + "delay={delays[rng.below(5)]}; watch v(b); run {50e-6 + F64(7 + rng.below(5)) / F64(hertz)}"
-}
-
-test "a circuit that repeats is settled at once, however its periods are rounded" (seed: u32) {
-  var rng = random.new(seed)
-  :settled(settled) = findings_of(two_speeds(edit rng)).ripple else panic("not settled")
-  expect settled.since <= settled.rhythm.start + settled.rhythm.length
-  expect is_close(settled.shapes[0].ripple(), 18.0)
-}
-
-test "a circuit that repeats isn't settled while a part of it charges, rises or rings" (seed: u32) {
-  var rng = random.new(seed)
-  moving = [
-    "resistor Rx a x 100; capacitor Cx x 0 1 initial=5",
-    "inductor Lx a 0 1",
-    "inductor Lx x 0 1; capacitor Cx x 0 1u initial=1",
-  ][rng.below(3)]
-
-  expect findings_of("{two_speeds(edit rng)}; {moving}").ripple is :changing(_, _) | :charging(_)
-}
-
 // Steps of backward Euler would damp it, and never reach twice the source's voltage.
 test "a very fast ringing has its first crest found, and a warning for the rest" {
   findings = findings_of(

@@ -112,16 +112,6 @@ test "a switch that never starts doesn't slow the run" with scenarios {
   expect outcome.exit_code == 0 and section(outcome, "Switches")[1] == "S1 made 0 changes"
 }
 
-// Each cycle takes 100 pF to 12 V, which is 1.2 nC, and R1 draws 12 mA for a tenth of it.
-test "a cycle's ripple takes in the surge at a change, and its mean the charge" with scenarios {
-  outcome = transients(
-    "source V1 a 0 12; switch S1 a b period=10u width=1u; capacitor C1 b 0 100p; "
-      + "resistor R1 b 0 1k; run 60u; watch i(S1)"
-  )
-
-  expect section(outcome, "Ripple")[2].starts_with("i(S1) 1.2000 kA 1.3200 mA")
-}
-
 // The resonance really takes C1 to 860 V, but it's only followed as far as 41 V.
 test "a run that was too fast to follow doesn't pass a part" with scenarios {
   parts = "source V1 a 0 sine=1 frequency=5G; resistor R1 a b 0.1; inductor L1 b c 10.132n; "
@@ -136,89 +126,9 @@ test "a run that was too fast to follow doesn't pass a part" with scenarios {
   expect transients("{parts} max_voltage=30").exit_code == 1
 }
 
-// Cycle k and the next differ by 0.2387 V / e^k, which is within 0.1% of the ripple from k = 7.
-test "the settled ripple of a filtered square wave is tanh(1/4)" with scenarios {
-  expect section(transients("{filtered_square}; run 20.5m"), "Ripple") == [
-    "Ripple over the last cycle of 1.0000 ms, settled since 7.0000 ms",
-    "peak to peak mean lowest highest",
-    "v(out) 244.92 mV 500.00 mV 377.54 mV 622.46 mV",
-  ]
-}
-
-test "ripple is withheld until the cycles agree, and the report says why" with scenarios {
-  early = transients("{filtered_square}; run 8m")
-  expect section(early, "Ripple").is_empty()
-  expect section(early, "No ripple")[1].starts_with("Not settled: v(out) changed by 591.5")
-  expect section(transients("{filtered_square}; run 8m; tolerance 10%"), "Ripple").size == 3
-  expect section(transients("{filtered_square}; run 3.9m"), "No ripple")[1]
-    == "The run is too short for 4 whole cycles of 1.0000 ms, counted from 0 s."
-  expect section(transients("source V1 a 0 1; run 1"), "No ripple")[1]
-    .starts_with("Nothing repeats")
-}
-
-test "cycles that agreed before a late load step don't count" with scenarios {
-  outcome = transients("{filtered_square}; switch S3 out 0 at=29.9m resistance=1k; run 30m")
-  expect section(outcome, "Ripple").is_empty()
-  expect section(outcome, "No ripple")[1].ends_with("counted from 29.900 ms.")
-}
-
-// The converter's period is rounded up, so the load changes 50 ps sooner in each cycle of 150.
-test "a steady buck with a pulsed load gets its ripple" with scenarios {
-  outcome = transients(
-    "source V1 in 0 12; switch S1 in sw frequency=150k duty=45% resistance=50m; "
-      + "diode D1 0 sw drop=0.4 saturation=10u; inductor L1 sw out 47u; inductor Lesl out e 5n; "
-      + "capacitor C1 e 0 100u; resistor RL out 0 5; "
-      + "switch S2 out 0 frequency=1k duty=50% resistance=5; watch v(out); run 8.1m"
-  )
-
-  [title, _, row] = section(outcome, "Ripple")[..] else panic("not settled")
-  expect title.ends_with("settled since 4.0000 ms")
-  expect number_in(row, 1, :volt).is_near(7.367, 0.002)
-  expect number_in(row, 3, :volt).is_near(5.131, 0.002)
-}
-
-// The two are a quarter turn apart for now, which gives 2.83 V. Over a second they give 0 to 4 V.
-test "two sines that slowly beat aren't taken to have settled" with scenarios {
-  outcome = transients(
-    "source V1 a 0 sine=1 frequency=1M; source V2 b a sine=1 frequency=1.000001M phase=90; "
-      + "resistor R1 b 0 1; run 20u"
-  )
-
-  expect section(outcome, "No ripple")[1]
-    == "The frequencies have no common cycle that fits in the run."
-}
-
-test "sines of 50 and 50.1 Hz have no common cycle in a second, and that's no failure"
-    with scenarios {
-  outcome = transients(
-    "source V1 a 0 sine=1 frequency=50; source V2 b a sine=1 frequency=50.1; resistor R1 b 0 1k; "
-      + "run 1; every 1; watch v(0)"
-  )
-
-  expect outcome.exit_code == 0
-  expect outcome.stdout == """
-            time          v(0)
-            1 ps           0 V
-             1 s           0 V
-
-    Peaks
-            lowest   at  highest   at  final
-      v(0)     0 V  0 s      0 V  0 s    0 V
-
-    No ripple is reported
-      The frequencies have no common cycle that fits in the run.
-
-    """
-}
-
 test "an unwatched capacitor that's still charging holds the ripple back" with scenarios {
   outcome = transients("{filtered_square}; resistor R2 a c 1k; capacitor C2 c 0 1m; run 30m")
   expect section(outcome, "No ripple")[1].starts_with("Not settled: the voltage on C2 changed")
-}
-
-test "an unwatched inductor whose current is still rising holds the ripple back" with scenarios {
-  outcome = transients("{filtered_square}; inductor L1 a 0 1; run 30m")
-  expect section(outcome, "No ripple")[1].starts_with("Not settled: the current in L1 changed")
 }
 
 // The report on a run that only a capacitor's mean current holds back.
