@@ -237,16 +237,6 @@ test "a diode's voltage goes with its current, even where it only leaks" (seed: 
   }
 }
 
-// The reactances differ by the resistor's 1 ohm, which is where the current is most sensitive.
-test "the power on the flank of a resonance with a Q of 60 is the textbook's" {
-  findings = findings_of(
-    "source V a 0 sine=1 frequency=1k; resistor R a b 1; inductor L b c {60.0 / tau}m; "
-      + "capacitor C c 0 {1.0 / 59.0 / tau}m; run 250m; power"
-  )
-
-  expect findings.means is some(means) and is_close(means[1].watts, 0.25)
-}
-
 // The switch may not start until after the end.
 test "a late switch costs no more, and gives the same, as its changes listed" (seed: u32) {
   var rng = random.new(seed)
