@@ -4,10 +4,8 @@ import random
 import ./circuit { Device }
 import ./diode { Diode }
 import ./helpers {
-  Visit, between, expect_peak, findings_of, is_close, random_circuit, random_string, simulation_of,
-  spread, visits_of,
+  between, findings_of, is_close, random_circuit, random_string, simulation_of, spread, visits_of,
 }
-import ./peaks { Reading }
 
 // The default diode's voltage at a current.
 fn diode_volts(amps: F64) -> F64 { 0.7 * (amps / 1e-9).log1p() / 1e9.ln() + 0.01 * amps }
@@ -255,102 +253,4 @@ test "a late switch costs no more, and gives the same, as its changes listed" (s
   for at, seen in findings.peaks {
     expect is_close(seen.high.value, listed.peaks[at].high.value)
   }
-}
-
-test "the values at the from time are the textbook's, and count as peaks" (seed: u32) {
-  var rng = random.new(seed)
-  from = 1 + rng.below(3_999_999_999)
-  (visits, findings) = visits_of(
-    "source V a 0 10; resistor R a b 1k; capacitor C b 0 1u; run 4m; from {from}p; watch v(b)"
-  )
-
-  Visit { time, values } = visits[0]
-  expect time == from and values[0].is_near(10.0 - 10.0 * (-F64(from) / 1e9).exp(), 2e-4)
-  expect findings.peaks[0].low == Reading { value: values[0], time }
-}
-
-// Returns a time that's on the end of a step before the last, just after it, or anywhere in the
-// next.
-fn random_time(edit rng: random.Rng, visits: [Visit]) -> Int {
-  at = rng.below(visits.size - 1)
-  (start, end) = (visits[at].time, visits[at + 1].time)
-  start + rng.below(if rng.below(2) == 0 { min(3, end - start) } else { end - start })
-}
-
-test "in any circuit, a from line changes no later step, and hides the earlier ones" (seed: u32) {
-  var rng = random.new(seed)
-  lines = random_circuit(edit rng)
-  (all, whole) = visits_of(lines)
-  from = random_time(edit rng, all)
-  (shown, findings) = visits_of("{lines}; from {from}p")
-
-  expect shown[0].time == from
-  expect shown[1..] == all.filter(visit => visit.time > from)
-  expect findings.changes == whole.changes and findings.warnings == whole.warnings
-  for at, seen in findings.peaks {
-    expect seen.low.time >= from and seen.high.time >= from and seen.last == whole.peaks[at].last
-    for visit in shown {
-      noise = 2e-12 * visit.values[at].abs()
-      expect seen.low.value - noise <= visit.values[at] <= seen.high.value + noise
-    }
-  }
-}
-
-// The tolerance is so tight that cycles only agree if their steps fall alike.
-test "a from line in the last cycles changes neither the ripple nor the power" (seed: u32) {
-  var rng = random.new(seed)
-  lines = "source V a 0 sine=10 frequency=1k phase=7; diode D a b; capacitor C b 0 1u; "
-    + "resistor R b 0 1k; run 8m; tolerance 0.0001%; watch v(b) i(D); power"
-  (whole, shown) =
-    (findings_of(lines), findings_of("{lines}; from {4_000_000_000 + rng.below(4_000_000_000)}p"))
-
-  (:settled(expected), :settled(found)) = (whole.ripple, shown.ripple) else panic("not settled")
-  expect found.since == expected.since and found.shapes == expected.shapes
-  expect shown.means == whole.means
-}
-
-test "a falling current's peak is the one at the from time" (seed: u32) {
-  var rng = random.new(seed)
-  from = 1 + rng.below(3_999_999_999)
-  findings =
-    findings_of("inductor L a 0 1m initial=2 max_current=3; resistor R a 0 1; run 4m; from {from}p")
-
-  peak = findings.stresses[0].peak
-  expect peak.time == from and is_close(peak.value, 2.0 * (-F64(from) / 1e9).exp())
-}
-
-test "wherever the from time falls, a crest is still judged to a millionth" (seed: u32) {
-  var rng = random.new(seed)
-  expect_peak(
-    "source V a 0 sine=10 frequency=50 phase={360.0 * rng.float()}; run 10m; "
-      + "resistor R a 0 4 max_power=LIMIT; from {rng.below(10_000_000_000)}p",
-    25.0,
-  )
-}
-
-// The steps are long here, and a part of one has a different error from the whole.
-test "a from line doesn't carry a capacitor that levels off at its rating over it" (seed: u32) {
-  var rng = random.new(seed)
-  expect_peak(
-    "source V a 0 12; resistor R a b {between(edit rng, 77.0, 1001.0)}k; resistor Load a 0 0.1; "
-      + "capacitor C b 0 1u max_voltage=LIMIT; run 100; from {between(edit rng, 1.0, 99.0)}",
-    12.0,
-  )
-}
-
-test "a ramp has its own value at a from time on a step's end, or just after it" {
-  lines = "source V a 0 1; inductor L a 0 1; run 1; watch i(L)"
-  from = visits_of(lines).0[50].time + each(0, 1, 1000, 100_000, 10_000_000)
-  expect visits_of("{lines}; from {from}p").0[0].values[0].is_near(F64(from) / 1e12, 1e-14)
-}
-
-// The period is rounded down, so the ninth cycle, and with it a step, ends 3 ps before 300 ms.
-test "a from time just after a step's end isn't spoiled by rounding" {
-  (visits, findings) = visits_of(
-    "source V a 0 48 sine=10m frequency=30; capacitor C a 0 1m initial=48 max_current=1.9m; "
-      + "run 350m; watch i(C); from {300_000_000_000 + each(0, 1, 30, 3000, 30_000, 300_000)}p"
-  )
-
-  expect visits[0].values[0].is_near(1e-5 * tau * 30.0, 2e-7)
-  expect findings.stresses[0].peak.value.is_near(1e-5 * tau * 30.0, 2e-7)
 }

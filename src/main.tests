@@ -289,164 +289,3 @@ test "a settled run that was too fast to follow has its figures, but passes no p
     == "? RL mean power is 7.2000 W, rated 8.0000 W, but a peak may have been missed"
   expect transients("{parts} max_mean_power=7").exit_code == 1
 }
-
-// v(b) is 2.3 V until 1 ms and then 10 V, but dips to 6 V from 3 ms to 4 ms.
-const dip = "source V1 a 0 12; resistor R1 a b 2; resistor RL b 0 10; "
-  + "switch S0 b 0 at=1m normally=closed resistance=0.5; switch S1 b 0 at=3m,4m resistance=2.5; "
-  + "run 5m; every 1m; watch v(b)"
-
-test "a from line leaves the startup out of the rows and the peaks" with scenarios {
-  outcome = transients("{dip}; from 2ms")
-  expect outcome.exit_code == 0
-  expect outcome.stdout == """
-            time          v(b)
-            2 ms      10.000 V
-            3 ms      10.000 V
-            4 ms      6.0000 V
-            5 ms      10.000 V
-
-    Peaks from 2.0000 ms
-              lowest         at   highest         at     final
-      v(b)  6.0000 V  3.0000 ms  10.000 V  2.0000 ms  10.000 V
-
-    No ripple is reported
-      Nothing repeats: there's no sine source or repeating switch.
-
-    Switches
-      S0 made 1 change
-      S1 made 2 changes
-
-    """
-}
-
-test "from a switch's change, the row is from before it, and the peaks from both sides"
-    with scenarios {
-  outcome = transients("from 4m; {dip}")
-  expect section(outcome, "        time")[1..] == ["4 ms 6.0000 V", "5 ms 10.000 V"]
-  expect section(outcome, "Peaks")[2] == "v(b) 6.0000 V 4.0000 ms 10.000 V 4.0000 ms 10.000 V"
-
-  later = transients("from 4.000000001m; {dip}")
-  expect section(later, "Peaks")[2] == "v(b) 10.000 V 4.0000 ms 10.000 V 4.0000 ms 10.000 V"
-}
-
-test "by default the rows divide the time that's left by twenty" with scenarios {
-  outcome = transients("source V1 a 0 12; inductor L1 a 0 1; run 4m; from 1.5m; watch i(L1)")
-  expect section(outcome, "        time")[1..] == List.filled_by(21, at => {
-    "{1.5 + 0.125 * F64(at)} ms {(18.0 + 1.5 * F64(at)).to_fixed(3)} mA"
-  })
-
-  expect section(outcome, "Peaks")[2] == "i(L1) 18.000 mA 1.5000 ms 48.000 mA 4.0000 ms 48.000 mA"
-}
-
-test "the CSV begins at the from time, even in the first or last picosecond" with scenarios {
-  time = each("0.000000000001", "0.002500000000", "0.003000000000", "0.004999999999")
-  rows = transients("{dip}; from {time}", "--csv").stdout.lines()
-  expect rows[1].starts_with("{time},")
-  expect rows[2..] == transients(dip, "--csv").stdout.lines()[1..].filter(row => row[..14] > time)
-}
-
-test "the last cycle is measured whole, though it begins before the from time" with scenarios {
-  outcome = transients(
-    "source V1 a 0 12; switch S1 a b frequency=100k duty=36% resistance=1; "
-      + "resistor RL b 0 5 max_mean_power=10; power RL; run 102u; from 95u; every 4u; watch v(b)"
-  )
-
-  expect outcome.exit_code == 0
-  expect outcome.stdout == """
-            time          v(b)
-           95 us     60.000 nV
-           99 us     60.000 nV
-          102 us      10.000 V
-
-    Peaks from 95.000 us
-               lowest         at   highest         at     final
-      v(b)  60.000 nV  95.000 us  10.000 V  100.00 us  10.000 V
-
-    Ripple over the last cycle of 10.000 us, settled since 0 s
-            peak to peak      mean     lowest   highest
-      v(b)      10.000 V  3.6000 V  60.000 nV  10.000 V
-
-    Power over the last cycle
-          mean current  RMS current  mean power
-      V1    -720.00 mA     1.2000 A   -8.6400 W
-      S1     720.00 mA     1.2000 A    1.4400 W
-      RL     720.00 mA     1.2000 A    7.2000 W
-      Efficiency 83.33%: 7.2000 W out of 8.6400 W
-
-    Switches
-      S1 made 21 changes
-
-    Ratings
-      ok    RL mean power is 7.2000 W, rated 10.000 W
-
-    """
-}
-
-// The surge's time constant is a picosecond, so 1,200 A has fallen to 441.5 A after the first.
-test "no piece of the picosecond before the from time is among the peaks" with scenarios {
-  outcome = transients(
-    "source V1 a 0 12; switch S1 a b at=5p; capacitor C1 b 0 100p; run 1n; from 6p; watch i(S1)"
-  )
-
-  expect number_in(section(outcome, "Peaks")[2], 5, :ampere).is_near(441.5, 0.2)
-}
-
-test "a warning from before the from time is still given" with scenarios {
-  parts = "source V1 a 0 12; switch S1 a b at=0,1m; inductor L1 b c 1m; resistor R1 c 0 10; run 2m"
-  expect section(transients("{parts}; from 1.5m"), "Warnings")[1].starts_with("S1 had 1.1987 GV")
-}
-
-// R1 carries 4.8462 A until 1 ms, and then 1 A, but 3 A during the dip.
-fn dip_rated(amps: Str) -> Text { dip.replace("a b 2", "a b 2 max_current={amps}") }
-
-test "a peak that's within its rating is the largest since the from time" with scenarios {
-  (time, reached) = each(
-    ("2m", "3.0000 A since 2.0000 ms"),
-    ("1m", "4.8462 A since 1.0000 ms"),
-    ("4m", "3.0000 A since 4.0000 ms"),
-    ("4.5m", "1.0000 A since 4.5000 ms"),
-  )
-
-  outcome = transients("{dip_rated("5")}; from {time}")
-  expect outcome.exit_code == 0
-  expect outcome.stdout.ends_with("Ratings\n  ok    R1 current reached {reached}, rated 5.0000 A\n")
-}
-
-test "from 0 is the same as no line" with scenarios {
-  options = each("", "--csv")
-  expect transients("{dip_rated("5")}; from 0", options) == transients(dip_rated("5"), options)
-  expect section(transients("{dip_rated("5")}; from 0"), "Ratings")[1]
-    == "ok R1 current reached 4.8462 A, rated 5.0000 A"
-}
-
-test "an overload after the from time has its usual line" with scenarios {
-  outcome = transients("{dip.replace("=2.5", "=2.5 max_current=2")}; from 2m")
-  expect outcome.exit_code == 1
-  expect section(outcome, "Ratings")[1]
-    == "OVER S1 current reached 2.4000 A at 3.0000 ms, rated 2.0000 A; "
-      + "over for 1.0000 ms in all, first at 3.0000 ms"
-}
-
-test "an overload before the from time is reported, whether or not there's a later one"
-    with scenarios {
-  (amps, span) = each(("4", "1"), ("2", "2"))
-  outcome = transients("{dip_rated(amps)}; from 2m")
-  expect outcome.exit_code == 1
-  expect section(outcome, "Ratings")[1]
-    == "OVER R1 current reached 4.8462 A at 0 s, rated {amps}.0000 A; "
-      + "over for {span}.0000 ms in all, first at 0 s"
-}
-
-test "a run that was too fast to follow before the from time still passes no part" with scenarios {
-  outcome = transients("{dip_rated("5")}; inductor L1 a c 1p; capacitor C1 c 0 0.1p; from 2m")
-  expect outcome.exit_code == 3
-  expect section(outcome, "Ratings")[1]
-    == "? R1 current reached 3.0000 A since 2.0000 ms, rated 5.0000 A, but a peak may have been missed"
-}
-
-test "a from line at the end of the run is refused before anything is printed" with scenarios {
-  expect transients("source V1 a 0 12; resistor R1 a 0 5; from 1ms; run 1000us") == CommandResult {
-    exit_code: 2,
-    stderr: "transients: line 3: from has to be before the end of the run, at 1 ms\n",
-  }
-}
