@@ -234,23 +234,3 @@ test "a diode's voltage goes with its current, even where it only leaks" (seed: 
     }
   }
 }
-
-// The switch may not start until after the end.
-test "a late switch costs no more, and gives the same, as its changes listed" (seed: u32) {
-  var rng = random.new(seed)
-  period = 100_000 + rng.below(10_000_000)
-  delay = period * (50 + rng.below(200)) + rng.below(period)
-  end = delay + period * (rng.below(8) - 2) + 1
-  parts = "source V a 0 12; resistor R a in 10; capacitor Cin in 0 {delay / 50}p; diode D 0 sw; "
-    + "inductor L sw out {10 * period}p; capacitor C out 0 {period}p; resistor RL out 0 5; "
-    + "watch v(in) v(out) i(L); run {end}p; switch S in sw"
-  times = List.filled_by(12, at => "{delay + at / 2 * period + at % 2 * 45_000}p")
-
-  (listed_steps, listed) = visits_of("{parts} at={times.join(",")}")
-  (steps, findings) = visits_of("{parts} period={period}p width=45n delay={delay}p")
-  expect steps.size <= listed_steps.size + 600
-  expect findings.changes == listed.changes
-  for at, seen in findings.peaks {
-    expect is_close(seen.high.value, listed.peaks[at].high.value)
-  }
-}

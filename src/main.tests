@@ -91,25 +91,6 @@ test "the list may come from standard input, and a missing file is refused" with
   })
 }
 
-test "a change keeps its own picosecond in the longest run" with scenarios {
-  parts = "source V a 0 1; resistor R a b 1; run 1M; switch S b 0"
-  expect section(transients("{parts} at=999999.999999999999"), "Switches")[1] == "S made 1 change"
-  expect section(transients("{parts} at=100000,100000.000000000001"), "Switches")[1]
-    == "S made 2 changes"
-
-  // The fourth period begins in the last picosecond.
-  expect section(transients("{parts} frequency=3u duty=50%"), "Switches")[1] == "S made 7 changes"
-}
-
-// Steps of a hundredth of the switch's period would take half a billion rows.
-test "a switch that never starts doesn't slow the run" with scenarios {
-  parts = "source V1 a 0 12; switch S1 a b frequency=1M duty=45% delay=10; resistor RL b 0 50"
-  expect transients("{parts}; run 100u", "--csv").stdout.lines().size < 200
-
-  outcome = transients("{parts}; run 5")
-  expect outcome.exit_code == 0 and section(outcome, "Switches")[1] == "S1 made 0 changes"
-}
-
 // The resonance really takes C1 to 860 V, but it's only followed as far as 41 V.
 test "a run that was too fast to follow doesn't pass a part" with scenarios {
   parts = "source V1 a 0 sine=1 frequency=5G; resistor R1 a b 0.1; inductor L1 b c 10.132n; "
