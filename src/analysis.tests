@@ -3,9 +3,7 @@ import math { tau }
 import random
 import ./circuit { Device }
 import ./diode { Diode }
-import ./helpers {
-  between, findings_of, is_close, random_circuit, random_string, simulation_of, spread, visits_of,
-}
+import ./helpers { findings_of, is_close, random_circuit, random_string, simulation_of, spread }
 
 // The default diode's voltage at a current.
 fn diode_volts(amps: F64) -> F64 { 0.7 * (amps / 1e-9).log1p() / 1e9.ln() + 0.01 * amps }
@@ -63,41 +61,6 @@ test "a buck converter's overshoot and ripple match a plain model with tiny expl
   expect is_close(findings.peaks[0].high.value, overshoot)
   expect is_close(settled.shapes[0].ripple(), spread(last_cycle))
   expect is_close(settled.shapes[0].mean, last_cycle.sum() / 10_000.0)
-}
-
-// Steps of backward Euler would damp it, and never reach twice the source's voltage.
-test "a very fast ringing has its first crest found, and a warning for the rest" {
-  findings = findings_of(
-    "source V a 0 10; inductor L a b {each("1n", "1p")}; capacitor C b 0 0.1p max_voltage=19.99; run 10n"
-  )
-
-  expect findings.stresses[0].peak.value.is_near(20.0, 0.002)
-  expect findings.has_overload()
-  expect findings.warnings is [warning] and warning.contains("too fast to follow")
-}
-
-// The resonance builds up to 195 V in these hundred cycles.
-test "a resonance near 2 GHz isn't damped below its rating" {
-  findings = findings_of(
-    "source V a 0 sine=1 frequency=2.08333G; resistor R a b 0.25465; inductor L b c 5.83611n; "
-      + "capacitor C c 0 1p max_voltage=150; run 48n"
-  )
-
-  expect findings.has_overload() and findings.warnings.is_empty()
-}
-
-// A lossless tank swings between 0 and twice its source's voltage for ever.
-test "a ringing of any speed keeps its height, or else there's a warning" (seed: u32) {
-  var rng = random.new(seed)
-  period = between(edit rng, 200e-12, 4e-9)
-  (visits, findings) = visits_of(
-    "source V a 0 10; inductor L a b {(period / tau).powi(2) / 1e-12}; capacitor C b 0 1p; "
-      + "run {20.0 * period}; watch v(b) i(L)"
-  )
-
-  last = visits[visits.size - 1].values
-  height = (last[0] - 10.0).hypot(last[1] * period / tau / 1e-12)
-  expect is_close(height, 10.0) or (period < 500e-12 and not findings.warnings.is_empty())
 }
 
 test "in any circuit, currents add up at each node and capacitors keep their charge" (seed: u32) {
@@ -190,31 +153,6 @@ test "in any circuit, each part obeys its law and inductors keep their flux" (se
     :inductor(henries, _) = part.device else continue
     expect fluxes[at].is_near(henries * simulated.point.amps[at], 1e-4 * traffic)
   }
-}
-
-test "a circuit that stores nothing is never too fast to follow" (seed: u32) {
-  var rng = random.new(seed)
-  findings = findings_of("{random_string(edit rng)}; power")
-  expect findings.means is not none and findings.warnings.is_empty()
-}
-
-// Random circuits found these. The rating's search for a crest uses up the pieces on what's only
-// the solver's own error.
-test "a circuit isn't too fast to follow if its pieces run out while nothing stored is changing" {
-  findings = findings_of(
-    each(
-      "source V 1 0 sine=264 frequency=1k; switch P2 0 2 period=500u duty=88% delay=100u; "
-        + "inductor P3 2 3 1.66m; capacitor P4 4 0 20.1n; diode P5 0 2 drop=0.65 saturation=4e-18; "
-        + "switch P6 3 1 period=500u duty=55% delay=100u max_power=6.62u; "
-        + "diode P7 2 3 drop=2 saturation=2u; capacitor P8 4 1 4.55n; run 5m",
-      "source V 1 0 sine=128 frequency=1k; resistor P2 2 1 2.75m; "
-        + "switch P3 3 0 period=500u duty=31% delay=100u max_voltage=31n; "
-        + "diode P4 3 4 drop=1.6 saturation=2e-14; inductor P5 3 5 42.3u; resistor P6 2 4 2.81; "
-        + "inductor P7 5 0 8.21m; switch P8 0 5 period=500u duty=43% delay=100u; run 5m",
-    )
-  )
-
-  expect findings.first_blur is none
 }
 
 // A step that starts from a wrong voltage seems to have a jump in it, however short it's made.

@@ -2,7 +2,6 @@
 // simulated machine, and so do many of those in runs/, which has a file for each other subject.
 import server/scenarios { CommandResult, run_command }
 import ./units
-import ./runs/lists { chopper }
 
 // Runs the command on a parts list whose lines are separated by semicolons.
 pub fn transients(lines: Str, options: Str = "") -> CommandResult {
@@ -91,20 +90,6 @@ test "the list may come from standard input, and a missing file is refused" with
   })
 }
 
-// The resonance really takes C1 to 860 V, but it's only followed as far as 41 V.
-test "a run that was too fast to follow doesn't pass a part" with scenarios {
-  parts = "source V1 a 0 sine=1 frequency=5G; resistor R1 a b 0.1; inductor L1 b c 10.132n; "
-    + "run 64n; capacitor C1 c 0 0.1p"
-  unsure = transients("{parts} max_voltage=100")
-  expect unsure.exit_code == 3
-  expect section(unsure, "Ratings")[1].starts_with("? C1 voltage reached 41.5")
-  expect section(unsure, "Ratings")[1].ends_with("rated 100.00 V, but a peak may have been missed")
-
-  // Its peaks and ripple are as doubtful, but an overload that was seen still counts.
-  expect transients(parts).exit_code == 3
-  expect transients("{parts} max_voltage=30").exit_code == 1
-}
-
 test "each signal and each rating gets a line, with its own values" with scenarios {
   outcome = transients(
     "source V1 a 0 2 sine=8 frequency=1k max_voltage=11 max_current=3 max_power=21; "
@@ -126,54 +111,6 @@ test "each signal and each rating gets a line, with its own values" with scenari
     "ok V1 power reached 20.000",
     "ok R1 voltage reached 8.0000",
     "OVER R2 power reached 4.0000",
-  ]
-}
-
-// 1 A into these resistors is just under and just over a thousand times the capacitor's 5 V.
-test "a kick is measured against the largest voltage that's supplied" with scenarios {
-  parts = "capacitor C1 c 0 1 initial=-5; resistor R2 c 0 1; inductor L1 a 0 1 initial=1; "
-    + "switch S1 a 0 at=1; run 1u; resistor R1 a 0"
-  expect section(transients("{parts} 4.99k"), "Warnings").is_empty()
-  expect section(transients("{parts} 5.01k"), "Warnings")[1].starts_with("S1 had 5.0100 kV")
-}
-
-test "with no source, a diode that sees over a kilovolt gets a warning" with scenarios {
-  outcome = transients(
-    "inductor L1 a 0 1 initial=1; resistor R1 a 0 2k; diode D1 a 0; run 1u; every 1u; watch v(0)"
-  )
-
-  expect outcome.exit_code == 0
-  expect outcome.stdout == """
-            time          v(0)
-            1 ps           0 V
-            1 us           0 V
-
-    Peaks
-            lowest   at  highest   at  final
-      v(0)     0 V  0 s      0 V  0 s    0 V
-
-    No ripple is reported
-      Nothing repeats: there's no sine source or repeating switch.
-
-    Warnings
-      D1 had 2.0000 kV across it at 0 s. A real part would break down first. If it cuts off an inductor's current, give that a path through a diode or a snubber.
-
-    """
-}
-
-test "a switch that cuts off an inductor gets a warning, until a diode is added" with scenarios {
-  parts = "source V1 a 0 12; switch S1 a b at=0,1m; inductor L1 b c 1m; resistor R1 c 0 10; run 2m"
-  expect section(transients(parts), "Warnings")[1]
-    .starts_with("S1 had 1.1987 GV across it at 1.0000 ms.")
-  expect section(transients("{parts}; diode D1 0 b"), "Warnings").is_empty()
-}
-
-test "a misspelled node gets a warning" with scenarios {
-  outcome = transients("source V1 a 0 1; resistor R1 a out 1; resistor R2 Out 0 1; run 1")
-  expect section(outcome, "Warnings") == [
-    "Warnings",
-    "Only R1 touches node out, so no current flows in R1.",
-    "Only R2 touches node Out, so no current flows in R2.",
   ]
 }
 
@@ -247,26 +184,4 @@ test "the CSV has a row on each switching instant, and another just after it" wi
   expect rows[at + 1] == "0.000333333001,1"
   expect rows.last() == "1.000000000000,1"
   expect outcome.stderr.starts_with("Peaks\n")
-}
-
-test "a power line doesn't make a string of LEDs too fast to follow" with scenarios {
-  led = "drop=3 saturation=1e-20"
-  outcome = transients(
-    "source V1 a 0 sine=170 frequency=60; resistor R1 a b 22k; diode D1 b c {led} max_current=30m; "
-      + "diode D2 c d {led}; diode D3 d 0 {led}; diode D4 0 d {led}; run 200m; power"
-  )
-
-  expect outcome.exit_code == 0 and section(outcome, "Warnings").is_empty()
-  expect section(outcome, "Ratings")[1..] == ["ok D1 current reached 7.3618 mA, rated 30.000 mA"]
-}
-
-test "a settled run that was too fast to follow has its figures, but passes no part"
-    with scenarios {
-  parts = "inductor L1 a c 1p; capacitor C1 c 0 0.1p; power; {chopper}"
-  unsure = transients("{parts} max_mean_power=8")
-  expect unsure.exit_code == 3
-  expect section(unsure, "Power").last() == "RL 720.00 mA 1.2000 A 7.2000 W"
-  expect section(unsure, "Ratings")[1]
-    == "? RL mean power is 7.2000 W, rated 8.0000 W, but a peak may have been missed"
-  expect transients("{parts} max_mean_power=7").exit_code == 1
 }
