@@ -1,9 +1,9 @@
 // Whole runs, checked against physics that's worked out here with none of the solver's code.
 import math { tau }
 import random
-import ./circuit { Device }
-import ./diode { Diode }
-import ./helpers { findings_of, is_close, random_circuit, random_string, simulation_of, spread }
+import ../circuit { Device }
+import ../diode { Diode }
+import ../helpers { findings_of, is_close, random_circuit, random_string, simulation_of, spread }
 
 // The default diode's voltage at a current.
 fn diode_volts(amps: F64) -> F64 { 0.7 * (amps / 1e-9).log1p() / 1e9.ln() + 0.01 * amps }
@@ -17,6 +17,10 @@ fn diode_amps(volts: F64, ohms: F64) -> F64 {
   }
 
   low
+}
+
+fn shockley(volts: F64, diode: Diode) -> F64 {
+  diode.saturation_amps * (volts / diode.volts_per_e).expm1() + volts / 1e9
 }
 
 test "a rectifier's surge and ripple match a plain model with tiny explicit steps" {
@@ -119,10 +123,6 @@ fn obeys(device: Device, volts: F64, amps: F64, from: Int, time: Int, slack: F64
     }
     :capacitor(_, _) | :inductor(_, _) => true
   }
-}
-
-fn shockley(volts: F64, diode: Diode) -> F64 {
-  diode.saturation_amps * (volts / diode.volts_per_e).expm1() + volts / 1e9
 }
 
 test "in any circuit, each part obeys its law and inductors keep their flux" (seed: u32) {
