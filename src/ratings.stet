@@ -22,7 +22,8 @@ pub data Rating { quantity: Quantity, limit: F64 } where limit > 0.0
 // The limit is on the size of a figure over the settled cycle, so startup doesn't count.
 pub data CycleRating { figure: Figure, limit: F64 } where limit > 0.0
 
-// The claims use these three, which are worded from NOTES.md and share nothing with the code below.
+// The claims use these three, which are worded from README.md and share nothing with the code
+// below.
 pub spec fn Rating.load(self, volts: F64, amps: F64) -> F64 {
   match @quantity {
     :voltage => volts.abs()
